@@ -1,0 +1,1 @@
+# The glue needs only Python 3.11's standard library.

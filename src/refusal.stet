@@ -1,0 +1,2 @@
+// Why a solution can't become a puzzle, in words for the teacher. `row` is a line of the file.
+pub data Refusal { row: Int, reason: Text }

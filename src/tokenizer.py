@@ -1,0 +1,39 @@
+"""The Python side of tokenizer.stet. The source is only split into tokens, and never run."""
+import io
+import sys
+import tokenize
+
+from stet import Kind, Position, Problem, RawToken, Scan
+
+if sys.version_info[:2] != (3, 11):
+    raise RuntimeError("Python 3.11 is needed, since later versions split f-strings differently")
+
+KINDS = {
+    tokenize.NAME: Kind.word,
+    tokenize.NUMBER: Kind.number,
+    tokenize.STRING: Kind.string,
+    tokenize.OP: Kind.operator,
+    tokenize.COMMENT: Kind.comment,
+    tokenize.NEWLINE: Kind.line_end,
+    tokenize.NL: Kind.layout,
+    tokenize.INDENT: Kind.layout,
+    tokenize.DEDENT: Kind.layout,
+    tokenize.ENDMARKER: Kind.layout,
+    tokenize.ERRORTOKEN: Kind.stray,
+}
+
+
+def scan(source):
+    tokens = []
+    try:
+        for token in tokenize.generate_tokens(io.StringIO(source).readline):
+            start, end = Position(*token.start), Position(*token.end)
+            tokens.append(RawToken(KINDS[token.type], token.string, start, end))
+    except IndentationError as error:
+        return Scan(tokens, Problem.bad_dedent(error.lineno))
+    except tokenize.TokenError as error:
+        message, (row, _) = error.args
+        if "string" in message:
+            return Scan(tokens, Problem.unfinished_string(row))
+        return Scan(tokens, Problem.unfinished_statement)
+    return Scan(tokens, None)
