@@ -1,0 +1,105 @@
+// Groups tokens into the lines that students will rearrange. Comments, blank lines and docstrings
+// are left out, and a statement that's spread over several rows becomes one line.
+import unicode
+import ./refusal { Refusal }
+import ./tokens { Token, Tokens }
+
+pub data Line {
+  row: Int,     // where it starts in the file
+  depth: Size,  // how many blocks it's inside
+  text: Text,   // without its indentation
+  tokens: List<Token>,
+}
+
+// `task` is the file's docstring, which tells students what the program should do.
+pub data Listing { task: Text, lines: List<Line> }
+
+pub fn Listing.of(tokens: Tokens) -> Listing {
+  var task: Text? = none, lines = List<Line>()
+  var indents: List<Text> = [""], pending = List<Token>(), row_start: Size = 0
+  for token in tokens.list {
+    if token.kind is not :layout | :comment | :line_end { pending.push(token) }
+    if token.kind == :line_end and pending.first() is some(first) {
+      depth = enter(edit indents, tokens.source[row_start..first.start], first.row)
+      if not pending.all(is_plain_string) {
+        lines.push(Line {
+          row: first.row,
+          depth,
+          text: spell(pending, tokens.source),
+          tokens: pending,
+        })
+      } else if lines.is_empty() and task is none {
+        task = prose_of(first.text)
+      }
+
+      pending.clear()
+    }
+
+    if pending.is_empty() and token.text.ends_with("\n") { row_start = token.end }
+  }
+
+  Listing { task: task else "", lines }
+}
+
+// Returns a line's depth, and updates the indentation of each block that's open.
+fn enter(edit indents: List<Text>, indent: Str, row: Int) -> Size {
+  if not indent.bytes.all(byte => byte is ' ' | '\t') {
+    fail Refusal { row, reason: "only spaces and tabs can indent a line" }
+  }
+
+  if indents.find_where(open => open == indent) is some(depth) {
+    indents.truncate(depth + 1)
+    return depth
+  }
+
+  if not indent.starts_with(indents[indents.size - 1]) {
+    fail Refusal { row, reason: "the indentation mixes tabs and spaces" }
+  }
+
+  indents.push(indent)
+  indents.size - 1
+}
+
+// Joins tokens with the teacher's own spacing, apart from line breaks.
+fn spell(tokens: [Token], source: Str) -> Text {
+  var text = ""
+  for i, token in tokens {
+    if token.text.contains("\n") {
+      fail Refusal { row: token.row, reason: "a string that spans lines can't be one puzzle line" }
+    }
+
+    if i > 0 {
+      before = tokens[i - 1]
+      if before.row == token.row {
+        text.add(source[before.end..token.start].replace("\t", " ").replace("\x0c", " "))
+      } else if before.text is not "(" | "[" | "\{" and token.text is not ")" | "]" | "}" {
+        text.push(' ')
+      }
+    }
+
+    text.add(token.text)
+  }
+
+  text
+}
+
+// A string's prefix in lower case, such as "rf", and what's between its quotes.
+pub fn split_string(literal: Str) -> (Text, Str) {
+  opening = literal.find_in(ascii_set("'\"")) else panic("a string token has a quote")
+  quoted = literal[opening..]
+  quotes = if quoted.starts_with("'''") or quoted.starts_with("\"\"\"") { 3 } else { 1 }
+  (literal[..opening].lower_ascii(), quoted[quotes..quoted.size - quotes])
+}
+
+fn is_plain_string(token: Token) -> Bool {
+  token.kind == :string and not split_string(token.text).0.contains("f")
+}
+
+fn prose_of(docstring: Str) -> Text {
+  unicode.trim(split_string(docstring).1).lines().map(line => line.trim()).join("\n")
+}
+
+// Lines with the same key are the same code, even if they're spaced differently.
+pub fn Line.key(self) -> Text { "{@depth} {@tokens.map(token => token.text).join(" ")}" }
+
+pub fn Line.indented(self) -> Text { "    ".repeat(@depth) + @text }
