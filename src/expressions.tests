@@ -1,0 +1,56 @@
+import ./lines { Listing }
+import ./syntax { Unsupported }
+import ./tokens { Tokens }
+
+fn parse(source: Str) -> Expr {
+  listing = Listing.of(Tokens.of("_ = {source}"))
+  var input = Reader(listing.lines[0].tokens[2..])
+  parsed = expression_list(edit input)
+  if not input.is_done() { fail input.unexpected() }
+  parsed
+}
+
+const a: Expr = :name("a")
+const b: Expr = :name("b")
+const c: Expr = :name("c")
+
+test parse {
+  "a + b * c"           => :binary("+", a, :binary("*", b, c))
+  "a - b - -1"          => :binary("-", :binary("-", a, b), :number)
+  "not a < b is not c"  => :computed([a, b, c])
+  "a or b not in c"     => :either([a, :computed([b, c])])
+  "a if b else c"       => :conditional(b, [a, c])
+  "a, (b), (c,),"       => :sequence([a, b, :sequence([c])])
+  "\{a: b, 'x' 'y': c}" => :collection([a, b, :computed([]), c])
+  "a[b][::c]"           => :slice(:index(a, b), [c])
+  "lambda a, b: c"      => :lambda(["a", "b"], c)
+  "ﬁ"                   => :name("fi")
+}
+
+test "calls and comprehensions" {
+  given = Arguments { positional: [b, :starred(c)], named: [("end", c)] }
+  expect parse("a.show(b, *c, end=c)") == :call(:attribute(a, "show"), given)
+
+  loops: List<Loop> = [Loop { target: :sequence([a, b]), source: c, filters: [b] }]
+  expect parse("[a for a, b in c if b]") == :comprehension(Comprehension { results: [a], loops })
+  expect parse("(a for a, b in c if b)") == :generator(Comprehension { results: [a], loops })
+}
+
+fn reason_for(source: Str) -> Text {
+  _ = parse(source) catch Unsupported(e) { return e.reason }
+  "accepted"
+}
+
+test reason_for {
+  "a +"      => "the line ends too soon"
+  "a b"      => "`b` isn't understood here"
+  "a[]"      => "`]` isn't understood here"
+  "(a]"      => "`]` isn't understood here"
+  "(a := 1)" => "`:=` hides an assignment in an expression, so give it a line of its own"
+  "[*a]"     => "unpacking with `*` or `**` hides which value goes where"
+}
+
+test "nesting has Python's limit" {
+  expect parse("(".repeat(199) + "a" + ")".repeat(199)) == a
+  expect parse("(".repeat(5000) + "a" + ")".repeat(5000)) fails TooDeep {}
+}
