@@ -1,7 +1,8 @@
 // Parses Python's expressions, from the loosest binding to the tightest.
-import ./lines
+import ./fstrings
 import ./reader { Reader }
 import ./syntax { Arguments, Comprehension, Expr, Loop, unsupported }
+import ./tokens { Tokens }
 
 // One expression, or a tuple without parentheses.
 pub fn expression_list(edit input: Reader) -> Expr {
@@ -177,11 +178,20 @@ fn closed_by(bracket: Str, take inside: Expr, edit input: Reader) -> Expr {
 }
 
 fn strings(edit input: Reader) -> Expr {
+  var fields = List<Expr>()
   while input.sees(:string) {
-    if lines.split_string(input.next()).0.contains("f") { fail unsupported("it's an f-string") }
+    for source in fstrings.fields_of(input.next()) { fields.push(field(source)) }
   }
 
-  :computed([])
+  :computed(fields)
+}
+
+fn field(source: Str) -> Expr {
+  tokens = Tokens.of("({source})") catch e { fail unsupported("in an f-string, {e.reason}") }
+  var input = Reader(tokens.list)
+  value = atom(edit input)
+  input.demand("\n")
+  value
 }
 
 fn parenthesized(edit input: Reader) -> Expr {

@@ -1,6 +1,5 @@
 import ./lines { Listing }
 import ./syntax { Unsupported }
-import ./tokens { Tokens }
 
 fn parse(source: Str) -> Expr {
   listing = Listing.of(Tokens.of("_ = {source}"))
@@ -25,6 +24,12 @@ test parse {
   "a[b][::c]"           => :slice(:index(a, b), [c])
   "lambda a, b: c"      => :lambda(["a", "b"], c)
   "ﬁ"                   => :name("fi")
+}
+
+test "an f-string reads its fields, even in another f-string" {
+  expect parse(`f"{a:{b}}" "{b}" f"{f'{c}'}"`) == :computed([a, b, :computed([c])])
+  expect reason_for(`f"{a $}"`) == "in an f-string, the character `$` can't be read here"
+  expect reason_for(`f"{a b}"`) == "`b` isn't understood here"
 }
 
 test "calls and comprehensions" {
