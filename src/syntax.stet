@@ -27,3 +27,42 @@ pub data Loop { target: Expr, source: Expr, filters: List<Expr> }
 pub data Unsupported { reason: Text }
 
 pub fn unsupported(take reason: Text) -> Unsupported { Unsupported { reason } }
+
+// One line. A header such as `if a:` is a statement by itself, without its block.
+pub type Statement =
+  | assign(targets: List<Expr>, value: Expr, annotations: List<Expr>)
+  | update(operator: Text, target: Expr, value: Expr)  // `+=` and its like, without the `=`
+  | delete(Expr)
+  | evaluate(Expr)
+  | leave(Exit, values: List<Expr>)
+  | use_module(module: Text, name: Text)
+  | use_members(module: Text, List<Member>)
+  | test(Role, condition: Expr)  // if, elif or while
+  | otherwise
+  | for_each(target: Expr, source: Expr)
+  | define(Function)
+
+// What a line may cut short: `break` and `continue`, `return`, or `raise` and `assert`.
+pub type Exit = iteration | function | program
+
+pub data Member { original: Text, name: Text }
+
+pub data Function {
+  name: Text,
+  parameters: List<Text>,
+  defaults: List<(Text, Expr)>,
+  annotations: List<Expr>,
+}
+
+// A line's part in the structure. Every role but `simple` opens a block.
+pub type Role = simple | first_branch | next_branch | last_branch | repeat | definition
+
+pub fn Statement.role(self) -> Role {
+  match self {
+    :test(role, _) => role
+    :otherwise => :last_branch
+    :for_each(_, _) => :repeat
+    :define(_) => :definition
+    else => :simple
+  }
+}
