@@ -1,0 +1,87 @@
+// Works out the blocks that lines form, in the teacher's order or in a student's.
+import ./syntax { Role }
+
+pub data Shape { depth: Size, role: Role }
+
+// `elif` and `else` continue a statement. Every other line begins one.
+pub fn Shape.continues(self) -> Bool { @role is :next_branch | :last_branch }
+
+// Whether `above` is far enough left to be the line that this one hangs from.
+pub fn Shape.can_hang_from(self, above: Shape) -> Bool {
+  above.depth < @depth or (@continues() and above.depth == @depth)
+}
+
+// The line that this one hangs from: the header of its block or, for `elif` and `else`, the branch
+// before. Two orders in which every line has the same anchor have the same blocks.
+pub fn anchor(shapes: [Shape], line: Size) -> Size? {
+  shape = shapes[line]
+  if shape.depth == 0 and not shape.continues() { return none }
+  shapes[..line].find_last_where(above => shape.can_hang_from(above))
+}
+
+// The first line after this one and the block that it opens.
+pub fn block_end(shapes: [Shape], line: Size) -> Size {
+  var end = line + 1
+  while end < shapes.size and shapes[end].depth > shapes[line].depth { end += 1 }
+  end
+}
+
+// The first line after the statement that begins here, with all of its branches.
+pub fn statement_end(shapes: [Shape], line: Size) -> Size {
+  var end = block_end(shapes, line)
+  while shapes.get(end) is some(next) and next.continues() and next.depth == shapes[line].depth {
+    end = block_end(shapes, end)
+  }
+
+  end
+}
+
+// The headers whose blocks hold this line, innermost first.
+pub fn headers_around(shapes: [Shape], line: Size) -> List<Size> {
+  var headers = List<Size>(), depth = shapes[line].depth
+  for above in reverse 0..line {
+    if depth == 0 { break }
+    if shapes[above].depth < depth {
+      headers.push(above)
+      depth = shapes[above].depth
+    }
+  }
+
+  headers
+}
+
+pub table FlawKind | complaint: Str {
+  stray_indent     | "is indented further than the line above it allows"
+  empty_block      | "needs an indented line of code right below it"
+  stray_branch     | "has no matching `if` right above it"
+}
+
+pub data Flaw { line: Size, kind: FlawKind }
+
+// The first reason why Python would reject this layout.
+pub fn first_flaw(shapes: [Shape]) -> Flaw? {
+  var deepest = 0
+  for line, shape in shapes {
+    if shape.depth > deepest { return Flaw { line, kind: :stray_indent } }
+    if shape.continues() and not has_branch_before(shapes, line) {
+      return Flaw { line, kind: :stray_branch }
+    }
+
+    deepest = if shape.role == :simple { shape.depth } else { shape.depth + 1 }
+    has_block = block_end(shapes, line) > line + 1
+    if shape.role != :simple and not has_block { return Flaw { line, kind: :empty_block } }
+  }
+
+  none
+}
+
+fn has_branch_before(shapes: [Shape], line: Size) -> Bool {
+  before = shapes[anchor(shapes, line) else return false]
+  before.depth == shapes[line].depth and can_follow(before.role, shapes[line].role)
+}
+
+table can_follow(before: Role, after: Role) -> Bool {
+  :first_branch or :next_branch | _            => true
+  :repeat                       | :last_branch => true
+  _                             | _            => false
+}
