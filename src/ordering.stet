@@ -1,0 +1,141 @@
+// Decides whether an order of a solution's lines works. Every mark and every shuffle ends here.
+import ./effects { Effects, Place, are_independent, conflict }
+import ./outline { Shape }
+
+// A line of the solution. `effects` covers the whole statement that it begins, with its blocks, so
+// it's empty for `elif` and `else`. Statements with the same anchor are in the same block.
+pub data Step { shape: Shape, anchor: Size?, effects: Effects }
+
+// Lines are numbered as in the solution, and positions as in the rearranged program.
+pub type Order { pub readonly lines: List<Size>, pub readonly positions: List<Size> }
+  // Every line is used exactly once.
+  claim @lines.size == @positions.size
+  claim every line, position in @positions { position < @lines.size and @lines[position] == line }
+
+pub fn Order.of(take lines: List<Size>) -> Order? {
+  claim if result is some(order) { order.lines == old lines }
+
+  var positions = List<Size>()
+  for line in 0..lines.size { positions.push(try lines.find(line)) }
+  Order { lines, positions }
+}
+
+pub type Mistake =
+  | wrong_anchor(line: Size)
+  | flipped(earlier: Size, later: Size)  // two statements, as they come in the solution
+
+pub fn first_mistake(steps: [Step], order: Order) -> Mistake? {
+  require order.lines.size == steps.size
+
+  claim (result is none) == (keeps_blocks(steps, order) and keeps_dependencies(steps, order))
+
+  if first_wrong_anchor(steps, order) is some(line) { return :wrong_anchor(line) }
+  (earlier, later) = try first_flipped(steps, order)
+  :flipped(earlier, later)
+}
+
+pub spec fn keeps_blocks(steps: [Step], order: Order) -> Bool {
+  every line in 0..steps.size { anchor_in(steps, order, line) == steps[line].anchor }
+}
+
+pub spec fn keeps_dependencies(steps: [Step], order: Order) -> Bool {
+  every later in 0..steps.size {
+    every earlier in 0..later {
+      if steps[earlier].anchor == steps[later].anchor
+          and order.positions[earlier] > order.positions[later] {
+        are_independent(steps[earlier].effects, steps[later].effects)
+      }
+    }
+  }
+}
+
+// The line that `line` hangs from once the lines are rearranged.
+fn anchor_in(steps: [Step], order: Order, line: Size) -> Size? {
+  shape = steps[line].shape
+  order.lines[..order.positions[line]].last_where(above => shape.can_hang_from(steps[above].shape))
+}
+
+fn first_wrong_anchor(steps: [Step], order: Order) -> Size? {
+  require order.lines.size == steps.size
+
+  claim (result is none) == keeps_blocks(steps, order)
+
+  for line, step in steps {
+    if anchor_in(steps, order, line) != step.anchor { return line }
+  }
+
+  none
+}
+
+fn first_flipped(steps: [Step], order: Order) -> (Size, Size)? {
+  require order.lines.size == steps.size
+
+  claim (result is none) == keeps_dependencies(steps, order)
+
+  for later in 0..steps.size {
+    for earlier in 0..later {
+      is_flipped = order.positions[earlier] > order.positions[later]
+      if is_flipped and must_stay_in_order(steps[earlier], steps[later]) { return (earlier, later) }
+    }
+  }
+
+  none
+}
+
+pub fn must_stay_in_order(a: Step, b: Step) -> Bool {
+  a.anchor == b.anchor and conflict(a.effects, b.effects)
+}
+
+// The rest says what an accepted order can never do, and what a student may always do.
+
+// Whether `writer` is the last statement of its block to change `place` before `reader` runs.
+spec fn sees(steps: [Step], positions: [Int], reader: Int, writer: Int, place: Place) -> Bool {
+  changes_beside(steps, writer, reader, place)
+    and positions[writer] < positions[reader]
+    and every other in 0..steps.size {
+      if changes_beside(steps, other, reader, place) {
+        not (positions[writer] < positions[other] < positions[reader])
+      }
+    }
+}
+
+spec fn changes_beside(steps: [Step], line: Int, neighbor: Int, place: Place) -> Bool {
+  steps[line].anchor == steps[neighbor].anchor and steps[line].effects.changes.has(place)
+}
+
+// A statement gets each value from the same statement as in the solution, so it never reads one too
+// early or too late.
+pub proof fn sees_the_same_values(
+  steps: [Step],
+  order: Order,
+  reader: Size,
+  writer: Size,
+  place: Place,
+) {
+  require order.lines.size == steps.size, reader < steps.size, writer < steps.size
+  require steps[reader].effects.reads.has(place)
+
+  claim if first_mistake(steps, order) returns none {
+    sees(steps, order.positions, reader, writer, place)
+      == sees(steps, range_list(0, steps.size), reader, writer, place)
+  }
+}
+
+pub proof fn prints_in_the_same_order(steps: [Step], order: Order, first: Size, second: Size) {
+  require order.lines.size == steps.size, first < second < steps.size
+  require steps[first].anchor == steps[second].anchor
+  require steps[first].effects.changes.has(:console), steps[second].effects.changes.has(:console)
+
+  claim if first_mistake(steps, order) returns none { order.positions[first] < order.positions[second] }
+}
+
+// Swapping two neighbors that are independent never counts as breaking a dependency.
+pub proof fn independent_neighbors_may_swap(steps: [Step], order: Order, first: Size) {
+  require order.lines.size == steps.size, first + 1 < steps.size
+  require are_independent(steps[first].effects, steps[first + 1].effects)
+  require every line, position in order.positions {
+    position == if line == first { first + 1 } else if line == first + 1 { first } else { line }
+  }
+
+  claim first_mistake(steps, order) is not some(:flipped(_, _))
+}
