@@ -4,6 +4,8 @@ import ./reader { Reader }
 import ./syntax { Arguments, Comprehension, Expr, Loop, unsupported }
 import ./tokens { Tokens }
 
+const max_nesting = 200  // This is Python's own limit on nested brackets.
+
 // One expression, or a tuple without parentheses.
 pub fn expression_list(edit input: Reader) -> Expr {
   first = expression(edit input)
@@ -31,7 +33,7 @@ pub fn loop_target(edit input: Reader) -> Expr {
 }
 
 pub fn expression(edit input: Reader) -> Expr {
-  max_depth 200  // Python's own limit on nested brackets.
+  max_depth max_nesting
 
   if input.eat("lambda") {
     var parameters = List<Text>()
@@ -93,6 +95,8 @@ pub table precedence(operator: Str) -> Int {
 
 // `**` groups to the left here, which is harmless, as its result is always a number.
 fn arithmetic(edit input: Reader, loosest: Int) -> Expr {
+  max_depth 2 * max_nesting  // An operator inside a bracket takes a level of its own.
+
   var left = signed(edit input)
   while precedence(input.peek()) >= loosest {
     operator = input.next()
@@ -111,6 +115,8 @@ fn signed(edit input: Reader) -> Expr {
 }
 
 fn postfix(edit input: Reader) -> Expr {
+  max_depth max_nesting
+
   var value = atom(edit input)
   loop {
     if input.eat(".") {
@@ -189,7 +195,7 @@ fn strings(edit input: Reader) -> Expr {
 fn field(source: Str) -> Expr {
   tokens = Tokens.of("({source})") catch e { fail unsupported("in an f-string, {e.reason}") }
   var input = Reader(tokens.list)
-  value = atom(edit input)
+  value = expression(edit input)
   input.demand("\n")
   value
 }

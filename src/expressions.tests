@@ -58,4 +58,5 @@ test reason_for {
 test "nesting has Python's limit" {
   expect parse("(".repeat(199) + "a" + ")".repeat(199)) == a
   expect parse("(".repeat(5000) + "a" + ")".repeat(5000)) fails TooDeep {}
+  expect parse("[a for a in ".repeat(300) + "a" + "]".repeat(300)) fails TooDeep {}
 }

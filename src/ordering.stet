@@ -126,7 +126,9 @@ pub proof fn prints_in_the_same_order(steps: [Step], order: Order, first: Size, 
   require steps[first].anchor == steps[second].anchor
   require steps[first].effects.changes.has(:console), steps[second].effects.changes.has(:console)
 
-  claim if first_mistake(steps, order) returns none { order.positions[first] < order.positions[second] }
+  claim if first_mistake(steps, order) returns none {
+    order.positions[first] < order.positions[second]
+  }
 }
 
 // Swapping two neighbors that are independent never counts as breaking a dependency.
