@@ -1,0 +1,60 @@
+// A solution's lines, parsed, with a layout that Python would accept.
+import ./lines { Line, Listing }
+import ./outline { Shape }
+import ./refusal { Refusal }
+import ./statements
+import ./syntax { Statement }
+import ./tokens { Tokens }
+
+// The three lists have an item for each line.
+pub type Program {
+  pub readonly task: Text,
+  pub readonly lines: List<Line>,
+  pub readonly statements: List<Statement>,
+  pub readonly shapes: List<Shape>,
+}
+
+pub fn Program.of(source: Str) -> Program {
+  Listing { task, lines } = Listing.of(Tokens.of(source))
+  if lines.is_empty() {
+    fail Refusal { row: 1, reason: "there's no code in the file" }
+  }
+
+  parsed = lines.map(line => statements.parse(line))
+  shapes = List.filled_by(lines.size, i => Shape { depth: lines[i].depth, role: parsed[i].role() })
+  program = Program { task, lines, statements: parsed, shapes }
+  if outline.first_flaw(program.shapes) is some(flaw) {
+    fail program.refusal(flaw.line, "this line {flaw.kind.complaint}")
+  }
+
+  for line in 0..program.lines.size {
+    if program.why_out_of_place(line) is some(reason) { fail program.refusal(line, reason) }
+  }
+
+  program
+}
+
+pub fn Program.refusal(self, line: Size, reason: Str) -> Refusal {
+  Refusal { row: @lines[line].row, reason }
+}
+
+fn Program.why_out_of_place(self, line: Size) -> Str? {
+  is_nested = @shapes[line].depth > 0
+  match @statements[line] {
+    :define(_) if is_nested => "a function inside a block could mean different things at each call"
+    :use_module(_, _) | :use_members(_, _) if is_nested => "an import has to be outside all blocks"
+    :leave(:function, _) if @function_around(line) is none => "`return` is outside a function"
+    :leave(:iteration, _) if @loops_around(line).is_empty() => "this line is outside any loop"
+    else => none
+  }
+}
+
+pub fn Program.function_around(self, line: Size) -> Text? {
+  outermost = try outline.headers_around(@shapes, line).last()
+  if @statements[outermost] is :define(function) { function.name } else { none }
+}
+
+// The headers of the loops that repeat this line, innermost first.
+pub fn Program.loops_around(self, line: Size) -> List<Size> {
+  outline.headers_around(@shapes, line).filter(header => @shapes[header].role == :repeat)
+}
