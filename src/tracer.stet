@@ -1,0 +1,170 @@
+// Works out what each line reads and changes, without running it. It ignores the order of the
+// lines, and goes over them until it learns nothing new, so its answer holds for every order.
+part tracer_expressions
+
+import ./effects { Effects, Place, Scope, Variable }
+import ./names { Names, assigned_by, scope_of }
+import ./objects { Objects, Value, any_of }
+import ./program { Program }
+import ./syntax { Comprehension, Exit, Expr, Statement, Unsupported, unsupported }
+
+// `effects` has an item for each line, which leaves out any block that the line opens.
+// `object_names` has a name by which the solution changes each object.
+pub data Trace { effects: List<Effects>, object_names: Map<Size, Text> }
+
+// What has been learned so far. It only ever grows.
+type Facts {
+  objects: Objects = Objects(),
+  values: Map<Variable, Value> = Map(),
+  object_names: Map<Size, Text> = Map(),
+}
+
+type Tracer {
+  names: Names,
+  facts: Facts = Facts {},
+  next_id: Size = 0,
+  scope: Scope = :file,
+  temporaries: List<Variable> = [],  // the variables of the comprehensions that we're inside
+  effects: Effects = Effects {},     // of the current line
+}
+
+pub fn trace(program: Program, names: Names) -> Trace {
+  var tracer = Tracer { names }
+  loop {
+    known = tracer.facts
+    tracer.next_id = 0
+    effects = List.filled_by(program.lines.size, line => tracer.trace_line(program, line))
+    if tracer.facts == known { return Trace { effects, object_names: known.object_names } }
+  }
+}
+
+// Every pass has to ask for the same ids in the same order, whatever it knows so far.
+fn Tracer.new_id(edit self) -> Size {
+  @next_id += 1
+  @next_id
+}
+
+fn Tracer.trace_line(edit self, program: Program, line: Size) -> Effects {
+  @scope = scope_of(program, line)
+  statement = program.statements[line]
+  @run(statement) catch e {
+    fail match e {
+      Unsupported(problem) => program.refusal(line, problem.reason)
+      TooDeep(_) => program.refusal(line, "the expression is nested too deeply")
+    }
+  }
+
+  // Nothing can tell whether `total = 0` ran before a `return`, but it matters before a `break`.
+  exits: List<Exit> = if sets_constants(statement) { [:iteration] } else { Exit.all }
+  for exit in exits { @effects.reads.add(:reached(exit)) }
+  replace(edit @effects, Effects {})
+}
+
+fn sets_constants(statement: Statement) -> Bool {
+  :assign(targets, value, _) = statement else return false
+  targets.all(is_only_names) and is_literal(value)
+}
+
+fn is_only_names(target: Expr) -> Bool {
+  target is :name(_) or (target is :sequence(targets) and targets.all(is_only_names))
+}
+
+fn is_literal(value: Expr) -> Bool {
+  match value {
+    :number => true
+    :computed(operands) => operands.is_empty()
+    :sequence(items) | :collection(items) => items.all(is_literal)
+    else => false
+  }
+}
+
+fn Tracer.run(edit self, statement: Statement) {
+  match statement {
+    :assign([target], value, _) => @assign_pairwise(target, value)
+    :assign(targets, value, _) => {
+      assigned = @evaluate(value)
+      for target in targets { @assign(target, assigned) }
+    }
+    :update(operator, target, value) => @update(operator, target, value)
+    :delete(:index(container, key)) => @change_items(container, [key], Value())
+    :delete(:slice(container, bounds)) => @change_items(container, bounds, Value())
+    :delete(_) => fail unsupported("`del` can only remove an item, as in `del items[0]`")
+    :evaluate(value) | :test(_, value) => { _ = @evaluate(value) }
+    :for_each(target, source) => {
+      looped = @evaluate(source)
+      @assign(target, @facts.objects.items_of(looped))
+    }
+    :leave(exit, values) => {
+      _ = @evaluate_all(values)
+      @effects.changes.add(:reached(exit))
+    }
+    :otherwise => {}
+    :use_module(_, _) | :use_members(_, _) | :define(_) => fail unsupported("it isn't traced yet")
+  }
+}
+
+// This keeps the two lists in `a, b = [], []` apart.
+fn Tracer.assign_pairwise(edit self, target: Expr, value: Expr) {
+  if target is :sequence(targets) and value is :sequence(values) and targets.size == values.size {
+    for i, inner in targets { @assign_pairwise(inner, values[i]) }
+  } else {
+    assigned = @evaluate(value)
+    @assign(target, assigned)
+  }
+}
+
+fn Tracer.assign(edit self, target: Expr, value: Value) {
+  match target {
+    :name(name) => @set(name, value)
+    :sequence(targets) => {
+      for inner in targets { @assign(inner, @facts.objects.items_of(value)) }
+    }
+    :index(container, key) => @change_items(container, [key], value)
+    :slice(container, bounds) => @change_items(container, bounds, @facts.objects.items_of(value))
+    :attribute(_, name) => fail unsupported("the attribute `{name}` can't be followed")
+    else => fail unsupported("only a name or an item can be assigned to")
+  }
+}
+
+fn Tracer.set(edit self, name: Str, value: Value) {
+  variable = @find(name) else panic("a name that's assigned to is in scope")
+  @facts.values.get_or_insert(variable, Value()).add_all(value)
+  if variable.scope is not :expression(_) { @effects.changes.add(:variable(variable)) }
+}
+
+// A dict holds its keys as well as its values.
+fn Tracer.change_items(edit self, container: Expr, keys: [Expr], stored: Value) {
+  changed = @evaluate(container)
+  held = @evaluate_all(keys).union(stored)
+  @change(changed, root_name(container))
+  @facts.objects.hold(changed, held)
+}
+
+// `a += b` changes a list in place, but makes a new number or tuple, so it may do either.
+fn Tracer.update(edit self, operator: Str, target: Expr, value: Expr) {
+  current = @evaluate(target)
+  operand = @evaluate(value)
+  if works_on_containers(operator, has_number: value is :number) {
+    @change(current, root_name(target))
+    @facts.objects.hold(current, @merged_items(operand))
+  }
+
+  result = @operate(operator, current, operand, has_number: value is :number)
+  @assign(target, result)
+}
+
+fn Tracer.change(edit self, changed: Value, name: Str?) {
+  for object in changed {
+    @effects.changes.add(:object(object))
+    if name is some(known) { _ = @facts.object_names.get_or_insert(object, known) }
+  }
+}
+
+// The variable that an expression such as `grid[row]` looks inside.
+fn root_name(value: Expr) -> Text? {
+  match value {
+    :name(name) => name
+    :index(container, _) => root_name(container)
+    else => none
+  }
+}

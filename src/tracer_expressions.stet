@@ -1,0 +1,115 @@
+part of tracer
+
+// Records what an expression reads and changes, and returns the objects that it could give.
+fn Tracer.evaluate(edit self, value: Expr) -> Value {
+  max_depth 500  // A chain such as `a + b + c` nests without brackets.
+
+  match value {
+    :name(name) => @look_up(name)
+    :number => Value()
+    :computed(operands) => {
+      _ = @evaluate_all(operands)
+      Value()
+    }
+    :either(operands) => @evaluate_all(operands)
+    :conditional(test, choices) => {
+      _ = @evaluate(test)
+      @evaluate_all(choices)
+    }
+    :binary(operator, left, right) => {
+      operands = (@evaluate(left), @evaluate(right))
+      @operate(operator, operands.0, operands.1, has_number: left is :number or right is :number)
+    }
+    :sequence(items) | :collection(items) => {
+      held = @evaluate_all(items)
+      @new_container(held)
+    }
+    :comprehension(comprehension) => @comprehend(comprehension)
+    :index(container, key) => {
+      indexed = @evaluate(container)
+      _ = @evaluate(key)
+      @facts.objects.items_of(indexed)
+    }
+    :slice(container, bounds) => {
+      sliced = @evaluate(container)
+      _ = @evaluate_all(bounds)
+      @new_copy(sliced)
+    }
+    :attribute(_, name) => fail unsupported("the attribute `{name}` can't be followed")
+    :call(_, _) => fail unsupported("it isn't traced yet")
+    :generator(_) => fail unsupported("this generator runs later than its line, so use a list")
+    :lambda(_, _) => fail unsupported("a lambda can only be followed as a sort's `key`")
+    :starred(_) => fail unsupported("`*` can only be followed in a call to print")
+  }
+}
+
+fn Tracer.evaluate_all(edit self, values: [Expr]) -> Value {
+  any_of(values.map(value => @evaluate(value)))
+}
+
+fn Tracer.find(self, name: Str) -> Variable? {
+  @temporaries.last_where(variable => variable.name == name) else @names.find(@scope, name)
+}
+
+fn Tracer.look_up(edit self, name: Str) -> Value {
+  variable = @find(name) else fail unsupported("`{name}` is never given a value")
+  @use(variable)
+}
+
+// Using a variable counts as reading everything in it, however deep.
+fn Tracer.use(edit self, variable: Variable) -> Value {
+  if variable.scope is not :expression(_) { @effects.reads.add(:variable(variable)) }
+  value: Value = @facts.values.get(variable) else Value()
+  for object in @facts.objects.reachable(value) {
+    @effects.reads.add(:object(object))
+    if @facts.objects.is_iterator(object) { @change(Set.of([object]), variable.name) }
+  }
+
+  value
+}
+
+fn Tracer.new_container(edit self, items: Value) -> Value {
+  container = Set.of([@new_id()])
+  @facts.objects.hold(container, items)
+  container
+}
+
+// A copy of a string is only a string.
+fn Tracer.new_copy(edit self, originals: Value) -> Value {
+  container = @new_container(@facts.objects.items_of(originals))
+  if originals.is_empty() { Value() } else { container }
+}
+
+// What a container gains when another is merged into it. A dict also takes pairs apart.
+fn Tracer.merged_items(self, source: Value) -> Value {
+  items = @facts.objects.items_of(source)
+  @facts.objects.items_of(items).union(items)
+}
+
+// Whether the operator could work on lists, sets or dicts, given that a side may be a number.
+table works_on_containers(operator: Str, has_number: Bool) -> Bool {
+  "*"                             | _     => true
+  "+" or "-" or "|" or "&" or "^" | false => true
+  _                               | _     => false
+}
+
+fn Tracer.operate(edit self, operator: Str, left: Value, right: Value, has_number: Bool) -> Value {
+  joined = @new_copy(any_of([left, right]))
+  adds_scalar = operator == "+" and (left.is_empty() or right.is_empty())
+  if works_on_containers(operator, has_number) and not adds_scalar { joined } else { Value() }
+}
+
+fn Tracer.comprehend(edit self, comprehension: Comprehension) -> Value {
+  scope = Scope.expression(@new_id())
+  outer_count = @temporaries.size
+  for step in comprehension.loops {
+    source = @evaluate(step.source)
+    for name in assigned_by(step.target) { @temporaries.push(Variable { scope, name }) }
+    @assign(step.target, @facts.objects.items_of(source))
+    _ = @evaluate_all(step.filters)
+  }
+
+  results = @evaluate_all(comprehension.results)
+  @temporaries.truncate(outer_count)
+  @new_container(results)
+}
