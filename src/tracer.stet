@@ -1,12 +1,15 @@
 // Works out what each line reads and changes, without running it. It ignores the order of the
 // lines, and goes over them until it learns nothing new, so its answer holds for every order.
-part tracer_expressions
+part tracer_expressions, tracer_calls
 
 import ./effects { Effects, Place, Scope, Variable }
+import ./library { Behavior }
 import ./names { Names, assigned_by, scope_of }
 import ./objects { Objects, Value, any_of }
 import ./program { Program }
-import ./syntax { Comprehension, Exit, Expr, Statement, Unsupported, unsupported }
+import ./syntax { Arguments, Comprehension, Exit, Expr, Statement, Unsupported, unsupported }
+
+const max_chain = 500  // A chain such as `a + b + c` nests without any brackets.
 
 // `effects` has an item for each line, which leaves out any block that the line opens.
 // `object_names` has a name by which the solution changes each object.
@@ -17,6 +20,7 @@ type Facts {
   objects: Objects = Objects(),
   values: Map<Variable, Value> = Map(),
   object_names: Map<Size, Text> = Map(),
+  is_seeded: Bool = false,
 }
 
 type Tracer {
@@ -80,8 +84,12 @@ fn is_literal(value: Expr) -> Bool {
 
 fn Tracer.run(edit self, statement: Statement) {
   match statement {
-    :assign([target], value, _) => @assign_pairwise(target, value)
-    :assign(targets, value, _) => {
+    :assign([target], value, annotations) => {
+      for annotation in annotations { @read_type(annotation) }
+      @assign_pairwise(target, value)
+    }
+    :assign(targets, value, annotations) => {
+      for annotation in annotations { @read_type(annotation) }
       assigned = @evaluate(value)
       for target in targets { @assign(target, assigned) }
     }
@@ -99,7 +107,9 @@ fn Tracer.run(edit self, statement: Statement) {
       @effects.changes.add(:reached(exit))
     }
     :otherwise => {}
-    :use_module(_, _) | :use_members(_, _) | :define(_) => fail unsupported("it isn't traced yet")
+    :use_module(module, name) => @import_name(module, name)
+    :use_members(module, members) => for member in members { @import_name(module, member.name) }
+    :define(_) => fail unsupported("it isn't traced yet")
   }
 }
 

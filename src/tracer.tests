@@ -58,19 +58,86 @@ test "only a constant may cross a line that could end the program" {
   expect are_tied("while 1:\n  break\n  b = 0")
 }
 
+test "the library's functions pass objects along" {
+  sharing = each(
+    "b = list([a])[0]",
+    "b = sorted([a], key=len).copy().pop()",
+    "b = max([a])",
+    "b = min(a, [2])",
+    "b = max([], default=a)",
+    "b = sum([], a)",
+    "b = sum([[a]], start=[])[0]",
+    "b = dict(k=a).get('k')",
+    "b = dict([(0, a)])[0]",
+    "b = \{}.get(0, a)",
+    "b = \{}.setdefault(0, a)",
+    "c = []\nc.append(a)\nb = c[0]",
+    "c = []\nc.extend(x for x in [a])\nb = c[0]",
+    "c = \{}\nc.update(k=a)\nb = c['k']",
+    "b = next(reversed([a]))",
+    "_, b = next(enumerate([a]))",
+    "_, b = list(\{0: a}.items())[0]",
+    "import random\nb = random.choice(seq=[a])",
+  )
+
+  expect are_tied("a = [1]\n{sharing}\nb.append(2)\nd = a[0]")
+}
+
+test "methods and functions that change their argument" {
+  change = each("a.sort()", "b = a.pop()", "a.extend('x')", "shuffle(a)", "b = max([0], key=a.pop)")
+  expect are_tied("from random import shuffle\na = [1]\n{change}\nc = len(a)")
+  expect not are_tied("a = [1]\nb = sorted(a, key=lambda x: -x)\nc = a.count(1)")
+  expect not are_tied("a, b = [], []\nn = [1]\na.append(n)\nb.append(n)")
+}
+
+test "a view sees changes, and using an iterator uses it up" {
+  expect are_tied("d = \{}\nkeys = d.keys()\nd[1] = 2\nn = len(keys)")
+  expect are_tied("pairs = zip('ab', 'cd')\na = list(pairs)\nb = list(pairs)")
+  expect are_tied("c = iter('12')\nd = map(int, c)\na = next(c)\nb = sum(d)")
+  expect not are_tied("a, b = map(int, input().split())\nc = a + b\nd = a * b")
+}
+
+test "printing, input and seeded draws keep their order" {
+  expect are_tied("print(1)\nprint(*[2])")
+  expect are_tied("a = input()\nb = input()")
+  expect are_tied("import sys\na = 1\nsys.exit()\nb = 1 / a")
+  expect are_tied("import math as m\na = m.pi")
+  draws = "a = random.random()\nb = random.randint(1, 6)"
+  expect are_tied("import random\nrandom.seed(1)\n{draws}")
+  expect not are_tied("import random\n{draws}")
+}
+
+test "a variable may take the name of a built-in function or type" {
+  expect are_tied("sum = 0\na = sum")
+  expect are_tied("a: list[int] = []\nlist = 1")
+  expect not are_tied("a: list[int] | None = []\nb = isinstance(1, (list, int))")
+}
+
 fn refusal_of(source: Str) -> Text {
   _ = traced(source) catch e { return "{e.row}: {e.reason}" }
   "accepted"
 }
 
 test refusal_of {
-  "a = 1\nb = c"         => "2: `c` is never given a value"
-  "a = 1\na.size = 2"    => "2: the attribute `size` can't be followed"
-  "a = []\nb = a.append" => "2: the attribute `append` can't be followed"
-  "a = 1\ndel a"         => "2: `del` can only remove an item, as in `del items[0]`"
-  "1 = 2"                => "1: only a name or an item can be assigned to"
-  "a = (x for x in [])"  => "1: this generator runs later than its line, so use a list"
-  "a = lambda: 1"        => "1: a lambda can only be followed as a sort's `key`"
+  "a = 1\nb = c"             => "2: `c` is never given a value"
+  "a = 1\na.size = 2"        => "2: the attribute `size` can't be followed"
+  "a = []\nb = a.append"     => "2: the attribute `append` can't be followed"
+  "a = 1\ndel a"             => "2: `del` can only remove an item, as in `del items[0]`"
+  "1 = 2"                    => "1: only a name or an item can be assigned to"
+  "a = (x for x in [])"      => "1: this generator runs later than its line, so use a list"
+  "a = lambda: 1"            => "1: a lambda can only be followed as a sort's `key`"
+  "a = open('b')"            => "1: it isn't known what `open` reads and changes"
+  "a = []\na.shake()"        => "2: it isn't known what the method `shake` reads and changes"
+  "import os"                => "1: it isn't known what the module `os` reads and changes"
+  "max = 0\na = max(1, 2)"   => "2: it isn't known which function `max` is"
+  "import sys\na = sys.argv" => "2: it isn't known what `sys.argv` holds"
+  "a = map(str.upper, 'b')"  => "accepted"
+  "say = print"              => "1: `print` is used as a value, which hides where it's called"
+  "list.sort([])"            => "1: `list` is used as a value, which hides where it's called"
+  "import math\nm = math"    => "2: `math` is used as a value, which hides where it's called"
+  "a = map(print, [1])"      => "1: map calls `print` later than its line, so use a list"
+  "a = zip(x for x in [])"   => "1: this generator runs later than its line, so use a list"
+  "a = max(*[1, 2])"         => "1: `*` can only be followed in a call to print"
 }
 
 expect refusal_of("a = 1" + " + 1".repeat(600)) == "1: the expression is nested too deeply"

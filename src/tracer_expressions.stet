@@ -2,7 +2,14 @@ part of tracer
 
 // Records what an expression reads and changes, and returns the objects that it could give.
 fn Tracer.evaluate(edit self, value: Expr) -> Value {
-  max_depth 500  // A chain such as `a + b + c` nests without brackets.
+  max_depth max_chain
+
+  if @library_name(value) is some(name) {
+    if library.is_constant(name) or library.is_exception(name) { return Value() }
+    if library.function(name) is not none { fail only_called(name) }
+    if name.contains(".") { fail unsupported("it isn't known what `{name}` holds") }
+    fail unsupported("`{name}` is never given a value")
+  }
 
   match value {
     :name(name) => @look_up(name)
@@ -36,7 +43,7 @@ fn Tracer.evaluate(edit self, value: Expr) -> Value {
       @new_copy(sliced)
     }
     :attribute(_, name) => fail unsupported("the attribute `{name}` can't be followed")
-    :call(_, _) => fail unsupported("it isn't traced yet")
+    :call(function, arguments) => @call(function, arguments)
     :generator(_) => fail unsupported("this generator runs later than its line, so use a list")
     :lambda(_, _) => fail unsupported("a lambda can only be followed as a sort's `key`")
     :starred(_) => fail unsupported("`*` can only be followed in a call to print")
@@ -52,8 +59,13 @@ fn Tracer.find(self, name: Str) -> Variable? {
 }
 
 fn Tracer.look_up(edit self, name: Str) -> Value {
-  variable = @find(name) else fail unsupported("`{name}` is never given a value")
+  variable = @find(name) else panic("any other name is looked up in the library")
+  if @names.meaning(variable) is not :data | :parameter { fail only_called(name) }
   @use(variable)
+}
+
+fn only_called(name: Str) -> Unsupported {
+  unsupported("`{name}` is used as a value, which hides where it's called")
 }
 
 // Using a variable counts as reading everything in it, however deep.

@@ -1,0 +1,186 @@
+part of tracer
+
+// A method has a receiver, which is `owner` in the source.
+type Callee { name: Text, behavior: Behavior, receiver: Value? = none, owner: Text? = none }
+
+// What a call's arguments could be.
+type Given { positional: List<Value> = [], named: List<(Text, Value)> = [] }
+
+fn Callee.positional(self, given: Given) -> List<Value> {
+  if @receiver is some(receiver) { [receiver] + given.positional } else { given.positional }
+}
+
+fn Tracer.call(edit self, function: Expr, arguments: Arguments) -> Value {
+  callee = @callee(function)
+  var given = Given {}, key: Expr? = none
+  for i, argument in arguments.positional {
+    given.positional.push(@argument(callee, argument, i, arguments.positional.size))
+  }
+
+  for (name, argument) in arguments.named {
+    if name == "key" and library.takes_key(callee.name) {
+      key = argument
+    } else {
+      given.named.push((name, @evaluate(argument)))
+    }
+  }
+
+  if key is some(sort_key) { @apply_key(sort_key, callee, given) }
+  first_name = if arguments.positional is [first, ..] { root_name(first) } else { none }
+  @apply(callee, given, first_name)
+}
+
+fn Tracer.callee(edit self, function: Expr) -> Callee {
+  if @library_name(function) is some(name) {
+    behavior =
+      library.function(name) else fail unsupported("it isn't known what `{name}` reads and changes")
+    return Callee { name, behavior }
+  }
+
+  :attribute(owner, name) = function
+    else fail unsupported("it isn't known which function `{root_name(function) else "this"}` is")
+
+  receiver = @evaluate(owner)
+  behavior = library.method(name)
+    else fail unsupported("it isn't known what the method `{name}` reads and changes")
+  Callee { name, behavior, receiver, owner: root_name(owner) }
+}
+
+// The full name, such as "len" or "math.pi", of something that the solution doesn't define. If it
+// was imported, this records that the line needs the import.
+fn Tracer.library_name(edit self, value: Expr) -> Text? {
+  (name, member): (Text, Text?) = match value {
+    :name(name) => (name, none)
+    :attribute(:name(name), member) => (name, member)
+    else => return none
+  }
+
+  variable = @find(name) else return if member is none { name } else { none }
+  full_name = match (@names.meaning(variable), member) {
+    (:module(module), some(inside)) => "{module}.{inside}"
+    (:member(module, original), none) => "{module}.{original}"
+    else => return none
+  }
+
+  _ = @use(variable)
+  full_name
+}
+
+// A few functions take something that isn't allowed as a value anywhere else.
+fn Tracer.argument(edit self, callee: Callee, argument: Expr, index: Size, count: Size) -> Value {
+  match argument {
+    :generator(inner) if count == 1 and library.drains_generator(callee.name) => @comprehend(inner)
+    :starred(inner) if callee.name == "print" => @evaluate(inner)
+    _ if callee.behavior == :test_type and index == 1 => {
+      @read_type(argument)
+      Value()
+    }
+    _ if callee.behavior == :convert_each and index == 0 => {
+      converter = @callee(argument)
+      is_fixed =
+        (converter.receiver else Value()).is_empty() and not library.is_random(converter.name)
+      if converter.behavior != :compute or not is_fixed {
+        fail unsupported("map calls `{converter.name}` later than its line, so use a list")
+      }
+
+      Value()
+    }
+    else => @evaluate(argument)
+  }
+}
+
+// Reads an annotation, or the type that isinstance tests for.
+fn Tracer.read_type(edit self, written: Expr) {
+  max_depth max_chain
+
+  match written {
+    :name(name) if @find(name) is none and library.is_type(name) => {}
+    :sequence(parts) => for inner in parts { @read_type(inner) }
+    :index(left, right) | :binary(_, left, right) => {
+      @read_type(left)
+      @read_type(right)
+    }
+    else => { _ = @evaluate(written) }
+  }
+}
+
+fn Tracer.apply_key(edit self, key: Expr, sorter: Callee, given: Given) {
+  candidates = @candidates(sorter.positional(given))
+  if key is :lambda([name], body) {
+    @temporaries.push(Variable { scope: :expression(@new_id()), name })
+    @set(name, candidates)
+    _ = @evaluate(body)
+    _ = @temporaries.pop()
+  } else {
+    callee = @callee(key)
+    _ = @apply(callee, Given { positional: [candidates] }, first_name: none)
+  }
+}
+
+// What min and max choose from.
+fn Tracer.candidates(self, arguments: [Value]) -> Value {
+  if arguments is [only] { @facts.objects.items_of(only) } else { any_of(arguments) }
+}
+
+fn Tracer.apply(edit self, callee: Callee, given: Given, first_name: Text?) -> Value {
+  // Without a seed, nobody can tell which of two draws came first.
+  if callee.behavior == :seed { @facts.is_seeded = true }
+  if library.is_random(callee.name) and @facts.is_seeded { @effects.changes.add(:chance) }
+
+  positional = callee.positional(given)
+  named = given.named.map(((_, value)) => value)
+  arguments = positional + named
+  (first, rest) = (any_of(arguments.first_items(1)), any_of(arguments[min(1, arguments.size)..]))
+  all = any_of(arguments)
+  if callee.behavior is :remove | :insert | :merge {
+    @change(first, if callee.receiver is none { first_name } else { callee.owner })
+  }
+
+  match callee.behavior {
+    :compute | :test_type | :seed => Value()
+    :talk | :stop => {
+      @effects.changes.add(if callee.behavior == :talk { :console } else { :reached(:program) })
+      Value()
+    }
+    :collect => @new_container(@facts.objects.items_of(all))
+    :collect_pairs => @new_container(@merged_items(any_of(positional)).union(any_of(named)))
+    :add_up => {
+      joined = @new_container(@merged_items(all))
+      if rest.is_empty() { Value() } else { joined.union(rest) }
+    }
+    :extreme => @candidates(positional).union(any_of(named))
+    :fetch | :remove => @facts.objects.items_of(first).union(rest)
+    :insert => {
+      @facts.objects.hold(first, rest)
+      @facts.objects.items_of(first)
+    }
+    :merge => {
+      @facts.objects.hold(first, @merged_items(rest).union(any_of(named)))
+      Value()
+    }
+    :view | :view_pairs | :iterate | :iterate_pairs | :convert_each =>
+      @new_view(callee.behavior, all)
+  }
+}
+
+fn Tracer.new_view(edit self, behavior: Behavior, sources: Value) -> Value {
+  items = @facts.objects.items_of(sources)
+  pair = @new_container(items)
+  view = @new_container(match behavior {
+    :view_pairs | :iterate_pairs => pair
+    :convert_each => Value()
+    else => items
+  })
+
+  @facts.objects.watch(view, sources)
+  if behavior is not :view | :view_pairs { @facts.objects.make_iterators(view) }
+  view
+}
+
+fn Tracer.import_name(edit self, module: Str, name: Str) {
+  if not library.is_module(module) {
+    fail unsupported("it isn't known what the module `{module}` reads and changes")
+  }
+
+  @set(name, Value())
+}
