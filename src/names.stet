@@ -55,7 +55,10 @@ fn bindings(statement: Statement, scope: Scope) -> List<(Variable, Meaning)> {
       inner = Scope.function(function.name)
       var found: List<(Variable, Meaning)> = []
       found.push((Variable { scope, name: function.name }, :function(function)))
-      for name in function.parameters { found.push((Variable { scope: inner, name }, :parameter)) }
+      for parameter in function.parameters {
+        found.push((Variable { scope: inner, name: parameter.name }, :parameter))
+      }
+
       found
     }
     :delete(_) | :evaluate(_) | :leave(_, _) | :test(_, _) | :otherwise => []

@@ -3,7 +3,7 @@ import ./expressions { expression, expression_list, loop_target, precedence }
 import ./lines { Line }
 import ./reader { Reader }
 import ./refusal { Refusal }
-import ./syntax { Expr, Function, Member, Statement, Unsupported, unsupported }
+import ./syntax { Expr, Function, Member, Parameter, Statement, Unsupported, unsupported }
 
 pub fn parse(line: Line) -> Statement {
   whole_line(line) catch e {
@@ -78,19 +78,25 @@ fn assignment_or_expression(edit input: Reader) -> Statement {
 }
 
 fn function(edit input: Reader) -> Function {
-  var found = Function { name: input.name(), parameters: [], defaults: [], annotations: [] }
+  name = input.name()
+  var parameters = List<Parameter>()
   input.demand("(")
   while input.peek() != ")" {
-    parameter = input.name()
-    found.parameters.push(parameter)
-    if input.eat(":") { found.annotations.push(expression(edit input)) }
-    if input.eat("=") { found.defaults.push((parameter, expression(edit input))) }
+    parameters.push(Parameter {
+      name: input.name(),
+      annotation: expression_after(":", edit input),
+      default: expression_after("=", edit input),
+    })
+
     if not input.eat(",") { break }
   }
 
   input.demand(")")
-  if input.eat("->") { found.annotations.push(expression(edit input)) }
-  found
+  Function { name, parameters, result_type: expression_after("->", edit input) }
+}
+
+fn expression_after(mark: Str, edit input: Reader) -> Expr? {
+  if input.eat(mark) { expression(edit input) } else { none }
 }
 
 fn import_line(edit input: Reader) -> Statement {

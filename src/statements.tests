@@ -23,9 +23,13 @@ test statement_in {
 }
 
 test "a function's header" {
-  defaults: List<(Text, Expr)> = [("y", b)]
+  parameters: List<Parameter> = [
+    Parameter { name: "x", annotation: a },
+    Parameter { name: "y", default: b },
+  ]
+
   expect statement_in("def f(x: a, y=b) -> b:")
-    == :define(Function { name: "f", parameters: ["x", "y"], defaults, annotations: [a, b] })
+    == :define(Function { name: "f", parameters, result_type: b })
 }
 
 fn reason_for(source: Str) -> Text {

@@ -47,12 +47,8 @@ pub type Exit = iteration | function | program
 
 pub data Member { original: Text, name: Text }
 
-pub data Function {
-  name: Text,
-  parameters: List<Text>,
-  defaults: List<(Text, Expr)>,
-  annotations: List<Expr>,
-}
+pub data Function { name: Text, parameters: List<Parameter>, result_type: Expr? }
+pub data Parameter { name: Text, annotation: Expr? = none, default: Expr? = none }
 
 // A line's part in the structure. Every role but `simple` opens a block.
 pub type Role = simple | first_branch | next_branch | last_branch | repeat | definition

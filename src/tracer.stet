@@ -1,13 +1,15 @@
 // Works out what each line reads and changes, without running it. It ignores the order of the
 // lines, and goes over them until it learns nothing new, so its answer holds for every order.
-part tracer_expressions, tracer_calls
+part tracer_expressions, tracer_calls, tracer_functions
 
 import ./effects { Effects, Place, Scope, Variable }
 import ./library { Behavior }
 import ./names { Names, assigned_by, scope_of }
 import ./objects { Objects, Value, any_of }
 import ./program { Program }
-import ./syntax { Arguments, Comprehension, Exit, Expr, Statement, Unsupported, unsupported }
+import ./syntax {
+  Arguments, Comprehension, Exit, Expr, Function, Parameter, Statement, Unsupported, unsupported,
+}
 
 const max_chain = 500  // A chain such as `a + b + c` nests without any brackets.
 
@@ -20,11 +22,15 @@ type Facts {
   objects: Objects = Objects(),
   values: Map<Variable, Value> = Map(),
   object_names: Map<Size, Text> = Map(),
+  summaries: Map<Text, Summary> = Map(),
   is_seeded: Bool = false,
 }
 
+type Callers = this_file | anyone
+
 type Tracer {
   names: Names,
+  callers: Callers,
   facts: Facts = Facts {},
   next_id: Size = 0,
   scope: Scope = :file,
@@ -32,8 +38,20 @@ type Tracer {
   effects: Effects = Effects {},     // of the current line
 }
 
+// A function's lines have to work whoever calls it. The other lines only meet the values that the
+// file makes, and knowing that ties fewer of them together.
 pub fn trace(program: Program, names: Names) -> Trace {
-  var tracer = Tracer { names }
+  var found = trace_for(program, names, :anyone)
+  closed = trace_for(program, names, :this_file)
+  for line, effects in closed.effects {
+    if scope_of(program, line) == :file { found.effects[line] = effects }
+  }
+
+  found
+}
+
+fn trace_for(program: Program, names: Names, callers: Callers) -> Trace {
+  var tracer = Tracer { names, callers }
   loop {
     known = tracer.facts
     tracer.next_id = 0
@@ -61,7 +79,9 @@ fn Tracer.trace_line(edit self, program: Program, line: Size) -> Effects {
   // Nothing can tell whether `total = 0` ran before a `return`, but it matters before a `break`.
   exits: List<Exit> = if sets_constants(statement) { [:iteration] } else { Exit.all }
   for exit in exits { @effects.reads.add(:reached(exit)) }
-  replace(edit @effects, Effects {})
+  effects = replace(edit @effects, Effects {})
+  if @scope is :function(name) { @summary(name).effects.add(effects) }
+  effects
 }
 
 fn sets_constants(statement: Statement) -> Bool {
@@ -103,13 +123,14 @@ fn Tracer.run(edit self, statement: Statement) {
       @assign(target, @facts.objects.items_of(looped))
     }
     :leave(exit, values) => {
-      _ = @evaluate_all(values)
+      result = @evaluate_all(values)
+      if exit == :function and @scope is :function(name) { @summary(name).result.add_all(result) }
       @effects.changes.add(:reached(exit))
     }
     :otherwise => {}
     :use_module(module, name) => @import_name(module, name)
     :use_members(module, members) => for member in members { @import_name(module, member.name) }
-    :define(_) => fail unsupported("it isn't traced yet")
+    :define(function) => @define(function)
   }
 }
 

@@ -113,31 +113,66 @@ test "a variable may take the name of a built-in function or type" {
   expect not are_tied("a: list[int] | None = []\nb = isinstance(1, (list, int))")
 }
 
+test "a call does whatever its function does" {
+  expect are_tied("def f():\n  print(1)\ndef g():\n  f()\ng()\nprint(2)")
+  expect are_tied("def f():\n  return g()\ndef g():\n  return rate\nrate = 1\na = f()")
+  expect are_tied("log = []\ndef f():\n  log.append(1)\nf()\nn = len(log)")
+  expect are_tied("def f(xs):\n  xs[0].pop()\na = [1]\nf(xs=[a])\nn = len(a)")
+  expect are_tied("def f(xs):\n  return xs\na = [1]\nf(a).pop()\nn = len(a)")
+  expect are_tied("def f(seen=[]):\n  seen.append(1)\n  return len(seen)\na = f()\nb = f()")
+  expect are_tied("def f(n):\n  assert n\nn = 1\nf(n)\nb = 1 / n")
+  expect are_tied("def f(n):\n  print(n)\na = sorted([1], key=f)\nprint(2)")
+}
+
+test "a function's own variables and objects are no concern of its callers" {
+  builder = "def f(n):\n  xs = []\n  xs.append(n)\n  return xs\n"
+  expect not are_tied("{builder}a = f(1)\nb = f(2)")
+  expect not are_tied("{builder}xs = 1\nb = f(2)")
+  expect not are_tied("def f(xs):\n  xs.pop()\na, b = [1], [2]\nf(a)\nf(b)")
+  expect not are_tied("def f(n, k):\n  n += k\n  return n\na = f(1, 2)\nb = f(a, 3)\nc = a")
+}
+
+test "a parameter may be a list, unless its annotation says otherwise" {
+  expect are_tied("def f(grid):\n  row = grid[0][0]\n  row.pop()\n  n = str(grid)")
+  expect are_tied("def f(a, k):\n  b = a\n  a += k\n  b -= k")
+  expect not are_tied("def f(a: int, k):\n  b = a\n  a += k\n  b -= k")
+}
+
+test "parameters are separate objects, unless the solution passes one twice" {
+  function = "def f(a, b):\n  a.append(1)\n  b.append(2)"
+  expect not are_tied(function)
+  expect are_tied("def g(xs):\n  f(xs, xs)\n{function}")
+}
+
 fn refusal_of(source: Str) -> Text {
   _ = traced(source) catch e { return "{e.row}: {e.reason}" }
   "accepted"
 }
 
 test refusal_of {
-  "a = 1\nb = c"             => "2: `c` is never given a value"
-  "a = 1\na.size = 2"        => "2: the attribute `size` can't be followed"
-  "a = []\nb = a.append"     => "2: the attribute `append` can't be followed"
-  "a = 1\ndel a"             => "2: `del` can only remove an item, as in `del items[0]`"
-  "1 = 2"                    => "1: only a name or an item can be assigned to"
-  "a = (x for x in [])"      => "1: this generator runs later than its line, so use a list"
-  "a = lambda: 1"            => "1: a lambda can only be followed as a sort's `key`"
-  "a = open('b')"            => "1: it isn't known what `open` reads and changes"
-  "a = []\na.shake()"        => "2: it isn't known what the method `shake` reads and changes"
-  "import os"                => "1: it isn't known what the module `os` reads and changes"
-  "max = 0\na = max(1, 2)"   => "2: it isn't known which function `max` is"
-  "import sys\na = sys.argv" => "2: it isn't known what `sys.argv` holds"
-  "a = map(str.upper, 'b')"  => "accepted"
-  "say = print"              => "1: `print` is used as a value, which hides where it's called"
-  "list.sort([])"            => "1: `list` is used as a value, which hides where it's called"
-  "import math\nm = math"    => "2: `math` is used as a value, which hides where it's called"
-  "a = map(print, [1])"      => "1: map calls `print` later than its line, so use a list"
-  "a = zip(x for x in [])"   => "1: this generator runs later than its line, so use a list"
-  "a = max(*[1, 2])"         => "1: `*` can only be followed in a call to print"
+  "a = 1\nb = c"                      => "2: `c` is never given a value"
+  "a = 1\na.size = 2"                 => "2: the attribute `size` can't be followed"
+  "a = []\nb = a.append"              => "2: the attribute `append` can't be followed"
+  "a = 1\ndel a"                      => "2: `del` can only remove an item, as in `del items[0]`"
+  "1 = 2"                             => "1: only a name or an item can be assigned to"
+  "a = (x for x in [])"               => "1: this generator runs later than its line, so use a list"
+  "a = lambda: 1"                     => "1: a lambda can only be followed as a sort's `key`"
+  "a = open('b')"                     => "1: it isn't known what `open` reads and changes"
+  "a = []\na.shake()"                 => "2: it isn't known what the method `shake` reads and changes"
+  "import os"                         => "1: it isn't known what the module `os` reads and changes"
+  "max = 0\na = max(1, 2)"            => "2: it isn't known which function `max` is"
+  "import sys\na = sys.argv"          => "2: it isn't known what `sys.argv` holds"
+  "a = map(str.upper, 'b')"           => "accepted"
+  "def f():\n  pass\nf(1)"            => "3: the arguments don't match the parameters of `f`"
+  "def f():\n  pass\ng = f"           => "3: `f` is used as a value, which hides where it's called"
+  "def f(g):\n  g()"                  => "2: it isn't known which function `g` is"
+  "def f(n):\n  pass\na = map(f, [])" => "3: map calls `f` later than its line, so use a list"
+  "say = print"                       => "1: `print` is used as a value, which hides where it's called"
+  "list.sort([])"                     => "1: `list` is used as a value, which hides where it's called"
+  "import math\nm = math"             => "2: `math` is used as a value, which hides where it's called"
+  "a = map(print, [1])"               => "1: map calls `print` later than its line, so use a list"
+  "a = zip(x for x in [])"            => "1: this generator runs later than its line, so use a list"
+  "a = max(*[1, 2])"                  => "1: `*` can only be followed in a call to print"
 }
 
 expect refusal_of("a = 1" + " + 1".repeat(600)) == "1: the expression is nested too deeply"

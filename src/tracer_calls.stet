@@ -11,6 +11,12 @@ fn Callee.positional(self, given: Given) -> List<Value> {
 }
 
 fn Tracer.call(edit self, function: Expr, arguments: Arguments) -> Value {
+  if @own_function(function) is some(own) {
+    positional = arguments.positional.map(argument => @evaluate(argument))
+    named = arguments.named.map(((name, argument)) => (name, @evaluate(argument)))
+    return @call_own(own, Given { positional, named })
+  }
+
   callee = @callee(function)
   var given = Given {}, key: Expr? = none
   for i, argument in arguments.positional {
@@ -76,17 +82,20 @@ fn Tracer.argument(edit self, callee: Callee, argument: Expr, index: Size, count
       Value()
     }
     _ if callee.behavior == :convert_each and index == 0 => {
+      if @own_function(argument) is some(own) { fail called_late(own.name) }
       converter = @callee(argument)
       is_fixed =
         (converter.receiver else Value()).is_empty() and not library.is_random(converter.name)
-      if converter.behavior != :compute or not is_fixed {
-        fail unsupported("map calls `{converter.name}` later than its line, so use a list")
-      }
+      if converter.behavior != :compute or not is_fixed { fail called_late(converter.name) }
 
       Value()
     }
     else => @evaluate(argument)
   }
+}
+
+fn called_late(name: Str) -> Unsupported {
+  unsupported("map calls `{name}` later than its line, so use a list")
 }
 
 // Reads an annotation, or the type that isinstance tests for.
@@ -111,6 +120,8 @@ fn Tracer.apply_key(edit self, key: Expr, sorter: Callee, given: Given) {
     @set(name, candidates)
     _ = @evaluate(body)
     _ = @temporaries.pop()
+  } else if @own_function(key) is some(own) {
+    _ = @call_own(own, Given { positional: [candidates] })
   } else {
     callee = @callee(key)
     _ = @apply(callee, Given { positional: [candidates] }, first_name: none)
