@@ -1,0 +1,99 @@
+// A teacher's solution, with all that the analysis found out about it.
+import ./effects { Effects, Place, Variable }
+import ./lines { Line }
+import ./names { Names, scope_of }
+import ./ordering { Step }
+import ./outline
+import ./program { Program }
+import ./tracer
+
+// Each list has an item for each line.
+pub type Solution {
+  pub readonly task: Text,
+  pub readonly lines: List<Line>,
+  pub readonly steps: List<Step>,
+  pub readonly usage: List<Usage>,
+  pub readonly object_names: Map<Size, Text>,
+}
+
+// What a line does by itself, without its block. `needs` lists the variables that it reads, and
+// that another line of the same function, or of the file's top level, has to set first.
+pub data Usage { effects: Effects, needs: List<Variable> }
+
+pub fn Usage.sets(self, variable: Variable) -> Bool { @effects.changes.has(:variable(variable)) }
+
+pub fn Solution.of(source: Str) -> Solution {
+  program = Program.of(source)
+  names = Names.of(program)
+  trace = tracer.trace(program, names)
+  usage = List.filled_by(program.lines.size, line => {
+    scope = scope_of(program, line)
+    needs = variables_in(trace.effects[line].reads)
+      .filter(variable => variable.scope == scope and names.meaning(variable) != :parameter)
+    Usage { effects: trace.effects[line], needs }
+  })
+
+  refuse_early_reads(program, usage)
+  steps = List.filled_by(program.lines.size, line => Step {
+    shape: program.shapes[line],
+    anchor: outline.anchor(program.shapes, line),
+    effects: statement_effects(program, trace.effects, line),
+  })
+
+  Solution {
+    task: program.task,
+    lines: program.lines,
+    steps,
+    usage,
+    object_names: trace.object_names,
+  }
+}
+
+fn variables_in(places: Set<Place>) -> List<Variable> {
+  places.filter_map(place => if place is :variable(variable) { variable } else { none })
+}
+
+// Otherwise the teacher's own mistake would get full credit.
+fn refuse_early_reads(program: Program, usage: [Usage]) {
+  for line, used in usage {
+    for variable in used.needs {
+      if usage[..line].any(above => above.sets(variable)) { continue }
+      if is_set_in_earlier_round(program, usage, line, variable) { continue }
+      fail program.refusal(line, "`{variable.name}` is used before it has a value")
+    }
+  }
+}
+
+// In a loop, a line further down may have run already.
+fn is_set_in_earlier_round(
+  program: Program,
+  usage: [Usage],
+  line: Size,
+  variable: Variable,
+) -> Bool {
+  outermost = program.loops_around(line).last() else return false
+  usage[line..outline.block_end(program.shapes, outermost)].any(
+    below => below.sets(variable) and not below.needs.has(variable)
+  )
+}
+
+// What running the whole statement that begins at `first` could do.
+fn statement_effects(program: Program, own: [Effects], first: Size) -> Effects {
+  if program.shapes[first].continues() { return Effects {} }
+  if program.shapes[first].role == :definition { return own[first] }  // Its body runs at a call.
+
+  var all = Effects {}
+  for line in first..outline.statement_end(program.shapes, first) {
+    var effects = copy own[line]
+
+    // A `break` skips nothing that's outside its loop.
+    if program.statements[line] is :leave(:iteration, _)
+        and program.loops_around(line)[0] >= first {
+      effects.changes.swap_remove(:reached(:iteration))
+    }
+
+    all.add(effects)
+  }
+
+  all
+}

@@ -1,0 +1,44 @@
+import ./ordering { must_stay_in_order }
+
+// Whether the statements that begin at these lines have to stay in order.
+fn are_tied(source: Str, first: Size, second: Size) -> Bool {
+  steps = Solution.of(source).steps
+  must_stay_in_order(steps[first], steps[second])
+}
+
+test "a statement does all that its branches do" {
+  source = "a = 1\nif a:\n  pass\nelse:\n  b = 2\nb = 3\nc = 4"
+  expect are_tied(source, 0, 1) and are_tied(source, 1, 5) and not are_tied(source, 1, 6)
+}
+
+test "defining a function doesn't run it" {
+  source = "def f():\n  print(a)\na = 1\nf()"
+  expect not are_tied(source, 0, 2) and are_tied(source, 0, 3) and are_tied(source, 2, 3)
+}
+
+test "a break only ties the lines of its own loop" {
+  source = "for a in 'xy':\n  if a:\n    break\n  b = 1\nc = 2"
+  expect are_tied(source, 1, 3) and not are_tied(source, 0, 4)
+
+  in_else = "while 1:\n  for a in '':\n    pass\n  else:\n    break\n  b = 1"
+  expect are_tied(in_else, 1, 5)
+}
+
+test "a return ties the lines that it guards" {
+  source = "def f(xs):\n  if not xs:\n    return 0\n  total = 0\n  first = xs[0]"
+  expect not are_tied(source, 1, 3) and are_tied(source, 1, 4)
+}
+
+fn refusal_of(source: Str) -> Text {
+  _ = Solution.of(source) catch e { return "{e.row}: {e.reason}" }
+  "accepted"
+}
+
+test refusal_of {
+  "print(a)\na = 1"                                        => "1: `a` is used before it has a value"
+  "for n in [1]:\n  a += n\n  a += 1"                      => "2: `a` is used before it has a value"
+  "a = 1\ndef f():\n  a += 1"                              => "3: `a` is used before it has a value"
+  "def f():\n  return a\nf()\na = 1"                       => "3: `a` is used before it has a value"
+  "f()\ndef f():\n  pass"                                  => "1: `f` is used before it has a value"
+  "for n in [0, 1]:\n  if n:\n    print(last)\n  last = n" => "accepted"
+}
