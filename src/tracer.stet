@@ -11,7 +11,7 @@ import ./syntax {
   Arguments, Comprehension, Exit, Expr, Function, Parameter, Statement, Unsupported, unsupported,
 }
 
-const max_chain = 500  // A chain such as `a + b + c` nests without any brackets.
+const max_chain = 300  // A chain such as `a + b + c` nests without any brackets.
 
 // `effects` has an item for each line, which leaves out any block that the line opens.
 // `object_names` has a name by which the solution changes each object.
@@ -53,7 +53,7 @@ pub fn trace(program: Program, names: Names) -> Trace {
 fn trace_for(program: Program, names: Names, callers: Callers) -> Trace {
   var tracer = Tracer { names, callers }
   loop {
-    known = tracer.facts
+    known = copy tracer.facts
     tracer.next_id = 0
     effects = List.filled_by(program.lines.size, line => tracer.trace_line(program, line))
     if tracer.facts == known { return Trace { effects, object_names: known.object_names } }
@@ -145,6 +145,8 @@ fn Tracer.assign_pairwise(edit self, target: Expr, value: Expr) {
 }
 
 fn Tracer.assign(edit self, target: Expr, value: Value) {
+  max_depth max_chain
+
   match target {
     :name(name) => @set(name, value)
     :sequence(targets) => {

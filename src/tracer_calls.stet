@@ -18,7 +18,7 @@ fn Tracer.call(edit self, function: Expr, arguments: Arguments) -> Value {
   }
 
   callee = @callee(function)
-  var given = Given {}, key: Expr? = none
+  var given = Given {}, key: read Expr? = none
   for i, argument in arguments.positional {
     given.positional.push(@argument(callee, argument, i, arguments.positional.size))
   }
