@@ -1,0 +1,48 @@
+// A solution's lines, scrambled. The same solution and seed always give the same puzzle, so nothing
+// has to be saved between printing a worksheet and marking it.
+import codec
+import random
+import sha256
+import ./matching { range_of, works }
+import ./ordering { Order }
+import ./refusal { Refusal }
+import ./solution { Solution }
+
+pub type Puzzle { pub readonly solution: Solution, pub readonly handout: Order }
+
+// If any order is wrong then at least half of them are, so this many shuffles won't all miss.
+const shuffles = 100
+
+pub fn Puzzle.of(take solution: Solution, seed: u32) -> Puzzle {
+  // No puzzle is handed out already solved.
+  claim if succeeds { not works(result.solution, result.handout) }
+
+  keys = solution.lines.map(line => line.key())
+  var rng = random.stream(sha256.sha256(keys.join("\n")).load_le64(0), seed)
+  for _ in 0..shuffles {
+    var lines = range_of(keys.size)
+    rng.shuffle(edit lines)
+    handout = Order.of(lines) else panic("a shuffle keeps each line")
+    if not works(solution, handout) { return Puzzle { solution, handout } }
+  }
+
+  reason = "every order of the lines works, so there's nothing to solve"
+  fail Refusal { row: solution.lines[0].row, reason }
+}
+
+// Six hex digits that change with the code and the shuffle. An answer quotes them, so that it isn't
+// marked against a solution that has been edited since, or with another seed.
+pub fn Puzzle.fingerprint(self) -> Text {
+  keys = @solution.lines.map(line => line.key())
+  codec.hex(sha256.sha256("{keys.join("\n")}\n{@handout.lines}")[..3])
+}
+
+// The letter that a line of the solution has on the worksheet.
+pub fn Puzzle.label_of(self, line: Size) -> Text { label(@handout.positions[line]) }
+
+// A to Z, and then AA, AB and so on, as for a spreadsheet's columns.
+pub fn label(position: Size) -> Text {
+  var letters = if position < 26 { "" } else { label(position / 26 - 1) }
+  letters.push('A' + u8(position % 26))
+  letters
+}
