@@ -14,7 +14,9 @@ data Options {
 }
 
 type Command =
-  | check(solutions: Files)  // count each puzzle's answers, and rate it
+  | check(solutions: Files)      // count each puzzle's answers, and rate it
+  | worksheet(solutions: Files)  // print the puzzles for students
+  | key(solutions: Files)        // print an answer to each, and what its lines read and change
 
 type Files = List<cli.File> where it.size > 0
 
@@ -27,6 +29,8 @@ fn run(options: Options) -> Outcome {
   var problems = List<Text>()
   text = match options.command {
     :check(files) => reports.overview(load(files, options.seed, edit problems))
+    :worksheet(files) => reports.worksheet(load(files, options.seed, edit problems))
+    :key(files) => reports.answer_key(load(files, options.seed, edit problems))
   }
 
   Outcome { text, problems }

@@ -28,6 +28,57 @@ test "check shows which puzzles have many answers" with scenarios {
   })
 }
 
+test "the worksheet has the task and the scrambled lines" with scenarios {
+  with_examples(() => {
+    expect run_command("worksheet average.py") == CommandResult {
+      stdout: """
+        Name: ______________________________
+
+        Put each program's lines back in order, and write their letters in that order.
+        Use every line once. The indentation is already right. More than one order may work.
+
+        Puzzle average-42bf64 (easy)
+        Print the average of the scores.
+
+          A |  total = 0
+          B |      total += score
+          C |  for score in scores:
+          D |  print(f"Average: \{total / len(scores):.1f}")
+          E |  scores = [72, 88, 95]
+
+        Order: ___ ___ ___ ___ ___
+
+        """,
+    }
+
+    expect run_command("worksheet week1/receipt.py").stdout.contains("Puzzle receipt-eaae1f ")
+    expect not run_command("worksheet average.py --seed 1").stdout.contains("42bf64")
+  })
+}
+
+test "the key has an answer, and what each line reads and changes" with scenarios {
+  with_examples(() => {
+    expect run_command("key average.py") == CommandResult {
+      stdout: """
+        Puzzle average-42bf64 (easy)
+        Order: E A C B D
+        Orders that work: 2
+
+           Line                                          Reads          Changes
+        E  scores = [72, 88, 95]                                        scores
+        A  total = 0                                                    total
+        C  for score in scores:                          scores         score
+        B      total += score                            total, score   total
+        D  print(f"Average: \{total / len(scores):.1f}")  total, scores  (the screen)
+
+        """,
+    }
+
+    expect run_command("key evens.py").stdout
+      .contains("odds, odds[...], n                  odds[...]\n")
+  })
+}
+
 test "a refused solution is explained, and the others are still used" with scenarios {
   with_examples(() => {
     write_file("files.py", "name = 'a.txt'\n\nprint(open(name).read())\n")

@@ -1,11 +1,21 @@
 // The pages that the teacher reads and prints.
+import printf
 import unicode
 import ./counting { Count, count_answers }
 import ./difficulty
-import ./puzzle { Puzzle }
+import ./effects { Place }
+import ./puzzle { Puzzle, label }
+import ./solution { Solution }
 
 // A puzzle, and the path of the file that it was made from.
 pub data Exercise { file: Text, puzzle: Puzzle }
+
+// What a student writes down to say which puzzle an answer is for, such as average-3fa91c.
+pub fn Exercise.code(self) -> Text {
+  (before, after) = @file.cut_last('/')
+  name = (after else before).trim_suffix(".py")
+  "{printf.replace_control_chars(name)}-{@puzzle.fingerprint()}"
+}
 
 const many_answers = 20
 
@@ -28,4 +38,74 @@ pub fn overview(exercises: [Exercise]) -> Text {
   }
 
   unicode.format_table(rows, [:left, :right, :right])
+}
+
+const instructions = """
+  Name: ______________________________
+
+  Put each program's lines back in order, and write their letters in that order.
+  Use every line once. The indentation is already right. More than one order may work.
+
+  """
+
+pub fn worksheet(exercises: [Exercise]) -> Text {
+  if exercises.is_empty() { return "" }
+  var page = Text(instructions)
+  for exercise in exercises {
+    puzzle = exercise.puzzle
+    page.add("\n{heading(exercise)}\n")
+    for line in puzzle.solution.task.lines() { page.add("{printf.replace_control_chars(line)}\n") }
+
+    var rows = List<List<Text>>()
+    for position, line in puzzle.handout.lines {
+      rows.push(["  {label(position)} |", puzzle.solution.lines[line].indented()])
+    }
+
+    page.add("\n{unicode.format_table(rows, [:right])}\nOrder:{" ___".repeat(rows.size)}\n")
+  }
+
+  page
+}
+
+fn heading(exercise: Exercise) -> Text {
+  "Puzzle {exercise.code()} ({difficulty.rate(exercise.puzzle.solution).name})"
+}
+
+// The teacher's own order, and what the analysis found, which shows why two lines can't swap.
+pub fn answer_key(exercises: [Exercise]) -> Text {
+  exercises
+    .map(exercise => {
+      solution = exercise.puzzle.solution
+      var rows: List<List<Text>> = [["", "Line", "Reads", "Changes"]], labels = List<Text>()
+      for line, usage in solution.usage {
+        labels.push(exercise.puzzle.label_of(line))
+        reads = usage.effects.reads.filter(place => place is not :reached(_))
+        rows.push([
+          labels[line],
+          solution.lines[line].indented(),
+          describe(solution, reads),
+          describe(solution, usage.effects.changes),
+        ])
+      }
+
+      answers = count_answers(solution).text()
+      "{heading(exercise)}\nOrder: {labels.join(" ")}\nOrders that work: {answers}\n\n"
+        + unicode.format_table(rows, [])
+    })
+    .join("\n")
+}
+
+fn describe(solution: Solution, places: Set<Place>) -> Text {
+  Set.of(places.filter_map(place => place_name(solution, place))).keys().join(", ")
+}
+
+// An object that nothing changes has no name, and ties no lines together.
+fn place_name(solution: Solution, place: Place) -> Text? {
+  match place {
+    :variable(variable) => variable.name
+    :object(object) => "{try solution.object_names.get(object)}[...]"
+    :console => "(the screen)"
+    :chance => "(random numbers)"
+    :reached(_) => "(what runs next)"
+  }
 }
