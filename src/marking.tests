@@ -1,0 +1,108 @@
+import random
+import ./solution { Solution }
+
+// Marks an order of a solution's lines, counted from 0. The hint names them in the same way.
+fn hint_for(source: Str, lines: [Size]) -> Text {
+  puzzle = Puzzle.of(Solution.of(source), 0)
+  :wrong(hint) =
+    mark(puzzle, lines.map(line => puzzle.label_of(line)).join(" ")) else return "correct"
+
+  hint.words()
+    .map(word => {
+      letter = word.trim_chars(ascii_set(".,:"))
+      line = matching.range_of(lines.size).find_where(line => puzzle.label_of(line) == letter)
+      if line is some(number) { word.replace(letter, "{number}") } else { Text(word) }
+    })
+    .join(" ")
+}
+
+const sum = "scores = [1]\ntotal = 0\nfor n in scores:\n  total += n\nprint(total)\nprint('Bye')"
+
+fn sum_hint(lines: [Size]) -> Text { hint_for(sum, lines) }
+
+test sum_hint {
+  [0, 1, 2, 3, 4, 5] => "correct"
+  [1, 0, 2, 3, 4, 5] => "correct"
+  [0, 2, 3, 1, 4, 5] => "total is used before it has a value. Look at line 3."
+  [0, 1, 4, 2, 3, 5] => "Line 4 uses total before line 3 has changed it."
+  [0, 1, 2, 3, 5, 4] => "Lines 5 and 4 print or ask for input in the wrong order."
+  [0, 1, 3, 2, 4, 5] => "Line 3 is indented further than the line above it allows."
+  [0, 1, 2, 4, 3, 5] => "Line 2 needs an indented line of code right below it."
+}
+
+test "hints about values" {
+  expect hint_for("a = 1\nb = a\na = 2", [0, 2, 1])
+    == "Line 2 changes a while line 1 still needs its old value."
+  expect hint_for("a = 1\na = 2\nprint(a)", [1, 0, 2])
+    == "Line 0 overwrites a after line 1 has set it."
+  expect hint_for("a = []\nb = a\nb.append(1)\nprint(a)", [0, 1, 3, 2])
+    == "Line 3 uses what's in b before line 2 has changed it."
+  expect hint_for("def f():\n  print(rate)\nrate = 2\nf()", [0, 1, 3, 2])
+    == "rate is used before it has a value. Look at line 3."
+  expect hint_for("import random\nrandom.seed(1)\na = random.random()", [0, 2, 1])
+    == "Lines 2 and 1 use the random generator in the wrong order."
+}
+
+test "a value from the loop's last round isn't called missing" {
+  source = "for n in [0, 1]:\n  if n:\n    print(last)\n  last = n"
+  expect hint_for(source, [0, 3, 1, 2])
+    == "Line 3 changes last while line 2 still needs its old value."
+}
+
+test "hints about blocks and exits" {
+  branches = "if 1:\n  print(1)\nelif 2:\n  print(2)\nelif 3:\n  print(3)"
+  expect hint_for(branches, [0, 3, 2, 1, 4, 5]) == "Line 1 is in the wrong block."
+  expect hint_for(branches, [0, 1, 4, 5, 2, 3]) == "Line 2 follows the wrong branch."
+  expect hint_for(branches, [2, 3, 0, 1, 4, 5]) == "Line 2 has no matching `if` right above it."
+
+  guarded = "def f(n):\n  print(n)\n  if n == 0:\n    return\n  half = 1 / n"
+  expect hint_for(guarded, [0, 1, 4, 2, 3]) == "Line 4 runs too early: line 3 may have to skip it."
+  expect hint_for(guarded, [0, 2, 3, 1, 4]) == "Line 3 could skip line 1, which has to run first."
+}
+
+// This is handed out backwards, as that's its only wrong order.
+fn mark_of(answer: Str) -> Mark { mark(Puzzle.of(Solution.of("a = 1\nprint(a)"), 0), answer) }
+
+test mark_of {
+  "B A"    => :correct
+  " b,a "  => :correct
+  "BA"     => :correct
+  "B -> A" => :correct
+  ""       => :wrong("There's no answer.")
+  "B"      => :wrong("Line A is left out.")
+  "B A B"  => :wrong("Line B is used more than once.")
+  "B A C"  => :wrong("There's no line C.")
+  "2 1"    => :wrong("There's no line 2.")
+}
+
+test "labels of two letters" {
+  source = List.filled_by(30, i => "print({i})\n").join("")
+  expect hint_for(source, matching.range_of(30)) == "correct"
+}
+
+table Line | text: Str {
+  set      | "a = 1"
+  copy_it  | "b = a"
+  show     | "print(a)"
+  alias    | "ys = xs"
+  grow     | "xs.append(a)"
+  guard    | "assert a"
+  branches | "if a:\n  a = 2\nelse:\n  print(a)"
+  counting | "for x in xs:\n  if x:\n    break\n  a += x"
+}
+
+test "every order gets a mark, and the handout is wrong" (lines: List<Line>, seed: u32) {
+  source = "a = 0\nxs = []\nprint(xs)\n" + lines.first_items(6).map(line => line.text).join("\n")
+  puzzle = Puzzle.of(Solution.of(source), seed)
+  var letters = List.filled_by(puzzle.handout.lines.size, label), rng = random.new(seed)
+  expect mark(puzzle, letters.join(" ")) is :wrong(_)
+
+  // Orders that are nearly right reach the most kinds of hint.
+  letters = List.filled_by(letters.size, line => puzzle.label_of(line))
+  expect mark(puzzle, letters.join(" ")) == :correct
+  for _ in 0..8 {
+    moved = letters.remove(rng.below(letters.size))
+    letters.insert(rng.below(letters.size + 1), moved)
+    if mark(puzzle, letters.join(" ")) is :wrong(hint) { expect hint.ends_with(".") }
+  }
+}
