@@ -2,6 +2,7 @@
 import cli
 import io
 import system
+import ./answers
 import ./puzzle { Puzzle }
 import ./refusal { Refusal }
 import ./reports { Exercise }
@@ -14,9 +15,10 @@ data Options {
 }
 
 type Command =
-  | check(solutions: Files)      // count each puzzle's answers, and rate it
+  | check(solutions: Files)  // count each puzzle's answers, and rate it
   | worksheet(solutions: Files)  // print the puzzles for students
-  | key(solutions: Files)        // print an answer to each, and what its lines read and change
+  | key(solutions: Files)  // print an answer to each, and what its lines read and change
+  | mark(answers: cli.File, solutions: Files)  // mark a CSV file of student,puzzle,order
 
 type Files = List<cli.File> where it.size > 0
 
@@ -25,12 +27,15 @@ Options is cli.Cli { seed as "--seed N", command as "COMMAND" }
 // `problems` are the inputs that were left out of `text`, each with its place and the reason.
 type Outcome { text: Text, problems: List<Text> }
 
+type Unreadable { message: Text }
+
 fn run(options: Options) -> Outcome {
   var problems = List<Text>()
   text = match options.command {
     :check(files) => reports.overview(load(files, options.seed, edit problems))
     :worksheet(files) => reports.worksheet(load(files, options.seed, edit problems))
     :key(files) => reports.answer_key(load(files, options.seed, edit problems))
+    :mark(sheet, files) => mark(sheet, load(files, options.seed, edit problems), edit problems)
   }
 
   Outcome { text, problems }
@@ -39,7 +44,7 @@ fn run(options: Options) -> Outcome {
 fn load(files: [cli.File], seed: u32, edit problems: List<Text>) -> List<Exercise> {
   var exercises = List<Exercise>()
   for file in files {
-    bytes = io.read(file.path())
+    bytes = io.read(file.path()) catch e { fail Unreadable { message: "{e}" } }
     puzzle = Puzzle.of(Solution.of(decode(bytes)), seed) catch refusal {
       problems.push("{file.text()}, line {refusal.row}: {refusal.reason}")
       continue
@@ -49,6 +54,22 @@ fn load(files: [cli.File], seed: u32, edit problems: List<Text>) -> List<Exercis
   }
 
   exercises
+}
+
+fn mark(sheet: cli.File, exercises: [Exercise], edit problems: List<Text>) -> Text {
+  text = io.read_text(sheet.path()) catch e { fail Unreadable { message: "{e}" } }
+  marks = answers.mark_all(text, exercises) catch e {
+    fail Unreadable { message: "{sheet.text()}: {e}" }
+  }
+
+  for answer in marks.unmatched {
+    problems.push(
+      "{sheet.text()}, line {answer.row}: no puzzle has the code `{answer.code}`. "
+        + "Is it mistyped, or has the solution or the seed changed?"
+    )
+  }
+
+  marks.table
 }
 
 fn decode(bytes: [u8]) -> Str {
@@ -65,7 +86,7 @@ fn complain(exit_code: u8, message: Str) -> u8 {
 
 fn main() -> u8 {
   options = cli.read<Options>("puzzles") catch e { return cli.report(e) }
-  outcome = run(options) catch e { return complain(2, "{e}") }
+  outcome = run(options) catch e { return complain(2, e.message) }
 
   var exit_code: u8 = 0
   for problem in outcome.problems { exit_code = complain(1, problem) }

@@ -4,6 +4,7 @@ import server/scenarios { CommandResult, run_command, write_file }
 const average: [u8] = embed "../examples/average.py"
 const evens: [u8] = embed "../examples/evens.py"
 const receipt: [u8] = embed "../examples/receipt.py"
+const class_answers: [u8] = embed "../examples/answers.csv"
 
 fn with_examples(scene: fn()) {
   scenarios.run(
@@ -76,6 +77,75 @@ test "the key has an answer, and what each line reads and changes" with scenario
 
     expect run_command("key evens.py").stdout
       .contains("odds, odds[...], n                  odds[...]\n")
+  })
+}
+
+test "a class's answers are marked" with scenarios {
+  with_examples(() => {
+    write_file("answers.csv", class_answers)
+    expect run_command("mark answers.csv average.py evens.py") == CommandResult {
+      stdout: """
+        student,puzzle,mark,hint
+        Ana,average-42bf64,correct,
+        Ben,average-42bf64,correct,
+        Cy,average-42bf64,wrong,total is used before it has a value. Look at line B.
+        Dee,average-42bf64,wrong,Line D uses total before line B has changed it.
+        Ana,evens-4e22e6,wrong,Line J is in the wrong block.
+        Ben,evens-4e22e6,wrong,Lines L and H print or ask for input in the wrong order.
+
+        """,
+    }
+  })
+}
+
+test "a spreadsheet's export is read, and the marks are safe to open in one" with scenarios {
+  with_examples(() => {
+    write_file(
+      "a.csv",
+      "\u{feff}Order,Note, Puzzle ,Student\r\n\"e,a,c,b,d\",late, AVERAGE-42BF64,=1+1\r\n,,,\r\n"
+        + ",,average-42bf64,\x1bEd\r\n",
+    )
+
+    expect run_command("mark a.csv average.py") == CommandResult {
+      stdout: """
+        student,puzzle,mark,hint
+        "'=1+1"," AVERAGE-42BF64","correct",\"\"
+        \u{fffd}Ed,average-42bf64,wrong,There's no answer.
+
+        """,
+    }
+  })
+}
+
+test "an answer isn't marked against another shuffle or an edited solution" with scenarios {
+  with_examples(() => {
+    write_file("a.csv", "student,puzzle,order\nAna,average-42bf64,E A C B D\n")
+    unmarked = CommandResult {
+      exit_code: 1,
+      stdout: "student,puzzle,mark,hint\nAna,average-42bf64,unmarked,\n",
+      stderr: "puzzles: a.csv, line 2: no puzzle has the code `average-42bf64`. "
+        + "Is it mistyped, or has the solution or the seed changed?\n",
+    }
+
+    expect run_command("mark a.csv average.py --seed 1") == unmarked
+    write_file("average.py", average.replace("72", "73"))
+    expect run_command("mark a.csv average.py") == unmarked
+  })
+}
+
+test "answers that can't be read aren't marked at all" with scenarios {
+  with_examples(() => {
+    write_file("a.csv", "student,puzzle,order\nAna,average-42bf64,E,A,C,B,D\n")
+    expect run_command("mark a.csv average.py") == CommandResult {
+      exit_code: 2,
+      stderr: "puzzles: a.csv: a row has a different number of cells than the header, on line 2\n",
+    }
+
+    write_file("a.csv", "student,puzzle\nAna,average-42bf64\n")
+    expect run_command("mark a.csv average.py") == CommandResult {
+      exit_code: 2,
+      stderr: "puzzles: a.csv: order: there's no column with this name, on line 2\n",
+    }
   })
 }
 
