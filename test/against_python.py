@@ -1,0 +1,194 @@
+#!/usr/bin/env python3
+"""Checks the marks against what Python really does.
+
+This makes up small programs, rearranges each in many ways, and has $PROGRAM mark the orders. Each
+accepted order is then run here: every line has to see the same values as in the original, and the
+output and the final variables have to be the same. An argument chooses another seed.
+"""
+import ast
+import contextlib
+import csv
+import functools
+import io
+import os
+import random
+import re
+import subprocess
+import sys
+
+PROGRAMS = 250
+SETUP = ["a = 1", "b = 2", "xs = [1, 2]", "ys = [3]", "rows = [[0], [5]]", "d = {0: [7]}", "it = iter([])"]
+
+# In a template, N is a variable that holds a number, and L one that holds a list of numbers.
+ARITHMETIC = ["N = 3", "N = N + 1", "c = N * N", "e = N - 4"]
+SIMPLE = ARITHMETIC + [
+    "N += N", "N, N = N, N", "N = len(L)", "N = sum(L)", "N = int(input())", "N = L[-1]",
+    "L = L", "L = L[:]", "L = L + L[:1]", "L = [N]", "L = L or L", "L = L if N % 2 else L",
+    "L = max(L, L)", "L = min(rows, key=lambda r: r[0] * N)", "L = rows[0]", "L = rows[-1]",
+    "L = d[0]", "L = d.get(N, L)", "L = d.setdefault(N, L)", "L = next(it, L)", "L = sum([], L)",
+    "L = [r for r in rows][0]", "L = list(d.values())[-1]", "L, L = L, [N]", "L = sorted(L)",
+    "L.append(N)", "L += [N]", "L.extend(n + N for n in [1])", "L[0] = N", "L[-1] += 1",
+    "L.sort()", "L.reverse()", "rows.append(L)", "rows[0] = L", "rows[0].append(N)",
+    "rows += [L]", "rows = rows[::-1]", "rows = [L, L]", "rows[:1] = [L]", "d[0] = L",
+    "d[0].append(N)", "d.update([(0, L)])", "d = dict(d)", "d |= {0: L}", "it = iter(rows)",
+    "it = reversed([L, L])", "N = len(list(it))", "print(N)", "print(L)", "print(rows, d)",
+    "print(f'{N:{len(L)}}')", "assert N",
+]
+HEADERS = ["if N % 2:", "if len(L) > 2:", "for N in range(2):", "for L in rows[:2]:"]
+
+
+def block(rng, depth, size, simple, in_loop=False):
+    """Returns statements, each a list of lines."""
+    statements = []
+    for _ in range(size):
+        if depth < 2 and rng.random() < 0.15:
+            header = rng.choice(HEADERS)
+            inner = in_loop or header.startswith("for")
+            lines = [header] + indented(block(rng, depth + 1, rng.randint(1, 3), simple, inner))
+            if rng.random() < 0.3:
+                lines += ["else:"] + indented(block(rng, depth + 1, 2, simple, in_loop))
+        elif in_loop and rng.random() < 0.15:
+            lines = ["if N % 2:", "    " + rng.choice(["break", "continue"])]
+        elif rng.random() < 0.1:
+            lines = rng.sample(ARITHMETIC, 2)
+        else:
+            lines = [rng.choice(simple)]
+        statements.append(lines)
+    return statements
+
+
+def indented(statements):
+    return ["    " + line for lines in statements for line in lines]
+
+
+def make_program(rng):
+    lines, simple = list(SETUP), SIMPLE
+    if rng.random() < 0.5:
+        # The function has its own numbers and lists, and shares `rows`, `d` and `it`.
+        local = [line for line in SIMPLE if not re.match(r"(rows|d|it) [+|]?=", line)]
+        body = [["b = 0"]] + block(rng, 1, 4, local + ["return L"] * 2) + [["return L"]]
+        lines += ["def f(a, xs, ys=[9]):"] + indented(body)
+        simple = SIMPLE + ["L = f(N, L)", "L = f(N, L, L)", "f(N, [N], ys=L)"] * 5
+    lines += [line for statement in block(rng, 0, 8, simple) for line in statement]
+    names = {"N": ["a", "b"], "L": ["xs", "ys"]}
+    return [re.sub(r"\b[NL]\b", lambda found: rng.choice(names[found[0]]), line) for line in lines]
+
+
+@functools.cache
+def names_read(line):
+    text = line.strip()
+    if text == "else:" or text.startswith("def "):
+        return []
+    statement = ast.parse(text + " pass" * text.endswith(":")).body[0]
+    names = [node for node in ast.walk(statement) if isinstance(node, ast.Name)]
+    is_update = isinstance(statement, ast.AugAssign)
+    return sorted({name.id for name in names if is_update or isinstance(name.ctx, ast.Load)})
+
+
+def behavior(lines):
+    """Runs a program, and returns what its lines saw, what it printed and what it ended with."""
+    def show(value):
+        return re.sub(r" at 0x\w+", "", repr(value))
+
+    def watch(frame, event, _):
+        if frame.f_code.co_filename != "puzzle" or frame.f_code.co_name not in ("<module>", "f"):
+            return None
+        if event == "line":
+            line, known = lines[frame.f_lineno - 1], frame.f_globals | frame.f_locals
+            seen.extend((line, name, show(known.get(name))) for name in names_read(line))
+        return watch
+
+    seen, output, typed = [], io.StringIO(), iter(range(10, 10_000))
+    variables = {"input": lambda: next(typed)}
+    try:
+        code = compile("\n".join(lines), "puzzle", "exec")
+        with contextlib.redirect_stdout(output):
+            sys.settrace(watch)
+            exec(code, variables)
+    except Exception:
+        return None
+    finally:
+        sys.settrace(None)
+    del variables["__builtins__"]
+    return sorted(seen), output.getvalue(), {name: show(value) for name, value in variables.items()}
+
+
+def indent_of(line):
+    return len(line) - len(line.lstrip())
+
+
+def rearrangements(rng, lines):
+    """Yields orders that move one statement anywhere, and then a few that move several."""
+    def moved(order, start, to):
+        end = start + 1
+        while end < len(order) and indent_of(lines[order[end]]) > indent_of(lines[order[start]]):
+            end += 1
+        rest = order[:start] + order[end:]
+        return rest[:to] + order[start:end] + rest[to:]
+
+    original = list(range(len(lines)))
+    for start in original:
+        for to in range(max(start - 6, 0), min(start + 7, len(lines))):
+            yield moved(original, start, to)
+    for _ in range(50):
+        order = original
+        for _ in range(3):
+            start = rng.randrange(len(lines))
+            order = moved(order, start, max(start + rng.randint(-2, 2), 0))
+        yield order
+
+
+def independent_swaps(lines):
+    """Yields the orders that swap two neighboring assignments of numbers that share no name."""
+    for at, (first, second) in enumerate(zip(lines, lines[1:])):
+        pair = [re.fullmatch(r" *([abce]) = ([ab\d +*-]+)", line) for line in (first, second)]
+        if all(pair) and indent_of(first) == indent_of(second):
+            if pair[0][1] not in second and pair[1][1] not in first:
+                yield [*range(at), at + 1, at, *range(at + 2, len(lines))]
+
+
+def run(*arguments):
+    done = subprocess.run([os.environ["PROGRAM"], *arguments], capture_output=True, text=True)
+    assert done.returncode == 0, done.stderr
+    return done.stdout
+
+
+def main():
+    rng = random.Random(int(sys.argv[1]) if sys.argv[1:] else 1)
+    programs = {}
+    while len(programs) < PROGRAMS:
+        lines = make_program(rng)
+        if behavior(lines):
+            name = f"p{len(programs)}.py"
+            programs[name] = lines
+            with open(name, "w") as file:
+                file.write("\n".join(lines))
+
+    keys = re.findall(r"Puzzle (\S+) .*\nOrder: (.*)", run("key", *programs))
+    cases = []
+    with open("answers.csv", "w", newline="") as file:
+        writer = csv.writer(file)
+        writer.writerow(["student", "puzzle", "order"])
+        for lines, (code, key) in zip(programs.values(), keys, strict=True):
+            labels, expected = key.split(), behavior(lines)
+            required = {tuple(order) for order in independent_swaps(lines)}
+            for order in sorted(required | {tuple(order) for order in rearrangements(rng, lines)}):
+                writer.writerow(["x", code, " ".join(labels[line] for line in order)])
+                cases.append((lines, expected, [lines[line] for line in order], order in required))
+
+    marks = csv.DictReader(io.StringIO(run("mark", "answers.csv", *programs)))
+    accepted = 0
+    for (lines, expected, rearranged, is_required), row in zip(cases, marks, strict=True):
+        both = "\n".join(lines + ["--- became ---"] + rearranged)
+        if row["mark"] == "correct":
+            accepted += 1
+            assert behavior(rearranged) == expected, f"accepted, but it differs:\n{both}"
+        else:
+            assert not is_required, f"an independent swap was refused:\n{both}"
+
+    swaps = sum(is_required for *_, is_required in cases)
+    print(f"{accepted} of {len(cases)} orders were accepted, with {swaps} independent swaps")
+    assert accepted > 20 * PROGRAMS and swaps > 1.2 * PROGRAMS
+
+
+main()
