@@ -17,7 +17,10 @@ import subprocess
 import sys
 
 PROGRAMS = 250
-SETUP = ["a = 1", "b = 2", "xs = [1, 2]", "ys = [3]", "rows = [[0], [5]]", "d = {0: [7]}", "it = iter([])"]
+SETUP = [
+    "a = 1", "b = 2", "xs = [1, 2]", "ys = [3]", "rows = [[0], [5]]", "d = {0: [7]}",
+    "it = iter([[4], [6]])",
+]
 
 # In a template, N is a variable that holds a number, and L one that holds a list of numbers.
 ARITHMETIC = ["N = 3", "N = N + 1", "c = N * N", "e = N - 4"]
@@ -62,13 +65,14 @@ def indented(statements):
 
 
 def make_program(rng):
-    lines, simple = list(SETUP), SIMPLE
+    # With few kinds of line in each program, rare pairs of them meet more often.
+    lines, simple = list(SETUP), rng.sample(SIMPLE, rng.choice([4, 8, 30]))
     if rng.random() < 0.5:
         # The function has its own numbers and lists, and shares `rows`, `d` and `it`.
-        local = [line for line in SIMPLE if not re.match(r"(rows|d|it) [+|]?=", line)]
-        body = [["b = 0"]] + block(rng, 1, 4, local + ["return L"] * 2) + [["return L"]]
+        local = [line for line in simple if not re.match(r"(rows|d|it) [+|]?=", line)]
+        body = [["b = 0"]] + block(rng, 1, 4, local * 4 + ["return L"]) + [["return L"]]
         lines += ["def f(a, xs, ys=[9]):"] + indented(body)
-        simple = SIMPLE + ["L = f(N, L)", "L = f(N, L, L)", "f(N, [N], ys=L)"] * 5
+        simple += ["L = f(N, L)", "L = f(N, L, L)", "f(N, [N], ys=L)"]
     lines += [line for statement in block(rng, 0, 8, simple) for line in statement]
     names = {"N": ["a", "b"], "L": ["xs", "ys"]}
     return [re.sub(r"\b[NL]\b", lambda found: rng.choice(names[found[0]]), line) for line in lines]
