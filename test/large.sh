@@ -1,0 +1,40 @@
+#!/bin/sh
+# Runs each command on far more than a teacher would give it.
+set -eu
+
+python3 - <<'PYTHON'
+with open("long.py", "w") as file:
+    file.write("v0 = [0]\n" + "".join(f"v{i} = v{i - 1} + [{i}]\nprint(v{i})\n" for i in range(1, 1000)))
+with open("copies.py", "w") as file:
+    file.write("a = 0\n" + "a += 1\nprint(a)\n" * 1000)
+with open("short.py", "w") as file:
+    file.write("".join(f"print({i})\n" for i in range(20)))
+with open("chain.py", "w") as file:
+    file.write("a = 1" + " + 1" * 50_000)
+PYTHON
+
+"$PROGRAM" check long.py copies.py > overview
+grep -q '^long.py  *1999  *over 10,000  *hard  *many answers$' overview
+grep -q '^copies.py  *2001  *1  *hard$' overview
+
+"$PROGRAM" worksheet long.py copies.py > worksheet
+test "$(grep -c ' |  ' worksheet)" = 4000
+
+# Prints a row with the key's own answer to a solution.
+answer_to() {
+  "$PROGRAM" key "$1" | awk 'NR == 1 { code = $2 } NR == 2 { print "Ana," code "," substr($0, 8) }'
+}
+
+{
+  echo student,puzzle,order
+  answer_to long.py
+  answer_to copies.py
+  answer_to short.py | awk '{ for (i = 0; i < 20000; i++) print }'
+} > answers.csv
+"$PROGRAM" mark answers.csv long.py copies.py short.py > marks
+test "$(grep -c ',correct,$' marks)" = 20002
+
+code=0
+"$PROGRAM" check chain.py > overview 2> complaint || code=$?
+test "$code" = 1
+grep -q 'chain.py, line 1: the expression is nested too deeply' complaint
