@@ -17,3 +17,24 @@
    why, and no puzzle is made from it.
 6. A solution is never run, and no token is used unless the source has it at that position.
 7. An answer is never marked against a puzzle other than the one that the student was given.
+
+## Other rules that a user would notice
+- Marks are all or nothing. An answer that repeats, omits or invents a letter is wrong, and its hint
+  says which.
+- A hint names one mistake: a layout that Python would reject, or else a variable with no value yet,
+  or else a line in the wrong block, or else a pair of lines.
+- An answer's letters may be in either case, with spaces, commas, semicolons or arrows between them.
+  With 26 lines or fewer, they need nothing between them.
+- Two assignments to one variable keep their order, even if nothing reads the first.
+- Calls to `input` keep their order with each other and with `print`.
+- Random draws keep their order only if the solution calls `random.seed`.
+- A line that only gives names constant values, such as `total = 0`, may cross a `return`, a `raise`
+  or an `assert`. No other line may, and nothing may cross a `break` or a `continue` in its loop.
+- A solution is refused if every order of it works, or if it plainly uses a name before that has a
+  value.
+- Each statement needs a line of its own, so `a; b` and `if a: b` are refused. One that spans rows
+  is joined into one puzzle line, unless a string spans them.
+- Solutions are UTF-8, and are handed out with four spaces for each level of indentation.
+- Brackets may nest 200 deep, and a chain of operators may be about 300 long.
+- A puzzle's code is its file's name and six hex digits of a hash. Editing comments, spacing or the
+  docstring keeps it. Any other edit has about one chance in 16 million of keeping it.
