@@ -167,6 +167,7 @@ test refusal_of {
   "def f():\n  pass\ng = f"           => "3: `f` is used as a value, which hides where it's called"
   "def f(g):\n  g()"                  => "2: it isn't known which function `g` is"
   "def f(n):\n  pass\na = map(f, [])" => "3: map calls `f` later than its line, so use a list"
+  "a = (lambda: 1)()"                 => "1: it isn't known which function is called"
   "say = print"                       => "1: `print` is used as a value, which hides where it's called"
   "list.sort([])"                     => "1: `list` is used as a value, which hides where it's called"
   "import math\nm = math"             => "2: `math` is used as a value, which hides where it's called"

@@ -43,8 +43,10 @@ fn Tracer.callee(edit self, function: Expr) -> Callee {
     return Callee { name, behavior }
   }
 
-  :attribute(owner, name) = function
-    else fail unsupported("it isn't known which function `{root_name(function) else "this"}` is")
+  :attribute(owner, name) = function else {
+    variable = root_name(function) else fail unsupported("it isn't known which function is called")
+    fail unsupported("it isn't known which function `{variable}` is")
+  }
 
   receiver = @evaluate(owner)
   behavior = library.method(name)
