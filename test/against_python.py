@@ -16,6 +16,8 @@ import re
 import subprocess
 import sys
 
+import updates
+
 PROGRAMS = 250
 SETUP = [
     "a = 1", "b = 2", "xs = [1, 2]", "ys = [3]", "rows = [[0], [5]]", "d = {0: [7]}",
@@ -65,6 +67,7 @@ def indented(statements):
 
 
 def make_program(rng):
+    """Returns a solution, no call from outside it, and where two lines have to be free to swap."""
     # With few kinds of line in each program, rare pairs of them meet more often.
     lines, simple = list(SETUP), rng.sample(SIMPLE, rng.choice([4, 8, 30]))
     if rng.random() < 0.5:
@@ -75,7 +78,8 @@ def make_program(rng):
         simple += ["L = f(N, L)", "L = f(N, L, L)", "f(N, [N], ys=L)"]
     lines += [line for statement in block(rng, 0, 8, simple) for line in statement]
     names = {"N": ["a", "b"], "L": ["xs", "ys"]}
-    return [re.sub(r"\b[NL]\b", lambda found: rng.choice(names[found[0]]), line) for line in lines]
+    lines = [re.sub(r"\b[NL]\b", lambda found: rng.choice(names[found[0]]), line) for line in lines]
+    return lines, "", list(independent_pairs(lines))
 
 
 @functools.cache
@@ -89,7 +93,7 @@ def names_read(line):
     return sorted({name.id for name in names if is_update or isinstance(name.ctx, ast.Load)})
 
 
-def behavior(lines):
+def behavior(lines, outside):
     """Runs a program, and returns what its lines saw, what it printed and what it ended with."""
     def show(value):
         return re.sub(r" at 0x\w+", "", repr(value))
@@ -109,6 +113,7 @@ def behavior(lines):
         with contextlib.redirect_stdout(output):
             sys.settrace(watch)
             exec(code, variables)
+            exec(outside, variables)
     except Exception:
         return None
     finally:
@@ -142,13 +147,13 @@ def rearrangements(rng, lines):
         yield order
 
 
-def independent_swaps(lines):
-    """Yields the orders that swap two neighboring assignments of numbers that share no name."""
+def independent_pairs(lines):
+    """Yields the first of each two neighboring assignments of numbers that share no name."""
     for at, (first, second) in enumerate(zip(lines, lines[1:])):
         pair = [re.fullmatch(r" *([abce]) = ([ab\d +*-]+)", line) for line in (first, second)]
         if all(pair) and indent_of(first) == indent_of(second):
             if pair[0][1] not in second and pair[1][1] not in first:
-                yield [*range(at), at + 1, at, *range(at + 2, len(lines))]
+                yield at
 
 
 def run(*arguments):
@@ -157,14 +162,14 @@ def run(*arguments):
     return done.stdout
 
 
-def main():
+def check(make, count, least_accepted, least_swaps):
     rng = random.Random(int(sys.argv[1]) if sys.argv[1:] else 1)
     programs = {}
-    while len(programs) < PROGRAMS:
-        lines = make_program(rng)
-        if behavior(lines):
+    while len(programs) < count:
+        lines, outside, pairs = make(rng)
+        if behavior(lines, outside):
             name = f"p{len(programs)}.py"
-            programs[name] = lines
+            programs[name] = lines, outside, pairs
             with open(name, "w") as file:
                 file.write("\n".join(lines))
 
@@ -173,26 +178,28 @@ def main():
     with open("answers.csv", "w", newline="") as file:
         writer = csv.writer(file)
         writer.writerow(["student", "puzzle", "order"])
-        for lines, (code, key) in zip(programs.values(), keys, strict=True):
-            labels, expected = key.split(), behavior(lines)
-            required = {tuple(order) for order in independent_swaps(lines)}
+        for (lines, outside, pairs), (code, key) in zip(programs.values(), keys, strict=True):
+            labels, expected = key.split(), behavior(lines, outside)
+            required = {(*range(at), at + 1, at, *range(at + 2, len(lines))) for at in pairs}
             for order in sorted(required | {tuple(order) for order in rearrangements(rng, lines)}):
                 writer.writerow(["x", code, " ".join(labels[line] for line in order)])
-                cases.append((lines, expected, [lines[line] for line in order], order in required))
+                rearranged = [lines[line] for line in order]
+                cases.append((lines, outside, expected, rearranged, order in required))
 
     marks = csv.DictReader(io.StringIO(run("mark", "answers.csv", *programs)))
     accepted = 0
-    for (lines, expected, rearranged, is_required), row in zip(cases, marks, strict=True):
+    for (lines, outside, expected, rearranged, is_required), row in zip(cases, marks, strict=True):
         both = "\n".join(lines + ["--- became ---"] + rearranged)
         if row["mark"] == "correct":
             accepted += 1
-            assert behavior(rearranged) == expected, f"accepted, but it differs:\n{both}"
+            assert behavior(rearranged, outside) == expected, f"accepted, but it differs:\n{both}"
         else:
             assert not is_required, f"an independent swap was refused:\n{both}"
 
     swaps = sum(is_required for *_, is_required in cases)
     print(f"{accepted} of {len(cases)} orders were accepted, with {swaps} independent swaps")
-    assert accepted > 20 * PROGRAMS and swaps > 1.2 * PROGRAMS
+    assert accepted > least_accepted and swaps > least_swaps
 
 
-main()
+check(make_program, PROGRAMS, least_accepted=20 * PROGRAMS, least_swaps=1.2 * PROGRAMS)
+check(updates.make_program, 1000, least_accepted=3000, least_swaps=400)
