@@ -233,7 +233,7 @@ test "two updates of numbers in a function may be swapped" with scenarios {
         """,
     }
 
-    expect run_command("key step.py").stdout.contains("x += dx                x, dx       x\n")
+    expect run_command("key step.py").stdout.contains("x += dx                x, dx  x\n")
   })
 }
 

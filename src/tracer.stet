@@ -1,6 +1,6 @@
 // Works out what each line reads and changes, without running it. It ignores the order of the
 // lines, and goes over them until it learns nothing new, so its answer holds for every order.
-part tracer_expressions, tracer_calls, tracer_functions
+part tracer_expressions, tracer_calls, tracer_functions, tracer_scalars
 
 import ./effects { Effects, Place, Scope, Variable }
 import ./library { Behavior }
@@ -26,11 +26,16 @@ type Facts {
   is_seeded: Bool = false,
 }
 
-type Callers = this_file | anyone
+// Who passes values to the functions.
+type Callers =
+  | this_file
+  | anyone
+  | evident(called: Set<Text>)  // this file, and strangers too for a function that it never calls
 
 type Tracer {
   names: Names,
   callers: Callers,
+  scalars: Scalars = Set(),
   facts: Facts = Facts {},
   next_id: Size = 0,
   scope: Scope = :file,
@@ -41,8 +46,9 @@ type Tracer {
 // A function's lines have to work whoever calls it. The other lines only meet the values that the
 // file makes, and knowing that ties fewer of them together.
 pub fn trace(program: Program, names: Names) -> Trace {
-  var found = trace_for(program, names, :anyone)
-  closed = trace_for(program, names, :this_file)
+  scalars = find_scalars(program, names)
+  var found = Tracer { names, callers: :anyone, scalars }.settle(program)
+  closed = Tracer { names, callers: :this_file, scalars }.settle(program)
   for line, effects in closed.effects {
     if scope_of(program, line) == :file { found.effects[line] = effects }
   }
@@ -50,14 +56,17 @@ pub fn trace(program: Program, names: Names) -> Trace {
   found
 }
 
-fn trace_for(program: Program, names: Names, callers: Callers) -> Trace {
-  var tracer = Tracer { names, callers }
+fn Tracer.settle(edit self, program: Program) -> Trace {
   loop {
-    known = copy tracer.facts
-    tracer.next_id = 0
-    effects = List.filled_by(program.lines.size, line => tracer.trace_line(program, line))
-    if tracer.facts == known { return Trace { effects, object_names: known.object_names } }
+    known = copy @facts
+    effects = @trace_lines(program)
+    if @facts == known { return Trace { effects, object_names: known.object_names } }
   }
+}
+
+fn Tracer.trace_lines(edit self, program: Program) -> List<Effects> {
+  @next_id = 0
+  List.filled_by(program.lines.size, line => @trace_line(program, line))
 }
 
 // Every pass has to ask for the same ids in the same order, whatever it knows so far.
@@ -177,7 +186,7 @@ fn Tracer.change_items(edit self, container: Expr, keys: [Expr], stored: Value) 
 fn Tracer.update(edit self, operator: Str, target: Expr, value: Expr) {
   current = @evaluate(target)
   operand = @evaluate(value)
-  if works_on_containers(operator, has_number: value is :number) {
+  if works_on_containers(operator, has_number: value is :number) and not @is_scalar(target) {
     @change(current, root_name(target))
     @facts.objects.hold(current, @merged_items(operand))
   }

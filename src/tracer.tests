@@ -144,6 +144,47 @@ test "parameters are separate objects, unless the solution passes one twice" {
   expect are_tied("def g(xs):\n  f(xs, xs)\n{function}")
 }
 
+// Whether the last two lines of the function, which comes first, have to stay in order.
+fn ends_tied(function: Str, callers: Str = "") -> Bool {
+  effects = traced("{function}\n{callers}").effects
+  last = function.lines().size - 1
+  conflict(effects[last - 1], effects[last])
+}
+
+const two_updates = "def f(p):\n  x, y = p\n  x += x\n  y *= 2"
+
+test "an update changes its name alone if the calls only put numbers or strings there" {
+  callers = each(
+    "f((1, 2))",
+    "f(input().split())\nf([1.5, 2])",
+    "def g(q):\n  h(q)\ndef h(r):\n  f(p=r)\nif 1:\n  g([1, 2])",
+    "a = sorted([(1, 2)], key=f)",
+    "def g():\n  f('ab')\nf((1, 2))",
+  )
+
+  expect not ends_tied(two_updates, callers)
+}
+
+test "updates keep their order if any call could pass a list, or the top level makes none" {
+  callers = each(
+    "",
+    "def g():\n  f((1, 2))\n  g()",
+    "f((1, 2))\nf([[1]] * 2)",
+    "a = [1, 2]\nf(a)\na[0] = a[1] = []\nf(a)",
+    "def g():\n  f([[1]] * 2)\nf((1, 2))",
+    "def g(q):\n  f(q)\nf((1, 2))",
+  )
+
+  expect ends_tied(two_updates, callers)
+  expect ends_tied("def f(a=[]):\n  b = a\n  b += b\n  n = len(a)", "f('a')\nf()")
+}
+
+test "methods and items keep their order whatever the calls pass" {
+  change = each("row.append(0)", "row[0] = 0", "row[0] += row[1]", "del row[0]")
+  function = "def f(rows):\n  for row in rows:\n    row += row\n    {change}\n    n = len(rows)"
+  expect ends_tied(function, "f([])")
+}
+
 fn refusal_of(source: Str) -> Text {
   _ = traced(source) catch e { return "{e.row}: {e.reason}" }
   "accepted"

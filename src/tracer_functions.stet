@@ -18,12 +18,20 @@ fn Tracer.define(edit self, function: Function) {
     inside = @new_container(Value())
     @facts.objects.hold(inside, inside)
     unknown = @new_container(inside)
-    if @callers == :anyone and not is_scalar(parameter) { value.add_all(unknown) }
+    if @callers.has_strangers(function) and not is_scalar(parameter) { value.add_all(unknown) }
     @pass(function, parameter.name, value)
   }
 
   if function.result_type is some(annotation) { @read_type(annotation) }
   @set(function.name, defaults)
+}
+
+fn Callers.has_strangers(self, function: Function) -> Bool {
+  match self {
+    :this_file => false
+    :anyone => true
+    :evident(called) => not called.has(function.name)
+  }
 }
 
 fn is_scalar(parameter: Parameter) -> Bool {
