@@ -189,7 +189,7 @@ fn strings(edit input: Reader) -> Expr {
     for source in fstrings.fields_of(input.next()) { fields.push(field(source)) }
   }
 
-  :computed(fields)
+  if fields.is_empty() { :string } else { :computed(fields) }
 }
 
 fn field(source: Str) -> Expr {

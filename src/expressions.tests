@@ -20,7 +20,7 @@ test parse {
   "a or b not in c"     => :either([a, :computed([b, c])])
   "a if b else c"       => :conditional(b, [a, c])
   "a, (b), (c,),"       => :sequence([a, b, :sequence([c])])
-  "\{a: b, 'x' 'y': c}" => :collection([a, b, :computed([]), c])
+  "\{a: b, 'x' 'y': c}" => :collection([a, b, :string, c])
   "a[b][::c]"           => :slice(:index(a, b), [c])
   "lambda a, b: c"      => :lambda(["a", "b"], c)
   "ﬁ"                   => :name("fi")

@@ -4,6 +4,7 @@
 pub type Expr =
   | name(Text)
   | number
+  | string                // one that has no fields
   | computed(List<Expr>)  // a string, a truth value or a number that's made from these
   | either(List<Expr>)    // `a or b` and `a and b`, which give one of their operands
   | conditional(test: Expr, choices: List<Expr>)

@@ -23,6 +23,8 @@ type Facts {
   values: Map<Variable, Value> = Map(),
   object_names: Map<Size, Text> = Map(),
   summaries: Map<Text, Summary> = Map(),
+  annotated: Map<Variable, Value> = Map(),  // what each parameter's annotation says it holds
+  made_by_updates: Value = Set(),
   is_seeded: Bool = false,
 }
 
@@ -35,7 +37,7 @@ type Callers =
 type Tracer {
   names: Names,
   callers: Callers,
-  scalars: Scalars = Set(),
+  scalars: Scalars = Map(),
   facts: Facts = Facts {},
   next_id: Size = 0,
   scope: Scope = :file,
@@ -104,7 +106,7 @@ fn is_only_names(target: Expr) -> Bool {
 
 fn is_literal(value: Expr) -> Bool {
   match value {
-    :number => true
+    :number | :string => true
     :computed(operands) => operands.is_empty()
     :sequence(items) | :collection(items) => items.all(is_literal)
     else => false
@@ -186,12 +188,14 @@ fn Tracer.change_items(edit self, container: Expr, keys: [Expr], stored: Value) 
 fn Tracer.update(edit self, operator: Str, target: Expr, value: Expr) {
   current = @evaluate(target)
   operand = @evaluate(value)
-  if works_on_containers(operator, has_number: value is :number) and not @is_scalar(target) {
-    @change(current, root_name(target))
-    @facts.objects.hold(current, @merged_items(operand))
+  if works_on_containers(operator, has_number: value is :number) {
+    changed = @changed_by_update(target, current)
+    @change(changed, root_name(target))
+    @facts.objects.hold(changed, @merged_items(operand))
   }
 
   result = @operate(operator, current, operand, has_number: value is :number)
+  @facts.made_by_updates.add_all(result)
   @assign(target, result)
 }
 

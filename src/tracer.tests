@@ -179,6 +179,44 @@ test "updates keep their order if any call could pass a list, or the top level m
   expect ends_tied("def f(a=[]):\n  b = a\n  b += b\n  n = len(a)", "f('a')\nf()")
 }
 
+fn typed(annotation: Str, item: Str) -> Text {
+  "def f(p: {annotation}, k):\n  x = {item}\n  x += k\n  n = str(p)"
+}
+
+test "an annotation says what's inside a parameter" {
+  flat = each("list[int]", "tuple[int, int]", "tuple[float, ...]", "dict[str, int | None] | None")
+  expect not ends_tied(typed(flat, "p[0]"))
+  expect not ends_tied(typed("dict[str, list[{flat}]]", "p['a'][0][0]"))
+  expect ends_tied(typed("list[{flat}]", "p[0]"))
+}
+
+test "an annotation that leaves room for a list shows nothing" {
+  vague = each("list", "list[list]", "list[int | set[int]]", "'list[int]'", "list['list']", "[int]")
+  expect ends_tied(typed(vague, "p[0]"))
+  expect ends_tied(typed("list[int]", "p[0]"), "int = 0")
+}
+
+test "a call that passes something else outranks the annotation" {
+  function = typed("list[int]", "p[0]")
+  expect ends_tied(function, each("f([[1]], [2])", "def g(q: list[list[int]]):\n  f(q, 1)"))
+  expect not ends_tied(function, "def g(q):\n  f(q, 1)")
+  expect not ends_tied(typed("list[list[int]]", "p[0]"), "f([1], 2)")
+}
+
+test "what a number is updated by needs no annotation" {
+  operator = each("+", "-", "*", "|")
+  start = "def f(p: tuple[int, int], k):\n  x, y = p\n  for _ in p:"
+  expect not ends_tied("{start}\n    x {operator}= k\n    y {operator}= k * k")
+  expect not ends_tied("def f(a: int, k):\n  b = a\n  a -= k\n  b -= k")
+}
+
+test "an update can turn a number or a string into a container" {
+  expect ends_tied("def f(a: int, k):\n  a *= k\n  b = a\n  b += k\n  n = len(a)")
+  expect ends_tied("def f(a, d):\n  a -= d.keys()\n  b = a\n  b -= b\n  n = len(a)", "f('x', \{})")
+}
+
+expect ends_tied("def f(k):\n  a = 1\n  b = a\n  a -= k\n  b -= k")  // It has neither.
+
 test "methods and items keep their order whatever the calls pass" {
   change = each("row.append(0)", "row[0] = 0", "row[0] += row[1]", "del row[0]")
   function = "def f(rows):\n  for row in rows:\n    row += row\n    {change}\n    n = len(rows)"

@@ -105,7 +105,7 @@ fn Tracer.read_type(edit self, written: Expr) {
   max_depth max_chain
 
   match written {
-    :name(name) if @find(name) is none and library.is_type(name) => {}
+    :name(name) if @is_built_in_type(name) => {}
     :sequence(parts) => for inner in parts { @read_type(inner) }
     :index(left, right) | :binary(_, left, right) => {
       @read_type(left)
@@ -113,6 +113,10 @@ fn Tracer.read_type(edit self, written: Expr) {
     }
     else => { _ = @evaluate(written) }
   }
+}
+
+fn Tracer.is_built_in_type(self, name: Str) -> Bool {
+  @find(name) is none and library.is_type(name)
 }
 
 fn Tracer.apply_key(edit self, key: Expr, sorter: Callee, given: Given) {

@@ -13,7 +13,7 @@ fn Tracer.evaluate(edit self, value: Expr) -> Value {
 
   match value {
     :name(name) => @look_up(name)
-    :number => Value()
+    :number | :string => Value()
     :computed(operands) => {
       _ = @evaluate_all(operands)
       Value()
@@ -107,8 +107,11 @@ table works_on_containers(operator: Str, has_number: Bool) -> Bool {
 
 fn Tracer.operate(edit self, operator: Str, left: Value, right: Value, has_number: Bool) -> Value {
   joined = @new_copy(any_of([left, right]))
-  adds_scalar = operator == "+" and (left.is_empty() or right.is_empty())
-  if works_on_containers(operator, has_number) and not adds_scalar { joined } else { Value() }
+
+  // Beside a number or a string, only `*` and a dict's view can give a container.
+  has_no_view = operator == "+" or any_of([left, right]) == unstated()
+  stays_scalar = (left.is_empty() or right.is_empty()) and operator != "*" and has_no_view
+  if works_on_containers(operator, has_number) and not stays_scalar { joined } else { Value() }
 }
 
 fn Tracer.comprehend(edit self, comprehension: Comprehension) -> Value {

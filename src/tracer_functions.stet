@@ -18,7 +18,16 @@ fn Tracer.define(edit self, function: Function) {
     inside = @new_container(Value())
     @facts.objects.hold(inside, inside)
     unknown = @new_container(inside)
-    if @callers.has_strangers(function) and not is_scalar(parameter) { value.add_all(unknown) }
+    if @callers == :anyone and not is_scalar(parameter) { value.add_all(unknown) }
+
+    stated = if parameter.annotation is some(annotation) {
+      @of_type(annotation)
+    } else {
+      unstated()
+    }
+
+    @facts.annotated[Variable { scope: :function(function.name), name: parameter.name }] = stated
+    if @callers is :evident(called) and not called.has(function.name) { value.add_all(stated) }
     @pass(function, parameter.name, value)
   }
 
@@ -26,21 +35,18 @@ fn Tracer.define(edit self, function: Function) {
   @set(function.name, defaults)
 }
 
-fn Callers.has_strangers(self, function: Function) -> Bool {
-  match self {
-    :this_file => false
-    :anyone => true
-    :evident(called) => not called.has(function.name)
-  }
-}
-
 fn is_scalar(parameter: Parameter) -> Bool {
   parameter.annotation is some(:name(name)) and library.is_scalar_type(name)
 }
 
+// What a call passes outranks the annotation, unless nothing says what that is.
 fn Tracer.pass(edit self, function: Function, name: Str, value: Value) {
   parameter = Variable { scope: :function(function.name), name }
-  @facts.values.get_or_insert(parameter, Value()).add_all(value)
+  edit held = @facts.values.get_or_insert(parameter, Value())
+  held.add_all(value.difference(unstated()))
+  if value.has_any(unstated()) and @facts.annotated.get(parameter) is some(stated) {
+    held.add_all(stated)
+  }
 }
 
 fn Tracer.own_function(self, value: Expr) -> Function? {

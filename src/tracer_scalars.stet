@@ -1,21 +1,37 @@
-// Finds the names in functions that only ever hold numbers or strings, so that `+=` changes nothing
-// else. It takes a trace of its own, because no other kind of line may rely on what calls pass.
+// Finds the names in functions that calls or annotations show to hold numbers or strings, so that
+// `+=` changes nothing else. It takes a trace of its own, because no other line may rely on that.
 part of tracer
 
-type Scalars = Set<Variable>
+// Each name has the objects that an update could have turned it into, as `n *= [0]` does. Nearly
+// always, there are none.
+type Scalars = Map<Variable, Value>
+
+// In that trace, this stands for a stranger's value that no annotation describes, and for all
+// that's inside it. No other object has the id 0.
+fn unstated() -> Value { Set.of([0]) }
 
 fn find_scalars(program: Program, names: Names) -> Scalars {
+  var scalars = Scalars()
   updated = updated_names(program)
-  if updated.is_empty() { return Scalars() }
+  if updated.is_empty() { return scalars }
 
   called = called_functions(program, names)
   var tracer = Tracer { names, callers: :evident(called) }
+  tracer.facts.objects.hold(unstated(), unstated())
   _ = tracer.settle(program)
-  updated.filter(variable => {
-    variable.scope is :function(name)
-      and called.has(name)
-      and tracer.facts.values[variable].is_empty()
-  })
+  for variable in updated {
+    :function(function) = variable.scope else panic("only functions' variables are listed")
+    held = tracer.facts.values[variable]
+    has_evidence = called.has(function) or is_annotated(function, names)
+    if has_evidence and tracer.facts.made_by_updates.has_all(held) { scalars[variable] = held }
+  }
+
+  scalars
+}
+
+fn Tracer.changed_by_update(self, target: Expr, current: Value) -> Value {
+  :name(name) = target else return current
+  current.intersection(@scalars.get(Variable { scope: @scope, name }) else return current)
 }
 
 // The variables that functions apply `+=` and its like to.
@@ -53,6 +69,26 @@ fn functions_read(effects: Effects, names: Names) -> List<Text> {
   })
 }
 
-fn Tracer.is_scalar(self, target: Expr) -> Bool {
-  target is :name(name) and @scalars.has(Variable { scope: @scope, name })
+fn is_annotated(name: Str, names: Names) -> Bool {
+  names.meaning(Variable { scope: :file, name }) is :function(function)
+    and function.parameters.any(parameter => parameter.annotation is not none)
+}
+
+// The objects that a value of this type could be.
+fn Tracer.of_type(edit self, written: Expr) -> Value {
+  max_depth max_chain
+
+  match written {
+    :name(name) if @is_built_in_type(name) => {
+      if library.is_scalar_type(name) { Value() } else { @new_container(unstated()) }
+    }
+    :index(:name(name), inside) if @is_built_in_type(name) => {
+      parts: List<Expr> = if inside is :sequence(several) { several } else { [inside] }
+      items = parts.map(item => @of_type(item))
+      @new_container(any_of(items))
+    }
+    :binary("|", left, right) => any_of([@of_type(left), @of_type(right)])
+    :computed([]) => Value()  // `None` or `...`
+    else => unstated()
+  }
 }
