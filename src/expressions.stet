@@ -1,5 +1,6 @@
 // Parses Python's expressions, from the loosest binding to the tightest.
 import ./fstrings
+import ./lines { split_string }
 import ./reader { Reader }
 import ./syntax { Arguments, Comprehension, Expr, Loop, unsupported }
 import ./tokens { Tokens }
@@ -108,10 +109,11 @@ fn arithmetic(edit input: Reader, loosest: Int) -> Expr {
 }
 
 fn signed(edit input: Reader) -> Expr {
-  var has_sign = false
-  while input.eat("-") or input.eat("+") or input.eat("~") { has_sign = true }
+  var signs = ""
+  while input.peek() is "-" | "+" | "~" { signs.add(input.next()) }
   operand = postfix(edit input)
-  if has_sign and operand is not :number { :computed([operand]) } else { operand }
+  if operand is :number(digits) { return :number(signs + digits) }
+  if signs.is_empty() { operand } else { :computed([operand]) }
 }
 
 fn postfix(edit input: Reader) -> Expr {
@@ -166,11 +168,7 @@ fn subscript(edit input: Reader, take container: Expr) -> Expr {
 
 fn atom(edit input: Reader) -> Expr {
   if input.sees(:string) { return strings(edit input) }
-  if input.sees(:number) {
-    _ = input.next()
-    return :number
-  }
-
+  if input.sees(:number) { return :number(input.next()) }
   if ["True", "False", "None", "..."].any(constant => input.eat(constant)) { return :computed([]) }
   if input.eat("(") { return closed_by(")", parenthesized(edit input), edit input) }
   if input.eat("[") { return closed_by("]", list(edit input), edit input) }
@@ -184,12 +182,20 @@ fn closed_by(bracket: Str, take inside: Expr, edit input: Reader) -> Expr {
 }
 
 fn strings(edit input: Reader) -> Expr {
-  var fields = List<Expr>()
+  var fields = List<Expr>(), text = "", is_plain = true
   while input.sees(:string) {
-    for source in fstrings.fields_of(input.next()) { fields.push(field(source)) }
+    literal = input.next()
+    for source in fstrings.fields_of(literal) { fields.push(field(source)) }
+    (prefix, body) = split_string(literal)
+    text.add(body)
+    is_plain = is_plain and prefix.is_empty() and not body.contains("\\")
   }
 
-  if fields.is_empty() { :string } else { :computed(fields) }
+  if fields.is_empty() {
+    :string(if is_plain { text } else { none })
+  } else {
+    :computed(fields)
+  }
 }
 
 fn field(source: Str) -> Expr {
@@ -219,15 +225,16 @@ fn list(edit input: Reader) -> Expr {
 }
 
 fn set_or_dict(edit input: Reader) -> Expr {
-  var items = List<Expr>()
+  var items = List<Expr>(), is_dict = true
   while input.peek() != "}" {
     items.push(expression(edit input))
-    if input.eat(":") { items.push(expression(edit input)) }
+    if input.eat(":") { items.push(expression(edit input)) } else { is_dict = false }
     if input.peek() == "for" { return :comprehension(comprehension(edit input, items)) }
     if not input.eat(",") { break }
   }
 
-  :collection(items)
+  if not is_dict { return :collection(items) }
+  :mapping(List.filled_by(items.size / 2, i => (items[2 * i], items[2 * i + 1])))
 }
 
 fn comprehension(edit input: Reader, take results: List<Expr>) -> Comprehension {

@@ -15,12 +15,13 @@ const c: Expr = :name("c")
 
 test parse {
   "a + b * c"           => :binary("+", a, :binary("*", b, c))
-  "a - b - -1"          => :binary("-", :binary("-", a, b), :number)
+  "a - b - -1"          => :binary("-", :binary("-", a, b), :number("-1"))
   "not a < b is not c"  => :computed([a, b, c])
   "a or b not in c"     => :either([a, :computed([b, c])])
   "a if b else c"       => :conditional(b, [a, c])
   "a, (b), (c,),"       => :sequence([a, b, :sequence([c])])
-  "\{a: b, 'x' 'y': c}" => :collection([a, b, :string, c])
+  "\{a: b, 'x' 'y': c}" => :mapping([(a, b), (:string("xy"), c)])
+  "\{b'x', '\\n'}"      => :collection([:string(none), :string(none)])
   "a[b][::c]"           => :slice(:index(a, b), [c])
   "lambda a, b: c"      => :lambda(["a", "b"], c)
   "ﬁ"                   => :name("fi")

@@ -101,6 +101,9 @@ pub fn is_random(name: Str) -> Bool { name.starts_with("random.") }
 // These call the function that's passed as `key` before they return.
 pub fn takes_key(name: Str) -> Bool { name is "max" | "min" | "sort" | "sorted" }
 
+// Given a dict, these collect only its keys.
+pub fn loops_over_argument(name: Str) -> Bool { name is "list" | "set" | "sorted" | "tuple" }
+
 // These are finished with a generator when they return, if it's their only argument.
 pub fn drains_generator(name: Str) -> Bool {
   name is "all" | "any" | "dict" | "extend" | "join" | "list" | "max" | "min" | "set" | "sorted"

@@ -4,16 +4,41 @@
 // The objects that a value could be. It's empty for numbers and strings, which never change.
 pub type Value = Set<Size>
 
+// A part of a container: a place in a list or a tuple, what a dict has for one string, or all of a
+// dict's keys or values.
+pub type Slot = position(Int) | entry(Text) | keys | values
+
 pub type Objects {
-  items: Map<Size, Value> = Map(),    // what each container could hold
+  items: Map<Size, Value> = Map(),  // what each container could hold
+  slots: Map<Size, Map<Slot, Value>> = Map(),  // which of its items are where, if that's known
   watched: Map<Size, Value> = Map(),  // what a view such as `d.keys()` looks at when it's used
-  iterators: Value = Set(),           // Using one of these uses it up.
+  iterators: Value = Set(),  // Using one of these uses it up.
 }
 
 pub fn Objects.new() -> Objects { Objects {} }
 
+pub fn Objects.create(edit self, container: Size, items: Value, slots: [(Slot, Value)]) {
+  @items.get_or_insert(container, Set()).add_all(items)
+  for (slot, held) in slots {
+    @slots.get_or_insert(container, Map()).get_or_insert(slot, Set()).add_all(held)
+  }
+}
+
+// What's stored in a container after it's made could be in any of its slots.
 pub fn Objects.hold(edit self, containers: Value, items: Value) {
-  for container in containers { @items.get_or_insert(container, Set()).add_all(items) }
+  for container in containers {
+    @items.get_or_insert(container, Set()).add_all(items)
+    edit slots = @slots.get(container) else continue
+    for _, edit held in slots { held.add_all(items) }
+  }
+}
+
+// A change to a list may move any of its items, but a dict's stay under their keys.
+pub fn Objects.rearrange(edit self, container: Size) {
+  edit slots = @slots.get(container) else return
+  for slot, edit held in slots {
+    if slot is :position(_) { held.add_all(@items[container]) }
+  }
 }
 
 pub fn Objects.watch(edit self, views: Value, sources: Value) {
@@ -24,14 +49,23 @@ pub fn Objects.make_iterators(edit self, value: Value) { @iterators.add_all(valu
 
 pub fn Objects.is_iterator(self, object: Size) -> Bool { @iterators.has(object) }
 
-pub fn Objects.items_of(self, containers: Value) -> Value {
+// What each container has in the first of these slots that it's known to have, or else anywhere.
+pub fn Objects.items_of(self, containers: Value, wanted: [Slot] = []) -> Value {
   var found = Value()
   for container in containers {
-    if @items.get(container) is some(items) { found.add_all(items) }
+    if @slots.get(container) is some(slots)
+        and wanted.first_where(s => slots.has(s)) is some(slot) {
+      found.add_all(slots[slot])
+    } else if @items.get(container) is some(items) {
+      found.add_all(items)
+    }
   }
 
   found
 }
+
+// What a loop over the containers could give.
+pub fn Objects.elements_of(self, containers: Value) -> Value { @items_of(containers, [:keys]) }
 
 // The value's objects and all that can be seen through them.
 pub fn Objects.reachable(self, take value: Value) -> Value {

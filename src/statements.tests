@@ -7,9 +7,9 @@ const a: Expr = :name("a")
 const b: Expr = :name("b")
 
 test statement_in {
-  "a = b = 1"                => :assign([a, b], :number, [])
+  "a = b = 1"                => :assign([a, b], :number("1"), [])
   "a, b = b, a"              => :assign([:sequence([a, b])], :sequence([b, a]), [])
-  "a: b = 1"                 => :assign([a], :number, [b])
+  "a: b = 1"                 => :assign([a], :number("1"), [b])
   "a //= b"                  => :update("//", a, b)
   "a <= b"                   => :evaluate(:computed([a, b]))
   "del a[b]"                 => :delete(:index(a, b))
@@ -19,7 +19,7 @@ test statement_in {
   "for a, b in b:"           => :for_each(:sequence([a, b]), b)
   "import math as m"         => :use_module("math", "m")
   "from math import pi as p" => :use_members("math", [Member { original: "pi", name: "p" }])
-  "match = 1"                => :assign([:name("match")], :number, [])
+  "match = 1"                => :assign([:name("match")], :number("1"), [])
 }
 
 test "a function's header" {

@@ -3,14 +3,15 @@
 
 pub type Expr =
   | name(Text)
-  | number
-  | string                // one that has no fields
+  | number(Text)          // as it's written, with any signs
+  | string(Text?)         // one without fields, and its text if it has no prefix or escape
   | computed(List<Expr>)  // a string, a truth value or a number that's made from these
   | either(List<Expr>)    // `a or b` and `a and b`, which give one of their operands
   | conditional(test: Expr, choices: List<Expr>)
   | binary(operator: Text, left: Expr, right: Expr)
   | sequence(List<Expr>)    // a tuple or a list
-  | collection(List<Expr>)  // a set, or a dict's keys and values
+  | collection(List<Expr>)  // a set
+  | mapping(List<(Expr, Expr)>)
   | comprehension(Comprehension)
   | generator(Comprehension)
   | index(container: Expr, key: Expr)

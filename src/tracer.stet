@@ -5,7 +5,7 @@ part tracer_expressions, tracer_calls, tracer_functions, tracer_scalars
 import ./effects { Effects, Place, Scope, Variable }
 import ./library { Behavior }
 import ./names { Names, assigned_by, scope_of }
-import ./objects { Objects, Value, any_of }
+import ./objects { Objects, Slot, Value, any_of }
 import ./program { Program }
 import ./syntax {
   Arguments, Comprehension, Exit, Expr, Function, Parameter, Statement, Unsupported, unsupported,
@@ -106,9 +106,10 @@ fn is_only_names(target: Expr) -> Bool {
 
 fn is_literal(value: Expr) -> Bool {
   match value {
-    :number | :string => true
+    :number(_) | :string(_) => true
     :computed(operands) => operands.is_empty()
     :sequence(items) | :collection(items) => items.all(is_literal)
+    :mapping(entries) => entries.all(((key, item)) => is_literal(key) and is_literal(item))
     else => false
   }
 }
@@ -131,7 +132,7 @@ fn Tracer.run(edit self, statement: Statement) {
     :evaluate(value) | :test(_, value) => { _ = @evaluate(value) }
     :for_each(target, source) => {
       looped = @evaluate(source)
-      @assign(target, @facts.objects.items_of(looped))
+      @assign(target, @facts.objects.elements_of(looped))
     }
     :leave(exit, values) => {
       result = @evaluate_all(values)
@@ -161,7 +162,9 @@ fn Tracer.assign(edit self, target: Expr, value: Value) {
   match target {
     :name(name) => @set(name, value)
     :sequence(targets) => {
-      for inner in targets { @assign(inner, @facts.objects.items_of(value)) }
+      for i, inner in targets {
+        @assign(inner, @facts.objects.items_of(value, [:keys, :position(i)]))
+      }
     }
     :index(container, key) => @change_items(container, [key], value)
     :slice(container, bounds) => @change_items(container, bounds, @facts.objects.items_of(value))
@@ -188,13 +191,13 @@ fn Tracer.change_items(edit self, container: Expr, keys: [Expr], stored: Value) 
 fn Tracer.update(edit self, operator: Str, target: Expr, value: Expr) {
   current = @evaluate(target)
   operand = @evaluate(value)
-  if works_on_containers(operator, has_number: value is :number) {
+  if works_on_containers(operator, has_number: value is :number(_)) {
     changed = @changed_by_update(target, current)
     @change(changed, root_name(target))
     @facts.objects.hold(changed, @merged_items(operand))
   }
 
-  result = @operate(operator, current, operand, has_number: value is :number)
+  result = @operate(operator, current, operand, has_number: value is :number(_))
   @facts.made_by_updates.add_all(result)
   @assign(target, result)
 }
@@ -202,6 +205,7 @@ fn Tracer.update(edit self, operator: Str, target: Expr, value: Expr) {
 fn Tracer.change(edit self, changed: Value, name: Str?) {
   for object in changed {
     @effects.changes.add(:object(object))
+    @facts.objects.rearrange(object)
     if name is some(known) { _ = @facts.object_names.get_or_insert(object, known) }
   }
 }

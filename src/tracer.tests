@@ -217,6 +217,44 @@ test "an update can turn a number or a string into a container" {
 
 expect ends_tied("def f(k):\n  a = 1\n  b = a\n  a -= k\n  b -= k")  // It has neither.
 
+// Whether `x += x` could change something in p.
+fn may_share(parameter: Str, setup: Str, callers: Str = "") -> Bool {
+  ends_tied("def f({parameter}):\n  {setup}\n  x += x\n  n = str(p)", callers)
+}
+
+test "a number beside a list is still a number" {
+  (parameter, callers) = each(("p: tuple[int, list[int]]", ""), ("p", "f([1, [2]])"))
+  expect not may_share(parameter, each("x, _ = p", "x = p[0]", "x = p[-2]"), callers)
+  expect may_share(parameter, each("_, x = p", "x = p[-1]", "x = p[~0]", "x = p[0 + 1]"), callers)
+  expect may_share("p: tuple[list[int], ...]", "x = p[1]")
+}
+
+test "a dict's keys aren't its values" {
+  (parameter, callers) = each(("p: dict[str, list[int]]", ""), ("p", "f(\{c: [] for c in 'a'})"))
+  key = each("x, = p", "x = min(p)", "x = sorted(p)[0]", "x = [k for k, _ in p.items()][0]")
+  item = each("x = p['a']", "x, = p.values()", "x = p.copy()['a']", "(_, x), = p.items()")
+  expect not may_share(parameter, key, callers) and may_share(parameter, item, callers)
+  expect not may_share("p: dict[tuple[int, int], int]", "x = p[0, 0]")
+}
+
+test "a dict's entries are told apart if its keys are plain strings" {
+  expect not may_share("p", each("x = p['a']", "x = p.get(\"a\")"), "f(\{'a': 1, 'b': []})")
+  expect may_share("p", "x = p['a']", "f(\{'a': 1, {each("'a'", "'\\x61'", "chr(97)")}: []})")
+}
+
+test "enumerate and zip keep their parts apart" {
+  pairs = each("enumerate(p)", "zip('a', p, strict=True)")
+  expect not may_share("p", "x = next({pairs})[0]", "f([[]])")
+  expect may_share("p", "x = next({pairs})[-1]", "f([[]])")
+}
+
+test "a list that's stored or moved could be anywhere in its container" {
+  change = each("a.reverse()", "del a[0]", "a[0] = a[1]", "a.insert(0, [])", "a = a[::-1]")
+  expect may_share("p", "x = p[0]", "a = [1, []]\n{change}\nf(a)")
+  expect may_share("p", "x = p[-1]", "a = [[], 1]\na += a[:1]\nf(a)")
+  expect may_share("p", "x = p['a']", "a = \{'a': 1}\na.update(a=[])\nf(a)")
+}
+
 test "methods and items keep their order whatever the calls pass" {
   change = each("row.append(0)", "row[0] = 0", "row[0] += row[1]", "del row[0]")
   function = "def f(rows):\n  for row in rows:\n    row += row\n    {change}\n    n = len(rows)"

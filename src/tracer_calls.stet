@@ -3,8 +3,8 @@ part of tracer
 // A method has a receiver, which is `owner` in the source.
 type Callee { name: Text, behavior: Behavior, receiver: Value? = none, owner: Text? = none }
 
-// What a call's arguments could be.
-type Given { positional: List<Value> = [], named: List<(Text, Value)> = [] }
+// What a call's arguments could be. `slots` is where a method such as `get` would look.
+type Given { positional: List<Value> = [], named: List<(Text, Value)> = [], slots: List<Slot> = [] }
 
 fn Callee.positional(self, given: Given) -> List<Value> {
   if @receiver is some(receiver) { [receiver] + given.positional } else { given.positional }
@@ -31,6 +31,7 @@ fn Tracer.call(edit self, function: Expr, arguments: Arguments) -> Value {
     }
   }
 
+  if arguments.positional is [first, ..] { given.slots = slots_for(first) }
   if key is some(sort_key) { @apply_key(sort_key, callee, given) }
   first_name = if arguments.positional is [first, ..] { root_name(first) } else { none }
   @apply(callee, given, first_name)
@@ -136,7 +137,7 @@ fn Tracer.apply_key(edit self, key: Expr, sorter: Callee, given: Given) {
 
 // What min and max choose from.
 fn Tracer.candidates(self, arguments: [Value]) -> Value {
-  if arguments is [only] { @facts.objects.items_of(only) } else { any_of(arguments) }
+  if arguments is [only] { @facts.objects.elements_of(only) } else { any_of(arguments) }
 }
 
 fn Tracer.apply(edit self, callee: Callee, given: Given, first_name: Text?) -> Value {
@@ -159,6 +160,8 @@ fn Tracer.apply(edit self, callee: Callee, given: Given, first_name: Text?) -> V
       @effects.changes.add(if callee.behavior == :talk { :console } else { :reached(:program) })
       Value()
     }
+    :collect if library.loops_over_argument(callee.name) =>
+      @new_container(@facts.objects.elements_of(all))
     :collect => @new_container(@facts.objects.items_of(all))
     :collect_pairs => @new_container(@merged_items(any_of(positional)).union(any_of(named)))
     :add_up => {
@@ -166,7 +169,7 @@ fn Tracer.apply(edit self, callee: Callee, given: Given, first_name: Text?) -> V
       if rest.is_empty() { Value() } else { joined.union(rest) }
     }
     :extreme => @candidates(positional).union(any_of(named))
-    :fetch | :remove => @facts.objects.items_of(first).union(rest)
+    :fetch | :remove => @facts.objects.items_of(first, given.slots).union(rest)
     :insert => {
       @facts.objects.hold(first, rest)
       @facts.objects.items_of(first)
@@ -176,21 +179,27 @@ fn Tracer.apply(edit self, callee: Callee, given: Given, first_name: Text?) -> V
       Value()
     }
     :view | :view_pairs | :iterate | :iterate_pairs | :convert_each =>
-      @new_view(callee.behavior, all)
+      @new_view(callee, positional, all)
   }
 }
 
-fn Tracer.new_view(edit self, behavior: Behavior, sources: Value) -> Value {
-  items = @facts.objects.items_of(sources)
-  pair = @new_container(items)
-  view = @new_container(match behavior {
+fn Tracer.new_view(edit self, callee: Callee, positional: [Value], sources: Value) -> Value {
+  (elements, values) =
+    (@facts.objects.elements_of(sources), @facts.objects.items_of(sources, [:values]))
+  pair = @new_sequence(match callee.name {
+    "enumerate" => [Value(), elements]
+    "items" => [elements, values]
+    else => positional.map(source => @facts.objects.elements_of(source))
+  })
+
+  view = @new_container(match callee.behavior {
     :view_pairs | :iterate_pairs => pair
     :convert_each => Value()
-    else => items
+    else => if callee.name == "values" { values } else { elements }
   })
 
   @facts.objects.watch(view, sources)
-  if behavior is not :view | :view_pairs { @facts.objects.make_iterators(view) }
+  if callee.behavior is not :view | :view_pairs { @facts.objects.make_iterators(view) }
   view
 }
 

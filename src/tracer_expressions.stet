@@ -13,7 +13,7 @@ fn Tracer.evaluate(edit self, value: Expr) -> Value {
 
   match value {
     :name(name) => @look_up(name)
-    :number | :string => Value()
+    :number(_) | :string(_) => Value()
     :computed(operands) => {
       _ = @evaluate_all(operands)
       Value()
@@ -25,17 +25,26 @@ fn Tracer.evaluate(edit self, value: Expr) -> Value {
     }
     :binary(operator, left, right) => {
       operands = (@evaluate(left), @evaluate(right))
-      @operate(operator, operands.0, operands.1, has_number: left is :number or right is :number)
+      has_number = left is :number(_) or right is :number(_)
+      @operate(operator, operands.0, operands.1, has_number)
     }
-    :sequence(items) | :collection(items) => {
+    :sequence(items) => {
+      held = items.map(item => @evaluate(item))
+      @new_sequence(held)
+    }
+    :collection(items) => {
       held = @evaluate_all(items)
       @new_container(held)
+    }
+    :mapping(entries) => {
+      held = entries.map(((key, item)) => (@evaluate(key), @evaluate(item)))
+      @new_dict(held, names: entries.filter_map(((key, _)) => plain_text(key)))
     }
     :comprehension(comprehension) => @comprehend(comprehension)
     :index(container, key) => {
       indexed = @evaluate(container)
       _ = @evaluate(key)
-      @facts.objects.items_of(indexed)
+      @facts.objects.items_of(indexed, slots_for(key))
     }
     :slice(container, bounds) => {
       sliced = @evaluate(container)
@@ -48,6 +57,16 @@ fn Tracer.evaluate(edit self, value: Expr) -> Value {
     :lambda(_, _) => fail unsupported("a lambda can only be followed as a sort's `key`")
     :starred(_) => fail unsupported("`*` can only be followed in a call to print")
   }
+}
+
+fn plain_text(value: Expr) -> Text? {
+  if value is :string(text) { text } else { none }
+}
+
+// Where `container[key]` looks.
+fn slots_for(key: Expr) -> List<Slot> {
+  if key is :number(written) and written.to_int() is some(i) { return [:position(i), :values] }
+  if plain_text(key) is some(name) { [:entry(name), :values] } else { [:values] }
 }
 
 fn Tracer.evaluate_all(edit self, values: [Expr]) -> Value {
@@ -80,10 +99,32 @@ fn Tracer.use(edit self, variable: Variable) -> Value {
   value
 }
 
-fn Tracer.new_container(edit self, items: Value) -> Value {
-  container = Set.of([@new_id()])
-  @facts.objects.hold(container, items)
-  container
+// Slots only serve to find the numbers and strings. Elsewhere, any item could be any other.
+fn Tracer.new_container(edit self, items: Value, slots: [(Slot, Value)] = []) -> Value {
+  container = @new_id()
+  @facts.objects.create(container, items, if @callers is :evident(_) { slots } else { [] })
+  Set.of([container])
+}
+
+fn Tracer.new_sequence(edit self, items: [Value]) -> Value {
+  var slots = List<(Slot, Value)>()
+  for i, item in items {
+    slots += [(:position(i), item), (:position(i - items.size), item)]
+  }
+
+  @new_container(any_of(items), slots)
+}
+
+// `names` are the keys that are plain strings. Any other key could equal one of them.
+fn Tracer.new_dict(edit self, entries: [(Value, Value)], names: [Text] = []) -> Value {
+  var items = Value(), slots: List<(Slot, Value)> = [(:keys, Value()), (:values, Value())]
+  for i, (key, item) in entries {
+    items.add_all(any_of([key, item]))
+    slots += [(:keys, key), (:values, item)]
+    if names.size == entries.size { slots.push((:entry(names[i]), item)) }
+  }
+
+  @new_container(items, slots)
 }
 
 // A copy of a string is only a string.
@@ -120,11 +161,11 @@ fn Tracer.comprehend(edit self, comprehension: Comprehension) -> Value {
   for step in comprehension.loops {
     source = @evaluate(step.source)
     for name in assigned_by(step.target) { @temporaries.push(Variable { scope, name }) }
-    @assign(step.target, @facts.objects.items_of(source))
+    @assign(step.target, @facts.objects.elements_of(source))
     _ = @evaluate_all(step.filters)
   }
 
-  results = @evaluate_all(comprehension.results)
+  results = comprehension.results.map(inner => @evaluate(inner))
   @temporaries.truncate(outer_count)
-  @new_container(results)
+  if results is [key, item] { @new_dict([(key, item)]) } else { @new_container(any_of(results)) }
 }

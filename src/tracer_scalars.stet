@@ -85,7 +85,9 @@ fn Tracer.of_type(edit self, written: Expr) -> Value {
     :index(:name(name), inside) if @is_built_in_type(name) => {
       parts: List<Expr> = if inside is :sequence(several) { several } else { [inside] }
       items = parts.map(item => @of_type(item))
-      @new_container(any_of(items))
+      if name == "dict" and items is [key, item] { return @new_dict([(key, item)]) }
+      has_positions = name == "tuple" and parts is not [_, :computed([])]
+      if has_positions { @new_sequence(items) } else { @new_container(any_of(items)) }
     }
     :binary("|", left, right) => any_of([@of_type(left), @of_type(right)])
     :computed([]) => Value()  // `None` or `...`

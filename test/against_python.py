@@ -96,7 +96,10 @@ def names_read(line):
 def behavior(lines, outside):
     """Runs a program, and returns what its lines saw, what it printed and what it ended with."""
     def show(value):
-        return re.sub(r" at 0x\w+", "", repr(value))
+        text = repr(value)
+        if len(text) > 10_000:
+            raise OverflowError("a loop that extends its own list never ends")
+        return re.sub(r" at 0x\w+", "", text)
 
     def watch(frame, event, _):
         if frame.f_code.co_filename != "puzzle" or frame.f_code.co_name not in ("<module>", "f"):
@@ -202,4 +205,4 @@ def check(make, count, least_accepted, least_swaps):
 
 
 check(make_program, PROGRAMS, least_accepted=20 * PROGRAMS, least_swaps=1.2 * PROGRAMS)
-check(updates.make_program, 1000, least_accepted=3000, least_swaps=400)
+check(updates.make_program, 1200, least_accepted=3000, least_swaps=400)
