@@ -8,11 +8,18 @@ pub type Value = Set<Size>
 // dict's keys or values.
 pub type Slot = position(Int) | entry(Text) | keys | values
 
+// Which of a container's items are where.
+type Layout { slots: Map<Slot, Value> = Map(), anywhere: Value = Set() }
+
+fn Layout.items_in(self, wanted: [Slot]) -> Value? {
+  any_of([@slots[try wanted.first_where(slot => @slots.has(slot))], @anywhere])
+}
+
 pub type Objects {
-  items: Map<Size, Value> = Map(),  // what each container could hold
-  slots: Map<Size, Map<Slot, Value>> = Map(),  // which of its items are where, if that's known
-  watched: Map<Size, Value> = Map(),  // what a view such as `d.keys()` looks at when it's used
-  iterators: Value = Set(),  // Using one of these uses it up.
+  items: Map<Size, Value> = Map(),     // what each container could hold
+  layouts: Map<Size, Layout> = Map(),  // for the containers that were made with slots
+  watched: Map<Size, Value> = Map(),   // what a view such as `d.keys()` looks at when it's used
+  iterators: Value = Set(),            // Using one of these uses it up.
 }
 
 pub fn Objects.new() -> Objects { Objects {} }
@@ -20,7 +27,7 @@ pub fn Objects.new() -> Objects { Objects {} }
 pub fn Objects.create(edit self, container: Size, items: Value, slots: [(Slot, Value)]) {
   @items.get_or_insert(container, Set()).add_all(items)
   for (slot, held) in slots {
-    @slots.get_or_insert(container, Map()).get_or_insert(slot, Set()).add_all(held)
+    @layouts.get_or_insert(container, Layout {}).slots.get_or_insert(slot, Set()).add_all(held)
   }
 }
 
@@ -28,16 +35,14 @@ pub fn Objects.create(edit self, container: Size, items: Value, slots: [(Slot, V
 pub fn Objects.hold(edit self, containers: Value, items: Value) {
   for container in containers {
     @items.get_or_insert(container, Set()).add_all(items)
-    edit slots = @slots.get(container) else continue
-    for _, edit held in slots { held.add_all(items) }
+    if edit @layouts.get(container) is some(layout) { layout.anywhere.add_all(items) }
   }
 }
 
 // A change to a list may move any of its items, but a dict's stay under their keys.
 pub fn Objects.rearrange(edit self, container: Size) {
-  edit slots = @slots.get(container) else return
-  for slot, edit held in slots {
-    if slot is :position(_) { held.add_all(@items[container]) }
+  if edit @layouts.get(container) is some(layout) and not layout.slots.has(:keys) {
+    layout.anywhere.add_all(@items[container])
   }
 }
 
@@ -53,9 +58,8 @@ pub fn Objects.is_iterator(self, object: Size) -> Bool { @iterators.has(object) 
 pub fn Objects.items_of(self, containers: Value, wanted: [Slot] = []) -> Value {
   var found = Value()
   for container in containers {
-    if @slots.get(container) is some(slots)
-        and wanted.first_where(s => slots.has(s)) is some(slot) {
-      found.add_all(slots[slot])
+    if @layouts.get(container) is some(layout) and layout.items_in(wanted) is some(items) {
+      found.add_all(items)
     } else if @items.get(container) is some(items) {
       found.add_all(items)
     }

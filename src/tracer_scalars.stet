@@ -34,11 +34,12 @@ fn Tracer.changed_by_update(self, target: Expr, current: Value) -> Value {
   current.intersection(@scalars.get(Variable { scope: @scope, name }) else return current)
 }
 
-// The variables that functions apply `+=` and its like to.
+// The variables in functions whose updates could change a container. `n += 1` never does.
 fn updated_names(program: Program) -> Set<Variable> {
   var updated = Set<Variable>()
   for line, statement in program.statements {
-    :update(_, :name(name), _) = statement else continue
+    :update(operator, :name(name), value) = statement else continue
+    if not works_on_containers(operator, has_number: value is :number(_)) { continue }
     scope = scope_of(program, line)
     if scope != :file { updated.add(Variable { scope, name }) }
   }

@@ -9,12 +9,16 @@ with open("copies.py", "w") as file:
     file.write("a = 0\n" + "a += 1\nprint(a)\n" * 1000)
 with open("short.py", "w") as file:
     file.write("".join(f"print({i})\n" for i in range(20)))
+with open("updates.py", "w") as file:
+    body = "".join(f"    v{i} = p[0][0]\n    v{i} += p[0][1]\n" for i in range(1000))
+    file.write("def f(p):\n" + body + "rows = [" + "[1, 2], " * 1000 + "]\nrows.reverse()\nf(rows)\n")
 with open("chain.py", "w") as file:
     file.write("a = 1" + " + 1" * 50_000)
 PYTHON
 
-"$PROGRAM" check long.py copies.py > overview
+"$PROGRAM" check long.py copies.py updates.py > overview
 grep -q '^long.py  *1999  *over 10,000  *hard  *many answers$' overview
+grep -q '^updates.py  *2004  *over 10,000  *hard  *many answers$' overview
 grep -q '^copies.py  *2001  *1  *hard$' overview
 
 "$PROGRAM" worksheet long.py copies.py > worksheet
