@@ -4,13 +4,18 @@
 - **Is an order right if it only happens to behave the same?** Two updates of one total, or two
   `elif` branches that exclude each other, could be swapped without harm. The spec accepts orders
   that preserve dependencies, so these are marked wrong.
+- **Does an update of a tuple change its name alone?** The rule for updates asks for a number or a
+  string, and also for no list, set or dict. A tuple is none of these, so its update keeps its
+  order, though a swap would be harmless.
 - **Do students choose the indentation?** The spec only speaks of order, so each line is handed out
   with its indentation.
 
 ## Rules that must always hold
 1. An order that reads a variable too early, changes which value a line sees, or rearranges printed
-   output is never accepted.
-2. A student who swaps two independent assignments gets full credit.
+   output, when the solution runs as written, is never accepted.
+2. A student who swaps two independent assignments gets full credit. So does one who swaps two
+   updates of different names that share nothing, wherever calls or annotations show that they hold
+   numbers or strings.
 3. No puzzle is handed out already solved, in the teacher's order or in any other that works.
 4. The count that the teacher sees is the number of different programs that get full credit.
 5. When a solution uses something that the analysis can't follow, the teacher is told which line and
@@ -26,6 +31,13 @@
 - An answer's letters may be in either case, with spaces, commas, semicolons or arrows between them.
   With 26 lines or fewer, they need nothing between them.
 - Two assignments to one variable keep their order, even if nothing reads the first.
+- A function that the top level never calls could be passed anything that its annotations allow, and
+  its own calls pass that on. An unannotated value that it passes on as it is doesn't outrank the
+  other function's annotation.
+- A bare `list`, `tuple`, `set` or `dict`, or an annotation in quotes, says nothing about what's
+  inside. `int | None` counts as a number.
+- `n *= k` makes a list if `k` is one. Unless calls or annotations rule that out, later updates count
+  as changing that list, under any name that's given `n`.
 - Calls to `input` keep their order with each other and with `print`.
 - Random draws keep their order only if the solution calls `random.seed`.
 - A line that only gives names constant values, such as `total = 0`, may cross a `return`, a `raise`
@@ -38,3 +50,5 @@
 - Brackets may nest 200 deep, and a chain of operators may be about 300 long.
 - A puzzle's code is its file's name and six hex digits of a hash. Editing comments, spacing or the
   docstring keeps it. Any other edit has about one chance in 16 million of keeping it.
+- A puzzle's shuffle is the first that its seed draws that isn't a right answer. So when more orders
+  come to be accepted, it keeps its shuffle and its code, unless that shuffle is one of them.

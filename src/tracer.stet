@@ -45,8 +45,8 @@ type Tracer {
   effects: Effects = Effects {},     // of the current line
 }
 
-// A function's lines have to work whoever calls it. The other lines only meet the values that the
-// file makes, and knowing that ties fewer of them together.
+// A function's lines have to work whoever calls it, apart from updates of its `scalars`. The other
+// lines only meet the values that the file makes, and knowing that ties fewer of them together.
 pub fn trace(program: Program, names: Names) -> Trace {
   scalars = find_scalars(program, names)
   var found = Tracer { names, callers: :anyone, scalars }.settle(program)

@@ -149,9 +149,10 @@ table works_on_containers(operator: Str, has_number: Bool) -> Bool {
 fn Tracer.operate(edit self, operator: Str, left: Value, right: Value, has_number: Bool) -> Value {
   joined = @new_copy(any_of([left, right]))
 
-  // Beside a number or a string, only `*` and a dict's view can give a container.
-  has_no_view = operator == "+" or any_of([left, right]) == unstated()
-  stays_scalar = (left.is_empty() or right.is_empty()) and operator != "*" and has_no_view
+  // With a number or a string on one side, `+` never gives a container, and `*` may. The rest only
+  // do with a dict's view, as in `"ab" - d.keys()`, and a stranger is assumed not to pass one.
+  stays_scalar = (left.is_empty() or right.is_empty())
+    and (operator == "+" or (operator != "*" and any_of([left, right]) == unstated()))
   if works_on_containers(operator, has_number) and not stays_scalar { joined } else { Value() }
 }
 
