@@ -36,8 +36,8 @@
   other function's annotation.
 - A bare `list`, `tuple`, `set` or `dict`, or an annotation in quotes, says nothing about what's
   inside. `int | None` counts as a number.
-- `n *= k` makes a list if `k` is one. Unless calls or annotations rule that out, later updates count
-  as changing that list, under any name that's given `n`.
+- `n *= k` makes a list if `k` is one. Unless calls or annotations rule that out, the updates of
+  `n`, and of any name that's given its value, count as changing that one list.
 - Calls to `input` keep their order with each other and with `print`.
 - Random draws keep their order only if the solution calls `random.seed`.
 - A line that only gives names constant values, such as `total = 0`, may cross a `return`, a `raise`
