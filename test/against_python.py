@@ -2,20 +2,19 @@
 """Checks the marks against what Python really does.
 
 This makes up small programs, rearranges each in many ways, and has $PROGRAM mark the orders. Each
-accepted order is then run here: every line has to see the same values as in the original, and the
-output and the final variables have to be the same. An argument chooses another seed.
+accepted order is then put together from the worksheet's lines, and run here: every line has to see
+the same values as in the original, and the output and the final variables have to be the same. An
+argument chooses another seed.
 """
 import ast
 import contextlib
-import csv
 import functools
 import io
-import os
 import random
 import re
-import subprocess
 import sys
 
+import classroom
 import updates
 
 PROGRAMS = 250
@@ -159,46 +158,33 @@ def independent_pairs(lines):
                 yield at
 
 
-def run(*arguments):
-    done = subprocess.run([os.environ["PROGRAM"], *arguments], capture_output=True, text=True)
-    assert done.returncode == 0, done.stderr
-    return done.stdout
-
-
 def check(make, count, least_accepted, least_swaps):
     rng = random.Random(int(sys.argv[1]) if sys.argv[1:] else 1)
-    programs = {}
+    programs = []
     while len(programs) < count:
         lines, outside, pairs = make(rng)
-        if behavior(lines, outside):
-            name = f"p{len(programs)}.py"
-            programs[name] = lines, outside, pairs
-            with open(name, "w") as file:
-                file.write("\n".join(lines))
+        if expected := behavior(lines, outside):
+            programs.append((lines, outside, pairs, expected))
 
-    keys = re.findall(r"Puzzle (\S+) .*\nOrder: (.*)", run("key", *programs))
-    cases = []
-    with open("answers.csv", "w", newline="") as file:
-        writer = csv.writer(file)
-        writer.writerow(["student", "puzzle", "order"])
-        for (lines, outside, pairs), (code, key) in zip(programs.values(), keys, strict=True):
-            labels, expected = key.split(), behavior(lines, outside)
-            required = {(*range(at), at + 1, at, *range(at + 2, len(lines))) for at in pairs}
-            for order in sorted(required | {tuple(order) for order in rearrangements(rng, lines)}):
-                writer.writerow(["x", code, " ".join(labels[line] for line in order)])
-                rearranged = [lines[line] for line in order]
-                cases.append((lines, outside, expected, rearranged, order in required))
+    puzzles = classroom.hand_out([lines for lines, *_ in programs])
+    answers, cases = [], []
+    for puzzle, (lines, outside, pairs, expected) in zip(puzzles, programs):
+        required = {(*range(at), at + 1, at, *range(at + 2, len(lines))) for at in pairs}
+        for order in sorted(required | {tuple(order) for order in rearrangements(rng, lines)}):
+            answers.append((puzzle, [puzzle.key[line] for line in order]))
+            cases.append((outside, expected, order in required))
 
-    marks = csv.DictReader(io.StringIO(run("mark", "answers.csv", *programs)))
-    accepted = 0
-    for (lines, outside, expected, rearranged, is_required), row in zip(cases, marks, strict=True):
-        both = "\n".join(lines + ["--- became ---"] + rearranged)
-        if row["mark"] == "correct":
-            accepted += 1
+    marks = classroom.mark(puzzles, answers)
+    for answer, case, is_correct in zip(answers, cases, marks, strict=True):
+        (puzzle, letters), (outside, expected, is_required) = answer, case
+        rearranged = [puzzle.printed[letter] for letter in letters]
+        both = "\n".join(puzzle.solution + ["--- became ---"] + rearranged)
+        if is_correct:
             assert behavior(rearranged, outside) == expected, f"accepted, but it differs:\n{both}"
         else:
             assert not is_required, f"an independent swap was refused:\n{both}"
 
+    accepted = sum(marks)
     swaps = sum(is_required for *_, is_required in cases)
     print(f"{accepted} of {len(cases)} orders were accepted, with {swaps} independent swaps")
     assert accepted > least_accepted and swaps > least_swaps
