@@ -3,10 +3,11 @@
 
 This makes up small programs, rearranges each in many ways, and has $PROGRAM mark the orders. Each
 accepted order is then put together from the worksheet's lines, and run here: every line has to see
-the same values as in the original, and the output and the final variables have to be the same. An
-argument chooses another seed.
+the same values as in the original, and the output and the final variables have to be the same. If
+it stops on purpose, it has to stop with the same error. An argument chooses another seed.
 """
 import ast
+import concurrent.futures
 import contextlib
 import functools
 import io
@@ -16,8 +17,8 @@ import sys
 
 import classroom
 import updates
+import variety
 
-PROGRAMS = 250
 SETUP = [
     "a = 1", "b = 2", "xs = [1, 2]", "ys = [3]", "rows = [[0], [5]]", "d = {0: [7]}",
     "it = iter([[4], [6]])",
@@ -66,7 +67,7 @@ def indented(statements):
 
 
 def make_program(rng):
-    """Returns a solution, no call from outside it, and where two lines have to be free to swap."""
+    """Returns a solution, no call from outside it, and no updates that have to be free to swap."""
     # With few kinds of line in each program, rare pairs of them meet more often.
     lines, simple = list(SETUP), rng.sample(SIMPLE, rng.choice([4, 8, 30]))
     if rng.random() < 0.5:
@@ -78,7 +79,7 @@ def make_program(rng):
     lines += [line for statement in block(rng, 0, 8, simple) for line in statement]
     names = {"N": ["a", "b"], "L": ["xs", "ys"]}
     lines = [re.sub(r"\b[NL]\b", lambda found: rng.choice(names[found[0]]), line) for line in lines]
-    return lines, "", list(independent_pairs(lines))
+    return lines, "", []
 
 
 @functools.cache
@@ -86,42 +87,52 @@ def names_read(line):
     text = line.strip()
     if text == "else:" or text.startswith("def "):
         return []
-    statement = ast.parse(text + " pass" * text.endswith(":")).body[0]
+    statement = ast.parse(re.sub("^elif", "if", text) + " pass" * text.endswith(":")).body[0]
     names = [node for node in ast.walk(statement) if isinstance(node, ast.Name)]
     is_update = isinstance(statement, ast.AugAssign)
     return sorted({name.id for name in names if is_update or isinstance(name.ctx, ast.Load)})
 
 
 def behavior(lines, outside):
-    """Runs a program, and returns what its lines saw, what it printed and what it ended with."""
+    """Runs a program, and returns what its lines saw, what it printed and how it ended.
+
+    It returns None after an error, unless that's an `assert`, an `exit` or a plain Exception.
+    """
     def show(value):
         text = repr(value)
-        if len(text) > 10_000:
-            raise OverflowError("a loop that extends its own list never ends")
+        if len(text) > 10_000 or len(seen) > 10_000:
+            raise OverflowError("it looks as if a loop never ends")
         return re.sub(r" at 0x\w+", "", text)
 
     def watch(frame, event, _):
-        if frame.f_code.co_filename != "puzzle" or frame.f_code.co_name not in ("<module>", "f"):
+        name = frame.f_code.co_name
+        if frame.f_code.co_filename != "puzzle" or name not in ("<module>", "f", "g"):
             return None
         if event == "line":
             line, known = lines[frame.f_lineno - 1], frame.f_globals | frame.f_locals
             seen.extend((line, name, show(known.get(name))) for name in names_read(line))
         return watch
 
-    seen, output, typed = [], io.StringIO(), iter(range(10, 10_000))
-    variables = {"input": lambda: next(typed)}
+    seen, output, typed, stop = [], io.StringIO(), iter(range(10, 10_000)), None
+    variables = {"input": lambda: next(typed), "exit": sys.exit}
+    random.seed("not the program's seed")
     try:
         code = compile("\n".join(lines), "puzzle", "exec")
         with contextlib.redirect_stdout(output):
             sys.settrace(watch)
             exec(code, variables)
             exec(outside, variables)
-    except Exception:
-        return None
+    except (Exception, SystemExit) as error:
+        if type(error) not in (AssertionError, Exception, SystemExit):
+            return None
+        stop = repr(error)
     finally:
         sys.settrace(None)
+
+    # After a stop, nothing can tell whether a line such as `total = 0` had run.
     del variables["__builtins__"]
-    return sorted(seen), output.getvalue(), {name: show(value) for name, value in variables.items()}
+    ending = stop or {name: show(value) for name, value in variables.items()}
+    return sorted(seen), output.getvalue(), ending
 
 
 def indent_of(line):
@@ -164,7 +175,7 @@ def check(make, count, least_accepted, least_swaps):
     while len(programs) < count:
         lines, outside, pairs = make(rng)
         if expected := behavior(lines, outside):
-            programs.append((lines, outside, pairs, expected))
+            programs.append((lines, outside, [*pairs, *independent_pairs(lines)], expected))
 
     puzzles = classroom.hand_out([lines for lines, *_ in programs])
     answers, cases = [], []
@@ -190,5 +201,11 @@ def check(make, count, least_accepted, least_swaps):
     assert accepted > least_accepted and swaps > least_swaps
 
 
-check(make_program, PROGRAMS, least_accepted=20 * PROGRAMS, least_swaps=1.2 * PROGRAMS)
-check(updates.make_program, 1200, least_accepted=3000, least_swaps=400)
+if __name__ == "__main__":
+    with concurrent.futures.ProcessPoolExecutor() as pool:
+        for running in [
+            pool.submit(check, make_program, 250, least_accepted=5000, least_swaps=300),
+            pool.submit(check, updates.make_program, 1200, least_accepted=3000, least_swaps=400),
+            pool.submit(check, variety.make_program, 250, least_accepted=5000, least_swaps=10),
+        ]:
+            running.result()
