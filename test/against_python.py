@@ -4,7 +4,8 @@
 This makes up small programs, rearranges each in many ways, and has $PROGRAM mark the orders. Each
 accepted order is then put together from the worksheet's lines, and run here: every line has to see
 the same values as in the original, and the output and the final variables have to be the same. If
-it stops on purpose, it has to stop with the same error. An argument chooses another seed.
+it stops on purpose, it has to stop with the same error. Swaps of two independent assignments have
+to be accepted. An argument chooses another seed.
 """
 import ast
 import concurrent.futures
@@ -82,15 +83,24 @@ def make_program(rng):
     return lines, "", []
 
 
+def parse(line):
+    """Parses one line by itself. It has no names if it's an `else` or a `def`."""
+    text = re.sub("^elif", "if", line.strip())
+    if text == "else:" or text.startswith("def "):
+        return ast.Pass()
+    return ast.parse(text + " pass" * text.endswith(":")).body[0]
+
+
+def names_in(tree, context):
+    names = [node for node in ast.walk(tree) if isinstance(node, ast.Name)]
+    return {name.id for name in names if isinstance(name.ctx, context)}
+
+
 @functools.cache
 def names_read(line):
-    text = line.strip()
-    if text == "else:" or text.startswith("def "):
-        return []
-    statement = ast.parse(re.sub("^elif", "if", text) + " pass" * text.endswith(":")).body[0]
-    names = [node for node in ast.walk(statement) if isinstance(node, ast.Name)]
+    statement = parse(line)
     is_update = isinstance(statement, ast.AugAssign)
-    return sorted({name.id for name in names if is_update or isinstance(name.ctx, ast.Load)})
+    return sorted(names_in(statement, (ast.Load, ast.Store) if is_update else ast.Load))
 
 
 def behavior(lines, outside):
@@ -160,22 +170,37 @@ def rearrangements(rng, lines):
         yield order
 
 
+@functools.cache
+def names_set(line):
+    """Returns the names that a line assigns to, or nothing if it could do anything besides."""
+    statement = parse(line)
+    if not isinstance(statement, ast.Assign):
+        return set()
+    is_plain = not any(names_in(target, ast.Load) for target in statement.targets)
+    has_effect = re.search(r"= .*\b(input|random|it|pop|setdefault|[fg](?=\())\b", line)
+    return names_in(statement, ast.Store) if is_plain and not has_effect else set()
+
+
 def independent_pairs(lines):
-    """Yields the first of each two neighboring assignments of numbers that share no name."""
+    """Yields the first of each two neighboring assignments that don't use each other's names."""
+    def leaves_alone(line, other):
+        changed = names_set(line)
+        return changed and changed.isdisjoint([*names_set(other), *names_read(other)])
+
     for at, (first, second) in enumerate(zip(lines, lines[1:])):
-        pair = [re.fullmatch(r" *([abce]) = ([ab\d +*-]+)", line) for line in (first, second)]
-        if all(pair) and indent_of(first) == indent_of(second):
-            if pair[0][1] not in second and pair[1][1] not in first:
+        if indent_of(first) == indent_of(second):
+            if leaves_alone(first, second) and leaves_alone(second, first):
                 yield at
 
 
-def check(make, count, least_accepted, least_swaps):
+def check(make, count, least_accepted, least_swaps, least_update_swaps=0):
     rng = random.Random(int(sys.argv[1]) if sys.argv[1:] else 1)
-    programs = []
+    programs, update_swaps = [], 0
     while len(programs) < count:
         lines, outside, pairs = make(rng)
         if expected := behavior(lines, outside):
             programs.append((lines, outside, [*pairs, *independent_pairs(lines)], expected))
+            update_swaps += len(pairs)
 
     puzzles = classroom.hand_out([lines for lines, *_ in programs])
     answers, cases = [], []
@@ -198,14 +223,15 @@ def check(make, count, least_accepted, least_swaps):
     accepted = sum(marks)
     swaps = sum(is_required for *_, is_required in cases)
     print(f"{accepted} of {len(cases)} orders were accepted, with {swaps} independent swaps")
-    assert accepted > least_accepted and swaps > least_swaps
+    assert accepted > least_accepted and swaps > least_swaps and update_swaps >= least_update_swaps
 
 
 if __name__ == "__main__":
     with concurrent.futures.ProcessPoolExecutor() as pool:
         for running in [
-            pool.submit(check, make_program, 250, least_accepted=5000, least_swaps=300),
-            pool.submit(check, updates.make_program, 1200, least_accepted=3000, least_swaps=400),
-            pool.submit(check, variety.make_program, 250, least_accepted=5000, least_swaps=10),
+            pool.submit(check, make_program, 250, least_accepted=5000, least_swaps=1500),
+            pool.submit(check, updates.make_program, 1200, least_accepted=3000, least_swaps=1300,
+                        least_update_swaps=450),
+            pool.submit(check, variety.make_program, 250, least_accepted=5000, least_swaps=800),
         ]:
             running.result()
