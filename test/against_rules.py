@@ -1,0 +1,119 @@
+#!/usr/bin/env python3
+"""Checks that the marks and the counts are exactly those of the plain version in rules.py.
+
+The programs are full of copies of lines and of whole statements, and each answer picks among the
+copies at random. An argument chooses another seed.
+"""
+import random
+import re
+import sys
+
+import classroom
+from rules import Rules
+
+PROGRAMS = 500
+
+# In a template, N is a number that the line's function or the top level owns, and R is any number.
+SIMPLE = [
+    "N = 0", "N = R + 1", "N += R", "N, N = 1, 2", "c = R * 2", "c = 'x'", "e = f'{R}'", "e = {R}",
+    "N = len(xs)", "N = int(input())", "N = random.randint(1, 6)", "random.seed(1)", "xs.append(R)",
+    "xs[0] = R", "e = xs[:]", "print(R)", "print('-')", "print(xs)", "assert R", "pass",
+]
+HEADERS = ["if R:", "if R:", "while R:", "for N in range(2):"]
+
+
+def block(rng, depth, size, simple, exits):
+    """Returns the lines of `size` statements. `exits` are the lines that may cut them short."""
+    def under(header, exits):
+        inner = block(rng, depth + 1, rng.randint(1, 2), simple, exits)
+        return [header] + ["    " + line for line in inner]
+
+    statements = []
+    for _ in range(size):
+        if statements and rng.random() < 0.15:
+            lines = rng.choice(statements)
+        elif depth < 2 and rng.random() < 0.3:
+            header = rng.choice(HEADERS)
+            is_loop = not header.startswith("if")
+            lines = under(header, exits + ["break", "continue"] * is_loop)
+            while not is_loop and rng.random() < 0.2:
+                lines += under("elif R:", exits)
+            if rng.random() < 0.3:
+                lines += under("else:", exits)
+        else:
+            lines = [rng.choice(exits if depth and rng.random() < 0.15 else simple)]
+        statements.append(lines)
+    return [line for lines in statements for line in lines]
+
+
+def named(rng, lines, own, visible):
+    choices = {"N": own, "R": visible}
+    return [re.sub(r"\b[NR]\b", lambda found: rng.choice(choices[found[0]]), l) for l in lines]
+
+
+def make_program(rng):
+    lines, simple = ["import random", "a, b, xs = 1, 2, [0]"], rng.sample(SIMPLE, rng.randint(2, 5))
+    stop = ["raise ValueError(R)"]
+    for name in "fg"[:rng.choice([0, 0, 1, 2])]:
+        body = block(rng, 1, 2, simple, stop + ["return R"]) + ["return R"]
+        body = [re.sub(r"\b[ce] =", "k =", line) for line in named(rng, body, "mn", "mna")]
+        lines += [f"def {name}(m: int, n: int):"] + ["    " + line for line in body]
+        simple += [f"c = {name}(R, 1)", f"{name}(1, R)"]
+    top = block(rng, 0, rng.randint(2, 5), simple, stop) + ["print(R)"]
+    return lines + named(rng, top, *rng.choice([("a", "a"), ("a", "b"), ("ab", "ab")]))
+
+
+def near_misses(rng, lines):
+    """Yields orders that move one run of lines, or swap two lines."""
+    for _ in range(20):
+        start, to = rng.randrange(len(lines)), rng.randrange(len(lines))
+        end = start + rng.randint(1, 4)
+        rest = lines[:start] + lines[end:]
+        yield rest[:to] + lines[start:end] + rest[to:]
+        swapped = list(lines)
+        swapped[start], swapped[to] = lines[to], lines[start]
+        yield tuple(swapped)
+
+
+def letters_for(rng, puzzle, lines):
+    unused = rng.sample(puzzle.key, len(puzzle.key))
+    for line in lines:
+        letter = next(letter for letter in unused if puzzle.printed[letter] == line)
+        unused.remove(letter)
+        yield letter
+
+
+def main():
+    rng = random.Random(int(sys.argv[1]) if sys.argv[1:] else 1)
+    programs = []
+    while len(programs) < PROGRAMS:
+        lines = make_program(rng)
+        try:
+            programs.append((lines, Rules(lines).answers()))
+        except OverflowError:
+            pass
+
+    solutions = [lines for lines, _ in programs]
+    rows = classroom.run("check", solutions).splitlines()[1:]
+    for row, (lines, right) in zip(rows, programs, strict=True):
+        assert row.split()[2] == f"{len(right):,}", "\n".join([f"not {len(right)}: {row}", *lines])
+
+    puzzles, answers, expected = classroom.hand_out(solutions), [], []
+    for puzzle, (_, right) in zip(puzzles, programs):
+        assert tuple(puzzle.printed.values()) not in right, f"already solved: {puzzle.printed}"
+        chosen = rng.sample(sorted(right), min(len(right), 30))
+        for lines in chosen + [miss for start in chosen[:2] for miss in near_misses(rng, start)]:
+            answers.append((puzzle, list(letters_for(rng, puzzle, lines))))
+            expected.append(lines in right)
+
+    marks = classroom.mark(puzzles, answers)
+    for (puzzle, letters), is_right, is_correct in zip(answers, expected, marks, strict=True):
+        verdict = f"--- was marked {'correct' if is_correct else 'wrong'} as ---"
+        rearranged = [puzzle.printed[letter] for letter in letters]
+        assert is_correct == is_right, "\n".join(["", *puzzle.solution, verdict, *rearranged])
+
+    print(f"{PROGRAMS} counts and {len(marks)} marks agree, and {sum(marks)} marks were correct")
+    assert PROGRAMS * 10 < sum(marks) < len(marks) - PROGRAMS * 10
+
+
+main()
