@@ -25,6 +25,7 @@ type Facts {
   summaries: Map<Text, Summary> = Map(),
   annotated: Map<Variable, Value> = Map(),  // what each parameter's annotation says it holds
   made_by_updates: Value = Set(),
+  from_strangers: Value = Set(),
   is_seeded: Bool = false,
 }
 

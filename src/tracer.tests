@@ -151,6 +151,15 @@ fn ends_tied(function: Str, callers: Str = "") -> Bool {
   conflict(effects[last - 1], effects[last])
 }
 
+test "a parameter that's given to next is an iterator, even if nothing calls the function" {
+  later = each("next(p)", "list(p)", "g(p)")
+  expect ends_tied("def f(p):\n  a = next(p)\n  b = {later}", "def g(q):\n  return sum(q)")
+  expect ends_tied("def f(p):\n  a = g(p)\n  b = g(p)", "def g(q):\n  return next(q, 0)")
+  expect ends_tied("def f(p):\n  a = next(p[0])\n  b = next(p[0])")
+  expect not ends_tied("def f(p, q):\n  a = next(p)\n  b = next(q)")
+  expect not ends_tied("def f(p):\n  a = next(iter(p))\n  b = len(p)")
+}
+
 const two_updates = "def f(p):\n  x, y = p\n  x += x\n  y *= 2"
 
 test "an update changes its name alone if the calls only put numbers or strings there" {

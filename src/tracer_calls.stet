@@ -154,6 +154,11 @@ fn Tracer.apply(edit self, callee: Callee, given: Given, first_name: Text?) -> V
     @change(first, if callee.receiver is none { first_name } else { callee.owner })
   }
 
+  // A stranger is assumed not to pass an iterator, but `next` takes nothing else.
+  if callee.name == "next" {
+    @facts.objects.make_iterators(first.intersection(@facts.from_strangers))
+  }
+
   match callee.behavior {
     :compute | :test_type | :seed => Value()
     :talk | :stop => {

@@ -18,6 +18,7 @@ fn Tracer.define(edit self, function: Function) {
     inside = @new_container(Value())
     @facts.objects.hold(inside, inside)
     unknown = @new_container(inside)
+    @facts.from_strangers.add_all(any_of([inside, unknown]))
     if @callers == :anyone and not is_scalar(parameter) { value.add_all(unknown) }
 
     stated = if parameter.annotation is some(annotation) {
