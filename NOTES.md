@@ -50,5 +50,6 @@
 - Brackets may nest 200 deep, and a chain of operators may be about 300 long.
 - A puzzle's code is its file's name and six hex digits of a hash. Editing comments, spacing or the
   docstring keeps it. Any other edit has about one chance in 16 million of keeping it.
+- If different puzzles that are marked together happen to have one code, its answers are unmarked.
 - A puzzle's shuffle is the first that its seed draws that isn't a right answer. So when more orders
   come to be accepted, it keeps its shuffle and its code, unless that shuffle is one of them.

@@ -3,18 +3,20 @@ import csv
 import printf
 import unicode
 import ./marking
+import ./puzzle { Puzzle }
 import ./reports { Exercise }
 
 data Answer { student: Text, puzzle: Text, order: Text }
 Answer is csv.Csv
 
-// An answer that quotes a code that none of the puzzles has. `row` is a line of the file.
-pub data Unmatched { row: Int, code: Text }
+// An answer that quotes a code that no puzzle has, or that different ones share. `row` is a line of
+// the file.
+pub data Unmatched { row: Int, code: Text, is_shared: Bool }
 
 pub data Marks { table: Text, unmatched: List<Unmatched> }
 
 pub fn mark_all(text: Str, exercises: [Exercise]) -> Marks {
-  by_code = Map.of(exercises, exercise => (loosely(exercise.code()), exercise.puzzle))
+  by_code = puzzles_by_code(exercises)
   var output = csv.Writer.for_people(',', line_ending: :lf), unmatched = List<Unmatched>()
   output.write_row(["student", "puzzle", "mark", "hint"])
 
@@ -23,9 +25,14 @@ pub fn mark_all(text: Str, exercises: [Exercise]) -> Marks {
   while input.next() {
     if input.row.all(cell => cell.is_blank()) { continue }  // Spreadsheets leave such rows.
     answer = input.decode<Answer>()
-    mark = by_code.get(loosely(answer.puzzle)).map(puzzle => marking.mark(puzzle, answer.order))
+    puzzles: [Puzzle] = by_code.get(loosely(answer.puzzle)) else []
+    mark = if puzzles is [puzzle] { marking.mark(puzzle, answer.order) } else { none }
     if mark is none {
-      unmatched.push(Unmatched { row: input.line, code: answer.puzzle })
+      unmatched.push(Unmatched {
+        row: input.line,
+        code: answer.puzzle,
+        is_shared: puzzles.size > 1,
+      })
     }
 
     (word, hint): (Str, Str) = match mark {
@@ -42,6 +49,19 @@ pub fn mark_all(text: Str, exercises: [Exercise]) -> Marks {
   }
 
   Marks { table: output.take_text(), unmatched }
+}
+
+// Files of the same name in two folders may happen to get one code. A file that's given twice is
+// still one puzzle.
+fn puzzles_by_code(exercises: [Exercise]) -> Map<Text, List<Puzzle>> {
+  var by_code = Map<Text, List<Puzzle>>()
+  for exercise in exercises {
+    edit puzzles = by_code.get_or_insert(loosely(exercise.code()), [])
+    is_new = puzzles.all(puzzle => puzzle.identity() != exercise.puzzle.identity())
+    if is_new { puzzles.push(exercise.puzzle) }
+  }
+
+  by_code
 }
 
 // Codes and headings are typed by hand.

@@ -63,10 +63,14 @@ fn mark(sheet: cli.File, exercises: [Exercise], edit problems: List<Text>) -> Te
   }
 
   for answer in marks.unmatched {
-    problems.push(
-      "{sheet.text()}, line {answer.row}: no puzzle has the code `{answer.code}`. "
+    reason = if answer.is_shared {
+      "different puzzles have the code `{answer.code}`. Mark each one's answers separately."
+    } else {
+      "no puzzle has the code `{answer.code}`. "
         + "Is it mistyped, or has the solution or the seed changed?"
-    )
+    }
+
+    problems.push("{sheet.text()}, line {answer.row}: {reason}")
   }
 
   marks.table

@@ -133,6 +133,24 @@ test "an answer isn't marked against another shuffle or an edited solution" with
   })
 }
 
+test "an answer isn't marked if different puzzles have its code" with scenarios {
+  with_examples(() => {
+    // These two were found by trying thousands of numbers.
+    write_file("n.py", "a = 559\nprint(a)\nprint(0)\n")
+    write_file("week1/n.py", "a = 1517\nprint(a)\nprint(0)\n")
+    write_file("a.csv", "student,puzzle,order\nAna,n-53a364,C B A\n")
+    expect run_command("mark a.csv n.py week1/n.py") == CommandResult {
+      exit_code: 1,
+      stdout: "student,puzzle,mark,hint\nAna,n-53a364,unmarked,\n",
+      stderr: "puzzles: a.csv, line 2: different puzzles have the code `n-53a364`. "
+        + "Mark each one's answers separately.\n",
+    }
+
+    expect run_command("mark a.csv n.py n.py")
+      == CommandResult { stdout: "student,puzzle,mark,hint\nAna,n-53a364,correct,\n" }
+  })
+}
+
 test "answers that can't be read aren't marked at all" with scenarios {
   with_examples(() => {
     write_file("a.csv", "student,puzzle,order\nAna,average-42bf64,E,A,C,B,D\n")

@@ -32,9 +32,12 @@ pub fn Puzzle.of(take solution: Solution, seed: u32) -> Puzzle {
 
 // Six hex digits that change with the code and the shuffle. An answer quotes them, so that it isn't
 // marked against a solution that has been edited since, or with another seed.
-pub fn Puzzle.fingerprint(self) -> Text {
+pub fn Puzzle.fingerprint(self) -> Text { codec.hex(sha256.sha256(@identity())[..3]) }
+
+// Puzzles with the same identity have the same lines under the same letters.
+pub fn Puzzle.identity(self) -> Text {
   keys = @solution.lines.map(line => line.key())
-  codec.hex(sha256.sha256("{keys.join("\n")}\n{@handout.lines}")[..3])
+  "{keys.join("\n")}\n{@handout.lines}"
 }
 
 // The letter that a line of the solution has on the worksheet.
