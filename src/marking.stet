@@ -3,14 +3,29 @@ import unicode
 import ./hints { Attempt }
 import ./matching { best_match, works }
 import ./ordering { Order, first_mistake }
-import ./puzzle { Puzzle, label }
+import ./puzzle { Puzzle, is_label, label }
 
 pub type Mark = correct | wrong(hint: Text)
 
 // `answer` is the worksheet's letters in the student's order, such as "C A B", "c,a,b" or "CAB".
 pub fn mark(puzzle: Puzzle, answer: Str) -> Mark {
-  given = read_order(puzzle, answer) catch e { return :wrong(e.hint) }
+  mark_labels(puzzle, labels_in(answer, has_long_labels: puzzle.handout.lines.size > 26))
+}
+
+fn mark_labels(puzzle: Puzzle, labels: [Text]) -> Mark {
+  // Full credit goes to the answers that name each line once, in an order that works.
+  claim (result is :correct) == any given: Order {
+    spells(puzzle, labels, given) and works(puzzle.solution, given)
+  }
+
+  given = read_order(puzzle, labels) catch e { return :wrong(e.hint) }
   mark_order(puzzle, given)
+}
+
+// Whether these are the labels that the worksheet has for the lines of `order`, one by one.
+spec fn spells(puzzle: Puzzle, labels: [Text], order: Order) -> Bool {
+  labels.size == order.lines.size == puzzle.handout.lines.size
+    and every at, line in order.lines { is_label(labels[at].bytes, puzzle.handout.positions[line]) }
 }
 
 fn mark_order(puzzle: Puzzle, given: Order) -> Mark {
@@ -24,24 +39,74 @@ fn mark_order(puzzle: Puzzle, given: Order) -> Mark {
 
 type NotAnOrder { hint: Text }
 
-fn read_order(puzzle: Puzzle, answer: Str) -> Order {
-  var lines_by_label = Map<Text, Size>()
-  for position, line in puzzle.handout.lines { lines_by_label[label(position)] = line }
+fn read_order(puzzle: Puzzle, labels: [Text]) -> Order {
+  // The order is the one that the student wrote, and any order can be written.
+  claim if succeeds { spells(puzzle, labels, result) }
+  claim every order: Order {
+    if spells(puzzle, labels, order) { succeeds and result == order }
+  }
+
+  by_label = lines_by_label(puzzle)
+  prove every order: Order {
+    if spells(puzzle, labels, order) {
+      every at, line in order.lines { by_label.get(labels[at]) == line }
+    }
+  }
 
   var used = Set<Size>()
-  for written in labels_in(answer, has_long_labels: lines_by_label.has("AA")) {
-    line = lines_by_label.get(written) else fail NotAnOrder { hint: "There's no line {written}." }
+  for at, written in labels {
+    invariant used.size == at
+    invariant every i in 0..at { by_label.get(labels[i]) == used.keys()[i] }
+
+    line = by_label.get(written) else fail NotAnOrder { hint: "There's no line {written}." }
     if not used.add(line) {
       fail NotAnOrder { hint: "Line {written} is used more than once." }
     }
   }
 
   if used.is_empty() { fail NotAnOrder { hint: "There's no answer." } }
-  for name, line in lines_by_label {
-    if not used.has(line) { fail NotAnOrder { hint: "Line {name} is left out." } }
+  if puzzle.handout.lines.first_where(line => not used.has(line)) is some(line) {
+    prove every order: Order {
+      if spells(puzzle, labels, order) { used.keys()[order.positions[line]] == line }
+    }
+
+    fail NotAnOrder { hint: "Line {puzzle.label_of(line)} is left out." }
   }
 
+  spec size = puzzle.handout.lines.size
+  prove every line in used.keys() { line < size }
+  prove every line in 0..size { used.keys().has(line) }
+  proof pigeonhole_in_range(used.keys(), line => line, 0, size)
   Order.of(used.keys()) else panic("each line is used once")
+}
+
+fn lines_by_label(puzzle: Puzzle) -> Map<Text, Size> {
+  claim every name, line in result {
+    line < puzzle.handout.lines.size and is_label(name.bytes, puzzle.handout.positions[line])
+  }
+
+  claim every line, position in puzzle.handout.positions {
+    every name: Text {
+      if is_label(name.bytes, position) { result.get(name) == line }
+    }
+  }
+
+  var found = Map<Text, Size>()
+  for position, line in puzzle.handout.lines {
+    invariant every name, known in found {
+      known < puzzle.handout.lines.size and is_label(name.bytes, puzzle.handout.positions[known])
+    }
+
+    invariant every done in 0..position {
+      every name: Text {
+        if is_label(name.bytes, done) { found.get(name) == puzzle.handout.lines[done] }
+      }
+    }
+
+    found[label(position)] = line
+  }
+
+  found
 }
 
 fn labels_in(answer: Str, has_long_labels: Bool) -> List<Text> {

@@ -80,6 +80,19 @@ test "labels of two letters" {
   expect hint_for(source, matching.range_of(30)) == "correct"
 }
 
+test "letters may be run together only while there are 26 lines or fewer" {
+  (size, separator) = (each(2, 26, 27, 53), each("", " ", ", ", ";", "-", " -> ", "\t", "\n"))
+  puzzle = Puzzle.of(Solution.of(List.filled_by(size, i => "print({i})\n").join("")), 0)
+  answer = List.filled_by(size, line => puzzle.label_of(line)).join(separator)
+  expected: Mark = if size > 26 and separator.is_empty() {
+    :wrong("There's no line {answer}.")
+  } else {
+    :correct
+  }
+
+  expect mark(puzzle, answer) == expected and mark(puzzle, answer.lower_ascii()) == expected
+}
+
 table Line | text: Str {
   set      | "a = 1"
   copy_it  | "b = a"

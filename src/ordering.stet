@@ -11,12 +11,15 @@ pub type Order { pub readonly lines: List<Size>, pub readonly positions: List<Si
   // Every line is used exactly once.
   claim @lines.size == @positions.size
   claim every line, position in @positions { position < @lines.size and @lines[position] == line }
+  claim every position, line in @lines { line < @lines.size and @positions[line] == position }
 
 pub fn Order.of(take lines: List<Size>) -> Order? {
   claim if result is some(order) { order.lines == old lines }
+  claim (result is not none) == every line in 0..(old lines).size { (old lines).has(line) }
 
   var positions = List<Size>()
   for line in 0..lines.size { positions.push(try lines.find(line)) }
+  proof pigeonhole_in_range(positions, position => position, 0, lines.size)
   Order { lines, positions }
 }
 

@@ -6,13 +6,13 @@ import ./statements
 import ./syntax { Statement }
 import ./tokens { Tokens }
 
-// The three lists have an item for each line.
 pub type Program {
   pub readonly task: Text,
   pub readonly lines: List<Line>,
   pub readonly statements: List<Statement>,
   pub readonly shapes: List<Shape>,
 }
+  claim @lines.size > 0, @lines.size == @statements.size == @shapes.size
 
 pub fn Program.of(source: Str) -> Program {
   Listing { task, lines } = Listing.of(Tokens.of(source))

@@ -9,6 +9,7 @@ import ./refusal { Refusal }
 import ./solution { Solution }
 
 pub type Puzzle { pub readonly solution: Solution, pub readonly handout: Order }
+  claim @handout.lines.size == @solution.lines.size
 
 // If any order is wrong then at least half of them are, so this many shuffles won't all miss.
 const shuffles = 100
@@ -45,7 +46,24 @@ pub fn Puzzle.label_of(self, line: Size) -> Text { label(@handout.positions[line
 
 // A to Z, and then AA, AB and so on, as for a spreadsheet's columns.
 pub fn label(position: Size) -> Text {
+  claim is_label(result.bytes, position)
+
   var letters = if position < 26 { "" } else { label(position / 26 - 1) }
   letters.push('A' + u8(position % 26))
   letters
+}
+
+pub spec fn is_label(letters: [u8], position: Int) -> Bool { letters == letters_at(position) }
+
+spec fn letters_at(position: Int) -> [u8] {
+  // No two positions have the same label.
+  claim position < 0 or position_of(result) == position
+
+  if position < 0 { return [] }
+  letters_at(position / 26 - 1) + ['A' + u8(position % 26)]
+}
+
+spec fn position_of(letters: [u8]) -> Int {
+  last = letters.last() else return -1
+  26 * (position_of(letters[..letters.size - 1]) + 1) + Int(last) - Int('A')
 }

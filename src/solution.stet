@@ -7,7 +7,6 @@ import ./outline
 import ./program { Program }
 import ./tracer
 
-// Each list has an item for each line.
 pub type Solution {
   pub readonly task: Text,
   pub readonly lines: List<Line>,
@@ -15,6 +14,7 @@ pub type Solution {
   pub readonly usage: List<Usage>,
   pub readonly object_names: Map<Size, Text>,
 }
+  claim @lines.size > 0, @lines.size == @steps.size == @usage.size
 
 // What a line does by itself, without its block. `needs` lists the variables that it reads, and
 // that another line of the same function, or of the file's top level, has to set first.
