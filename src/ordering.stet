@@ -1,10 +1,18 @@
 // Decides whether an order of a solution's lines works. Every mark and every shuffle ends here.
 import ./effects { Effects, Place, are_independent, conflict }
-import ./outline { Shape }
+import ./outline { Shape, anchor_of, is_laid_out }
 
 // A line of the solution. `effects` covers the whole statement that it begins, with its blocks, so
 // it's empty for `elif` and `else`. Statements with the same anchor are in the same block.
 pub data Step { shape: Shape, anchor: Size?, effects: Effects }
+
+pub spec fn shapes_of(steps: [Step]) -> [Shape] { steps.map(step => step.shape) }
+
+// Whether the steps are in the solution's order, so that their anchors follow from their shapes.
+pub spec fn is_outline(steps: [Step]) -> Bool {
+  is_laid_out(shapes_of(steps))
+    and every line, step in steps { step.anchor == anchor_of(shapes_of(steps), line) }
+}
 
 // Lines are numbered as in the solution, and positions as in the rearranged program.
 pub type Order { pub readonly lines: List<Size>, pub readonly positions: List<Size> }
@@ -38,7 +46,21 @@ pub fn first_mistake(steps: [Step], order: Order) -> Mistake? {
 }
 
 pub spec fn keeps_blocks(steps: [Step], order: Order) -> Bool {
-  every line in 0..steps.size { anchor_in(steps, order, line) == steps[line].anchor }
+  every line in 0..steps.size { new_anchor(steps, order, line) == steps[line].anchor }
+}
+
+// The line that `line` hangs from once the lines are rearranged.
+pub spec fn new_anchor(steps: [Step], order: Order, line: Int) -> Int? {
+  anchor_of(shapes_in(steps, order), order.positions[line]).map(above => order.lines[above])
+}
+
+pub spec fn shapes_in(steps: [Step], order: Order) -> [Shape] {
+  require order.lines.size == steps.size
+
+  claim result.size == steps.size
+  claim every position, line in order.lines { result[position] == steps[line].shape }
+
+  order.lines.map(line => steps[line].shape)
 }
 
 pub spec fn keeps_dependencies(steps: [Step], order: Order) -> Bool {
@@ -52,8 +74,11 @@ pub spec fn keeps_dependencies(steps: [Step], order: Order) -> Bool {
   }
 }
 
-// The line that `line` hangs from once the lines are rearranged.
 fn anchor_in(steps: [Step], order: Order, line: Size) -> Size? {
+  require order.lines.size == steps.size, line < steps.size
+
+  claim result == new_anchor(steps, order, line)
+
   shape = steps[line].shape
   order.lines[..order.positions[line]].last_where(above => shape.can_hang_from(steps[above].shape))
 }
@@ -134,13 +159,43 @@ pub proof fn prints_in_the_same_order(steps: [Step], order: Order, first: Size, 
   }
 }
 
+// Whether two lines of a block open no blocks, and are independent of each other and of the
+// statements between them.
+pub spec fn are_free_to_swap(steps: [Step], first: Int, second: Int) -> Bool {
+  0 <= first < second < steps.size
+    and steps[first].shape.role == :simple
+    and steps[second].shape.role == :simple
+    and steps[first].anchor == steps[second].anchor
+    and are_independent(steps[first].effects, steps[second].effects)
+    and every line in first + 1..second {
+      if steps[line].anchor == steps[first].anchor {
+        are_independent(steps[first].effects, steps[line].effects)
+          and are_independent(steps[line].effects, steps[second].effects)
+      }
+    }
+}
+
+pub spec fn is_swap(order: Order, first: Int, second: Int) -> Bool {
+  every line, position in order.positions {
+    position == if line == first { second } else if line == second { first } else { line }
+  }
+}
+
+pub proof fn a_free_swap_is_no_mistake(steps: [Step], order: Order, first: Size, second: Size) {
+  require order.lines.size == steps.size, is_outline(steps)
+  require are_free_to_swap(steps, first, second), is_swap(order, first, second)
+
+  claim keeps_blocks(steps, order) and keeps_dependencies(steps, order)
+
+  prove steps[first].shape == steps[second].shape
+  prove shapes_in(steps, order) == shapes_of(steps)
+}
+
 // Swapping two neighbors that are independent never counts as breaking a dependency.
 pub proof fn independent_neighbors_may_swap(steps: [Step], order: Order, first: Size) {
   require order.lines.size == steps.size, first + 1 < steps.size
   require are_independent(steps[first].effects, steps[first + 1].effects)
-  require every line, position in order.positions {
-    position == if line == first { first + 1 } else if line == first + 1 { first } else { line }
-  }
+  require is_swap(order, first, first + 1)
 
   claim first_mistake(steps, order) is not some(:flipped(_, _))
 }

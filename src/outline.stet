@@ -14,9 +14,30 @@ pub fn Shape.can_hang_from(self, above: Shape) -> Bool {
 // The line that this one hangs from: the header of its block or, for `elif` and `else`, the branch
 // before. Two orders in which every line has the same anchor have the same blocks.
 pub fn anchor(shapes: [Shape], line: Size) -> Size? {
+  require line < shapes.size
+
+  claim result == anchor_of(shapes, line)
+
   shape = shapes[line]
   if shape.depth == 0 and not shape.continues() { return none }
   shapes[..line].find_last_where(above => shape.can_hang_from(above))
+}
+
+pub spec fn anchor_of(shapes: [Shape], line: Int) -> Int? {
+  shapes[..line].find_last_where(above => shapes[line].can_hang_from(above))
+}
+
+// Whether each line is at the top level, one level inside a header, or level with the branch
+// before.
+pub spec fn is_laid_out(shapes: [Shape]) -> Bool {
+  every line in 0..shapes.size { is_in_place(shapes, line) }
+}
+
+spec fn is_in_place(shapes: [Shape], line: Int) -> Bool {
+  shape = shapes[line]
+  above = anchor_of(shapes, line) else return shape.depth == 0 and not shape.continues()
+  shapes[above].role != :simple
+    and shape.depth == shapes[above].depth + if shape.continues() { 0 } else { 1 }
 }
 
 // The first line after this one and the block that it opens.
@@ -60,19 +81,33 @@ pub data Flaw { line: Size, kind: FlawKind }
 
 // The first reason why Python would reject this layout.
 pub fn first_flaw(shapes: [Shape]) -> Flaw? {
+  claim if result is none { is_laid_out(shapes) }
+
   var deepest = 0
   for line, shape in shapes {
+    invariant every done in 0..line { is_in_place(shapes, done) }
+    invariant deepest == if line == 0 { 0 } else { room_below(shapes[line - 1]) }
+    invariant line == 0 or shapes[0].depth == 0
+    invariant every done in 1..line { shapes[done].depth <= room_below(shapes[done - 1]) }
+
     if shape.depth > deepest { return Flaw { line, kind: :stray_indent } }
     if shape.continues() and not has_branch_before(shapes, line) {
       return Flaw { line, kind: :stray_branch }
     }
 
-    deepest = if shape.role == :simple { shape.depth } else { shape.depth + 1 }
+    prove if anchor_of(shapes, line) is some(above) { shapes[above + 1].depth >= shape.depth }
+    prove is_in_place(shapes, line)
+    deepest = room_below(shape)
     has_block = block_end(shapes, line) > line + 1
     if shape.role != :simple and not has_block { return Flaw { line, kind: :empty_block } }
   }
 
   none
+}
+
+// How deep the line after this one may be.
+fn room_below(shape: Shape) -> Int {
+  if shape.role == :simple { shape.depth } else { shape.depth + 1 }
 }
 
 fn has_branch_before(shapes: [Shape], line: Size) -> Bool {

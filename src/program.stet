@@ -13,6 +13,7 @@ pub type Program {
   pub readonly shapes: List<Shape>,
 }
   claim @lines.size > 0, @lines.size == @statements.size == @shapes.size
+  claim outline.is_laid_out(@shapes)
 
 pub fn Program.of(source: Str) -> Program {
   Listing { task, lines } = Listing.of(Tokens.of(source))
@@ -22,11 +23,11 @@ pub fn Program.of(source: Str) -> Program {
 
   parsed = lines.map(line => statements.parse(line))
   shapes = List.filled_by(lines.size, i => Shape { depth: lines[i].depth, role: parsed[i].role() })
-  program = Program { task, lines, statements: parsed, shapes }
-  if outline.first_flaw(program.shapes) is some(flaw) {
-    fail program.refusal(flaw.line, "this line {flaw.kind.complaint}")
+  if outline.first_flaw(shapes) is some(flaw) {
+    fail Refusal { row: lines[flaw.line].row, reason: "this line {flaw.kind.complaint}" }
   }
 
+  program = Program { task, lines, statements: parsed, shapes }
   for line in 0..program.lines.size {
     if program.why_out_of_place(line) is some(reason) { fail program.refusal(line, reason) }
   }

@@ -2,7 +2,7 @@
 import ./effects { Effects, Place, Variable }
 import ./lines { Line }
 import ./names { Names, scope_of }
-import ./ordering { Step }
+import ./ordering { Step, is_outline }
 import ./outline
 import ./program { Program }
 import ./tracer
@@ -15,6 +15,7 @@ pub type Solution {
   pub readonly object_names: Map<Size, Text>,
 }
   claim @lines.size > 0, @lines.size == @steps.size == @usage.size
+  claim is_outline(@steps)
 
 // What a line does by itself, without its block. `needs` lists the variables that it reads, and
 // that another line of the same function, or of the file's top level, has to set first.
