@@ -100,6 +100,12 @@ fn prose_of(docstring: Str) -> Text {
 }
 
 // Lines with the same key are the same code, even if they're spaced differently.
-pub fn Line.key(self) -> Text { "{@depth} {@tokens.map(token => token.text).join(" ")}" }
+pub fn Line.key(self) -> Text { "{@depth} {@words().join(" ")}" }
+
+pub fn Line.words(self) -> List<Text> { @tokens.map(token => token.text) }
+
+pub spec fn Line.has_tokens_of(self, other: Line) -> Bool {
+  @tokens.map(token => token.text) == other.tokens.map(token => token.text)
+}
 
 pub fn Line.indented(self) -> Text { "    ".repeat(@depth) + @text }

@@ -1,7 +1,7 @@
 // Marks one student's answer to one puzzle.
 import unicode
 import ./hints { Attempt }
-import ./matching { best_match, works }
+import ./matching { best_match, is_right, works }
 import ./ordering { Order, first_mistake }
 import ./puzzle { Puzzle, is_label, label }
 
@@ -18,6 +18,13 @@ fn mark_labels(puzzle: Puzzle, labels: [Text]) -> Mark {
     spells(puzzle, labels, given) and works(puzzle.solution, given)
   }
 
+  // Whatever the matching does, the program that the student wrote keeps blocks and dependencies.
+  claim if result is :correct {
+    any given: Order {
+      spells(puzzle, labels, given) and is_right(puzzle.solution, given)
+    }
+  }
+
   given = read_order(puzzle, labels) catch e { return :wrong(e.hint) }
   mark_order(puzzle, given)
 }
@@ -30,6 +37,7 @@ spec fn spells(puzzle: Puzzle, labels: [Text], order: Order) -> Bool {
 
 fn mark_order(puzzle: Puzzle, given: Order) -> Mark {
   claim (result is :correct) == works(puzzle.solution, given)
+  claim if result is :correct { is_right(puzzle.solution, given) }
 
   order = best_match(puzzle.solution, given)
   mistake = first_mistake(puzzle.solution.steps, order) else return :correct

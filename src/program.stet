@@ -13,6 +13,7 @@ pub type Program {
   pub readonly shapes: List<Shape>,
 }
   claim @lines.size > 0, @lines.size == @statements.size == @shapes.size
+  claim every line, shape in @shapes { shape.depth == @lines[line].depth }
   claim outline.is_laid_out(@shapes)
 
 pub fn Program.of(source: Str) -> Program {

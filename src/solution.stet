@@ -3,7 +3,7 @@ import ./effects { Effects, Place, Variable }
 import ./lines { Line }
 import ./names { Names, scope_of }
 import ./ordering { Step, is_outline }
-import ./outline
+import ./outline { Shape }
 import ./program { Program }
 import ./tracer
 
@@ -12,10 +12,21 @@ pub type Solution {
   pub readonly lines: List<Line>,
   pub readonly steps: List<Step>,
   pub readonly usage: List<Usage>,
+  pub readonly wordings: List<Size>,  // a number for each line, which only its copies share
   pub readonly object_names: Map<Size, Text>,
 }
-  claim @lines.size > 0, @lines.size == @steps.size == @usage.size
+  claim @lines.size > 0, @lines.size == @steps.size == @usage.size == @wordings.size
   claim is_outline(@steps)
+  claim every line, step in @steps { step.shape.depth == @lines[line].depth }
+  claim every a in 0..@lines.size {
+    every b in 0..@lines.size { (@wordings[a] == @wordings[b]) == are_copies(self, a, b) }
+  }
+
+// Whether two lines are the same code at the same depth, however they're spaced.
+pub spec fn are_copies(solution: Solution, a: Int, b: Int) -> Bool {
+  solution.steps[a].shape == solution.steps[b].shape
+    and solution.lines[a].has_tokens_of(solution.lines[b])
+}
 
 // What a line does by itself, without its block. `needs` lists the variables that it reads, and
 // that another line of the same function, or of the file's top level, has to set first.
@@ -41,13 +52,35 @@ pub fn Solution.of(source: Str) -> Solution {
     effects: statement_effects(program, trace.effects, line),
   })
 
+  code =
+    List.filled_by(program.lines.size, line => (program.shapes[line], program.lines[line].words()))
   Solution {
     task: program.task,
     lines: program.lines,
     steps,
     usage,
+    wordings: number_copies(code),
     object_names: trace.object_names,
   }
+}
+
+// Gives each item the position of the first one that's equal to it.
+fn number_copies(items: [(Shape, List<Text>)]) -> List<Size> {
+  claim result.size == items.size
+  claim every a in 0..items.size {
+    every b in 0..items.size { (result[a] == result[b]) == (items[a] == items[b]) }
+  }
+
+  var firsts = Map<(Shape, List<Text>), Size>(), numbers = List<Size>()
+  for at, item in items {
+    invariant numbers.size == at
+    invariant every done in 0..at { firsts.get(items[done]) == numbers[done] }
+    invariant every key, first in firsts { first < at and key == items[first] }
+
+    numbers.push(firsts.get_or_insert(item, at))
+  }
+
+  numbers
 }
 
 fn variables_in(places: Set<Place>) -> List<Variable> {
