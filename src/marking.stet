@@ -1,7 +1,7 @@
 // Marks one student's answer to one puzzle.
 import unicode
 import ./hints { Attempt }
-import ./matching { best_match, is_right, works }
+import ./matching { best_match, is_owed_credit, is_right, works }
 import ./ordering { Order, first_mistake }
 import ./puzzle { Puzzle, is_label, label }
 
@@ -9,23 +9,26 @@ pub type Mark = correct | wrong(hint: Text)
 
 // `answer` is the worksheet's letters in the student's order, such as "C A B", "c,a,b" or "CAB".
 pub fn mark(puzzle: Puzzle, answer: Str) -> Mark {
-  mark_labels(puzzle, labels_in(answer, has_long_labels: puzzle.handout.lines.size > 26))
-}
-
-fn mark_labels(puzzle: Puzzle, labels: [Text]) -> Mark {
   // Full credit goes to the answers that name each line once, in an order that works.
   claim (result is :correct) == any given: Order {
-    spells(puzzle, labels, given) and works(puzzle.solution, given)
+    spells(puzzle, labels_in(puzzle, answer), given) and works(puzzle.solution, given)
   }
 
   // Whatever the matching does, the program that the student wrote keeps blocks and dependencies.
   claim if result is :correct {
     any given: Order {
-      spells(puzzle, labels, given) and is_right(puzzle.solution, given)
+      spells(puzzle, labels_in(puzzle, answer), given) and is_right(puzzle.solution, given)
     }
   }
 
-  given = read_order(puzzle, labels) catch e { return :wrong(e.hint) }
+  // The teacher's own program gets full credit, and so does a swap of two independent lines.
+  claim every given: Order {
+    if spells(puzzle, labels_in(puzzle, answer), given) and is_owed_credit(puzzle.solution, given) {
+      result is :correct
+    }
+  }
+
+  given = read_order(puzzle, labels_in(puzzle, answer)) catch e { return :wrong(e.hint) }
   mark_order(puzzle, given)
 }
 
@@ -38,7 +41,9 @@ spec fn spells(puzzle: Puzzle, labels: [Text], order: Order) -> Bool {
 fn mark_order(puzzle: Puzzle, given: Order) -> Mark {
   claim (result is :correct) == works(puzzle.solution, given)
   claim if result is :correct { is_right(puzzle.solution, given) }
+  claim if is_owed_credit(puzzle.solution, given) { result is :correct }
 
+  proof matching.plainly_right_orders_pass(puzzle.solution)
   order = best_match(puzzle.solution, given)
   mistake = first_mistake(puzzle.solution.steps, order) else return :correct
   labels = order.positions.map(position => puzzle.label_of(given.lines[position]))
@@ -117,11 +122,12 @@ fn lines_by_label(puzzle: Puzzle) -> Map<Text, Size> {
   found
 }
 
-fn labels_in(answer: Str, has_long_labels: Bool) -> List<Text> {
+fn labels_in(puzzle: Puzzle, answer: Str) -> List<Text> {
   capitals = answer.upper_ascii()
   words = unicode
     .split_where(capitals, char => char.is_space() or char is ',' | ';' | '-' | '>')
     .filter(word => not word.is_empty())
+  has_long_labels = puzzle.handout.lines.size > 26
   if has_long_labels { return words.map(word => Text(word)) }
   words.flat_map(word => word.char_list().map(char => "{char}"))
 }

@@ -1,7 +1,11 @@
 // A solution may have the same line twice, and it can't matter which copy a student picks. So an
 // order is judged by its text: each position is matched afresh to the copy that fits there best.
-import ./ordering { Order, keeps_blocks, keeps_dependencies }
-import ./outline { Shape }
+part proofs/matching
+
+import ./ordering {
+  Order, are_free_to_swap, is_swap, keeps_blocks, keeps_dependencies, shapes_in, shapes_of,
+}
+import ./outline { Shape, anchor_of, end_of_statement }
 import ./solution { Solution, are_copies }
 
 // Whether two orders are the same program, as they have copies of one line at each position.
@@ -15,9 +19,21 @@ pub fn best_match(solution: Solution, given: Order) -> Order {
   require given.lines.size == solution.lines.size
 
   claim have_same_text(solution, result, given)
+  claim every order: Order {
+    if is_its_own_match(solution, order) and have_same_text(solution, order, given) {
+      result == order
+    }
+  }
 
   shapes = given.lines.map(line => solution.steps[line].shape)
-  match_text(solution, shapes, given.lines.map(line => solution.wordings[line]))
+  wordings = given.lines.map(line => solution.wordings[line])
+  prove every order: Order {
+    if is_its_own_match(solution, order) and have_same_text(solution, order, given) {
+      is_match(solution, shapes, wordings, order)
+    }
+  }
+
+  match_text(solution, shapes, wordings)
 }
 
 // This isn't told which copies the student picked.
@@ -25,14 +41,25 @@ fn match_text(solution: Solution, shapes: [Shape], wordings: [Size]) -> Order {
   require shapes.size == wordings.size == solution.lines.size
 
   claim result.lines.map(line => solution.wordings[line]) == wordings
+  claim every order: Order {
+    if is_match(solution, shapes, wordings, order) { result == order }
+  }
 
   (wanted_contents, given_contents) = (contents(solution), contents_of(shapes, wordings))
-  copies = range_of(shapes.size).group_by(line => solution.wordings[line])
+  proof contents_agree(solution, shapes, wordings, wanted_contents, given_contents)
+
+  copies = lines_by_wording(solution)
   var is_used = List.filled(shapes.size, false), matched = List<Size>()
   for position, wording in wordings {
     invariant matched.size == position
     invariant every at, line in matched {
       line < shapes.size and solution.wordings[line] == wordings[at]
+    }
+
+    invariant is_used.size == shapes.size
+    invariant every line, used in is_used { used == matched.has(line) }
+    invariant every order: Order {
+      if is_match(solution, shapes, wordings, order) { matched == order.lines[..position] }
     }
 
     anchor = outline.anchor(shapes, position).map(above => matched[above])
@@ -41,11 +68,38 @@ fn match_text(solution: Solution, shapes: [Shape], wordings: [Size]) -> Order {
       (is_used[line], is_misplaced, wanted_contents[line] != given_contents[position], line)
     }) else panic("the given lines are the solution's")
 
+    prove every order: Order {
+      if is_match(solution, shapes, wordings, order) { best == order.lines[position] }
+    } by {
+      spec line = order.lines[position]
+      prove anchor == solution.steps[line].anchor
+      prove not is_used[line]
+      prove copies[wording].has(line)
+      prove not is_used[best] and solution.steps[best].anchor == anchor and best <= line
+      prove order.positions[best] >= position
+    }
+
     is_used[best] = true
     matched.push(best)
   }
 
   Order.of(matched) else panic("each line is matched once")
+}
+
+fn lines_by_wording(solution: Solution) -> Map<Size, List<Size>> {
+  claim every line, wording in solution.wordings {
+    result.has(wording) and result[wording].has(line)
+  }
+
+  claim every wording, lines in result {
+    every line in lines {
+      line < solution.lines.size and solution.wordings[line] == wording
+    }
+  }
+
+  lines = range_of(solution.lines.size)
+  prove every line in 0..solution.lines.size { lines[line] == line and lines.has(line) }
+  lines.group_by(line => solution.wordings[line])
 }
 
 pub fn range_of(size: Size) -> List<Size> { List.filled_by(size, i => i) }
@@ -57,6 +111,10 @@ pub fn contents(solution: Solution) -> List<List<Size>> {
 }
 
 fn contents_of(shapes: [Shape], wordings: [Size]) -> List<List<Size>> {
+  require shapes.size == wordings.size
+
+  claim are_contents(result, shapes, wordings)
+
   List.filled_by(shapes.size, line => wordings[line..outline.statement_end(shapes, line)].sorted())
 }
 
@@ -69,10 +127,37 @@ pub spec fn is_right(solution: Solution, given: Order) -> Bool {
   }
 }
 
+// Whether it's the teacher's own program, or that with two lines swapped that may be.
+pub spec fn is_owed_credit(solution: Solution, given: Order) -> Bool {
+  any order: Order {
+    have_same_text(solution, order, given) and is_plainly_right(solution, order)
+  }
+}
+
+spec fn is_plainly_right(solution: Solution, order: Order) -> Bool {
+  order.lines == range_list(0, solution.lines.size) or any second in 0..solution.lines.size {
+    any first in 0..second {
+      may_swap(solution, first, second) and is_swap(order, first, second)
+    }
+  }
+}
+
+// Whether two lines are free to swap, and neither would cross a copy of itself in their block.
+spec fn may_swap(solution: Solution, first: Int, second: Int) -> Bool {
+  are_free_to_swap(solution.steps, first, second) and every line in first..=second {
+    if solution.steps[line].anchor == solution.steps[first].anchor {
+      (line == first or not are_copies(solution, line, first))
+        and (line == second or not are_copies(solution, line, second))
+    }
+  }
+}
+
 // Whether an order gets full credit.
 pub fn works(solution: Solution, given: Order) -> Bool {
   claim if result { is_right(solution, given) }
+  claim if is_owed_credit(solution, given) { result }
 
+  proof plainly_right_orders_pass(solution)
   ordering.first_mistake(solution.steps, best_match(solution, given)) is none
 }
 

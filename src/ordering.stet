@@ -51,7 +51,8 @@ pub spec fn keeps_blocks(steps: [Step], order: Order) -> Bool {
 
 // The line that `line` hangs from once the lines are rearranged.
 pub spec fn new_anchor(steps: [Step], order: Order, line: Int) -> Int? {
-  anchor_of(shapes_in(steps, order), order.positions[line]).map(above => order.lines[above])
+  above = anchor_of(shapes_in(steps, order), order.positions[line]) else return none
+  order.lines[above]
 }
 
 pub spec fn shapes_in(steps: [Step], order: Order) -> [Shape] {

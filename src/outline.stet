@@ -42,6 +42,12 @@ spec fn is_in_place(shapes: [Shape], line: Int) -> Bool {
 
 // The first line after this one and the block that it opens.
 pub fn block_end(shapes: [Shape], line: Size) -> Size {
+  require line < shapes.size
+
+  claim line < result <= shapes.size
+  claim every inner in line + 1..result { shapes[inner].depth > shapes[line].depth }
+  claim result == shapes.size or shapes[result].depth <= shapes[line].depth
+
   var end = line + 1
   while end < shapes.size and shapes[end].depth > shapes[line].depth { end += 1 }
   end
@@ -49,12 +55,31 @@ pub fn block_end(shapes: [Shape], line: Size) -> Size {
 
 // The first line after the statement that begins here, with all of its branches.
 pub fn statement_end(shapes: [Shape], line: Size) -> Size {
+  require line < shapes.size
+
+  claim result == end_of_statement(shapes, line)
+
   var end = block_end(shapes, line)
   while shapes.get(end) is some(next) and next.continues() and next.depth == shapes[line].depth {
+    invariant line < end <= shapes.size
+    invariant every inner in line + 1..end { shapes[inner].can_hang_from(shapes[line]) }
+    invariant end == shapes.size or shapes[end].depth <= shapes[line].depth
+
     end = block_end(shapes, end)
   }
 
   end
+}
+
+pub spec fn end_of_statement(shapes: [Shape], line: Int) -> Int {
+  require 0 <= line < shapes.size
+
+  claim line < result <= shapes.size
+  claim every inner in line + 1..result { shapes[inner].can_hang_from(shapes[line]) }
+  claim result == shapes.size or not shapes[result].can_hang_from(shapes[line])
+
+  rest = shapes[line + 1..]
+  line + 1 + (rest.find_where(below => not below.can_hang_from(shapes[line])) else rest.size)
 }
 
 // The headers whose blocks hold this line, innermost first.

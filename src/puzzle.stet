@@ -3,13 +3,15 @@
 import codec
 import random
 import sha256
-import ./matching { range_of, works }
+import ./matching { is_owed_credit, range_of, works }
 import ./ordering { Order }
 import ./refusal { Refusal }
 import ./solution { Solution }
 
 pub type Puzzle { pub readonly solution: Solution, pub readonly handout: Order }
   claim @handout.lines.size == @solution.lines.size
+  // Whatever the marking does, the handout isn't the teacher's program, even with a free swap.
+  claim not is_owed_credit(@solution, @handout)
 
 // If any order is wrong then at least half of them are, so this many shuffles won't all miss.
 const shuffles = 100
