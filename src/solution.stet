@@ -2,7 +2,7 @@
 import ./effects { Effects, Place, Variable }
 import ./lines { Line }
 import ./names { Names, scope_of }
-import ./ordering { Step, is_outline }
+import ./ordering { Step, is_outline, shapes_of }
 import ./outline { Shape }
 import ./program { Program }
 import ./tracer
@@ -21,6 +21,26 @@ pub type Solution {
   claim every a in 0..@lines.size {
     every b in 0..@lines.size { (@wordings[a] == @wordings[b]) == are_copies(self, a, b) }
   }
+  // Nothing that a line reads or changes is lost on the way to the statements around it.
+  claim every first, step in @steps {
+    includes_its_lines(step.effects, shapes_of(@steps), @usage.map(line => line.effects), first)
+  }
+
+// A `def` doesn't run its body, and a `break` may be no concern of a statement that holds its loop.
+spec fn includes_its_lines(whole: Effects, shapes: [Shape], own: [Effects], first: Int) -> Bool {
+  end = if shapes[first].role == :definition {
+    first + 1
+  } else {
+    outline.end_of_statement(shapes, first)
+  }
+
+  shapes[first].continues() or every line in first..end { includes(whole, own[line]) }
+}
+
+spec fn includes(whole: Effects, inner: Effects) -> Bool {
+  every place in inner.reads { whole.reads.has(place) }
+    and every place in inner.changes { whole.changes.has(place) or place == :reached(:iteration) }
+}
 
 // Whether two lines are the same code at the same depth, however they're spaced.
 pub spec fn are_copies(solution: Solution, a: Int, b: Int) -> Bool {
@@ -54,6 +74,8 @@ pub fn Solution.of(source: Str) -> Solution {
 
   code =
     List.filled_by(program.lines.size, line => (program.shapes[line], program.lines[line].words()))
+  prove identical(shapes_of(steps), program.shapes)
+  prove every line in 0..usage.size { identical(usage[line].effects, trace.effects[line]) }
   Solution {
     task: program.task,
     lines: program.lines,
@@ -113,11 +135,15 @@ fn is_set_in_earlier_round(
 
 // What running the whole statement that begins at `first` could do.
 fn statement_effects(program: Program, own: [Effects], first: Size) -> Effects {
+  claim includes_its_lines(result, program.shapes, own, first)
+
   if program.shapes[first].continues() { return Effects {} }
   if program.shapes[first].role == :definition { return own[first] }  // Its body runs at a call.
 
   var all = Effects {}
   for line in first..outline.statement_end(program.shapes, first) {
+    invariant every done in first..line { includes(all, own[done]) }
+
     var effects = copy own[line]
 
     // A `break` skips nothing that's outside its loop.
