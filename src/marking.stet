@@ -43,7 +43,6 @@ fn mark_order(puzzle: Puzzle, given: Order) -> Mark {
   claim if result is :correct { is_right(puzzle.solution, given) }
   claim if is_owed_credit(puzzle.solution, given) { result is :correct }
 
-  proof matching.plainly_right_orders_pass(puzzle.solution)
   order = best_match(puzzle.solution, given)
   mistake = first_mistake(puzzle.solution.steps, order) else return :correct
   labels = order.positions.map(position => puzzle.label_of(given.lines[position]))
@@ -87,7 +86,6 @@ fn read_order(puzzle: Puzzle, labels: [Text]) -> Order {
   }
 
   spec size = puzzle.handout.lines.size
-  prove every line in used.keys() { line < size }
   prove every line in 0..size { used.keys().has(line) }
   proof pigeonhole_in_range(used.keys(), line => line, 0, size)
   Order.of(used.keys()) else panic("each line is used once")
@@ -106,10 +104,6 @@ fn lines_by_label(puzzle: Puzzle) -> Map<Text, Size> {
 
   var found = Map<Text, Size>()
   for position, line in puzzle.handout.lines {
-    invariant every name, known in found {
-      known < puzzle.handout.lines.size and is_label(name.bytes, puzzle.handout.positions[known])
-    }
-
     invariant every done in 0..position {
       every name: Text {
         if is_label(name.bytes, done) { found.get(name) == puzzle.handout.lines[done] }

@@ -15,6 +15,7 @@ pub spec fn have_same_text(solution: Solution, a: Order, b: Order) -> Bool {
   }
 }
 
+// Returns an order with the same text as `given`.
 pub fn best_match(solution: Solution, given: Order) -> Order {
   require given.lines.size == solution.lines.size
 
@@ -62,12 +63,14 @@ fn match_text(solution: Solution, shapes: [Shape], wordings: [Size]) -> Order {
       if is_match(solution, shapes, wordings, order) { matched == order.lines[..position] }
     }
 
+    // The earliest copy wins a tie.
     anchor = outline.anchor(shapes, position).map(above => matched[above])
     best = copies[wording].min_by(line => {
       is_misplaced = solution.steps[line].anchor != anchor
       (is_used[line], is_misplaced, wanted_contents[line] != given_contents[position], line)
     }) else panic("the given lines are the solution's")
 
+    // In an order that's its own match, the line here fits perfectly, and no earlier copy does.
     prove every order: Order {
       if is_match(solution, shapes, wordings, order) { best == order.lines[position] }
     } by {
@@ -97,9 +100,7 @@ fn lines_by_wording(solution: Solution) -> Map<Size, List<Size>> {
     }
   }
 
-  lines = range_of(solution.lines.size)
-  prove every line in 0..solution.lines.size { lines[line] == line and lines.has(line) }
-  lines.group_by(line => solution.wordings[line])
+  range_of(solution.lines.size).group_by(line => solution.wordings[line])
 }
 
 pub fn range_of(size: Size) -> List<Size> { List.filled_by(size, i => i) }
@@ -168,10 +169,6 @@ pub proof fn copies_are_interchangeable(solution: Solution, a: Order, b: Order) 
     first == second
   }
 
-  prove identical(
-    a.lines.map(line => solution.steps[line].shape),
-    b.lines.map(line => solution.steps[line].shape),
-  )
   prove identical(
     a.lines.map(line => solution.wordings[line]),
     b.lines.map(line => solution.wordings[line]),

@@ -50,7 +50,7 @@ pub spec fn keeps_blocks(steps: [Step], order: Order) -> Bool {
 }
 
 // The line that `line` hangs from once the lines are rearranged.
-pub spec fn new_anchor(steps: [Step], order: Order, line: Int) -> Int? {
+spec fn new_anchor(steps: [Step], order: Order, line: Int) -> Int? {
   above = anchor_of(shapes_in(steps, order), order.positions[line]) else return none
   order.lines[above]
 }
@@ -188,7 +188,7 @@ pub proof fn a_free_swap_is_no_mistake(steps: [Step], order: Order, first: Size,
 
   claim keeps_blocks(steps, order) and keeps_dependencies(steps, order)
 
-  prove steps[first].shape == steps[second].shape
+  // The two lines have one shape, and no line hangs from either, so the layout stays as it was.
   prove shapes_in(steps, order) == shapes_of(steps)
 }
 

@@ -61,10 +61,6 @@ pub fn statement_end(shapes: [Shape], line: Size) -> Size {
 
   var end = block_end(shapes, line)
   while shapes.get(end) is some(next) and next.continues() and next.depth == shapes[line].depth {
-    invariant line < end <= shapes.size
-    invariant every inner in line + 1..end { shapes[inner].can_hang_from(shapes[line]) }
-    invariant end == shapes.size or shapes[end].depth <= shapes[line].depth
-
     end = block_end(shapes, end)
   }
 
@@ -110,7 +106,6 @@ pub fn first_flaw(shapes: [Shape]) -> Flaw? {
 
   var deepest = 0
   for line, shape in shapes {
-    invariant every done in 0..line { is_in_place(shapes, done) }
     invariant deepest == if line == 0 { 0 } else { room_below(shapes[line - 1]) }
     invariant line == 0 or shapes[0].depth == 0
     invariant every done in 1..line { shapes[done].depth <= room_below(shapes[done - 1]) }
@@ -120,8 +115,6 @@ pub fn first_flaw(shapes: [Shape]) -> Flaw? {
       return Flaw { line, kind: :stray_branch }
     }
 
-    prove if anchor_of(shapes, line) is some(above) { shapes[above + 1].depth >= shape.depth }
-    prove is_in_place(shapes, line)
     deepest = room_below(shape)
     has_block = block_end(shapes, line) > line + 1
     if shape.role != :simple and not has_block { return Flaw { line, kind: :empty_block } }

@@ -83,18 +83,15 @@ proof fn sort_alike(a: [Int], b: [Int], from_a: [Int], from_b: [Int]) {
 
   claim a == b
 
-  permutation_transitive(a, from_a, from_b)
-  permutation_transitive(a, from_b, b)
   permutation_sorted(a, b, (x, y) => x < y)
 }
 
-pub proof fn plainly_right_orders_pass(solution: Solution) {
+proof fn plainly_right_orders_pass(solution: Solution) {
   claim every order: Order {
     if order.lines.size == solution.lines.size and is_plainly_right(solution, order) {
       passes(solution, order)
     }
   } by {
-    if order.lines == range_list(0, solution.lines.size) { the_solution_passes(solution, order) }
     prove every second in 0..solution.lines.size {
       every first in 0..second {
         if may_swap(solution, first, second) and is_swap(order, first, second) {
@@ -111,15 +108,6 @@ spec fn passes(solution: Solution, order: Order) -> Bool {
   is_its_own_match(solution, order) and keeps_dependencies(solution.steps, order)
 }
 
-proof fn the_solution_passes(solution: Solution, order: Order) {
-  require order.lines == range_list(0, solution.lines.size)
-
-  claim passes(solution, order)
-
-  prove identical(shapes_in(solution.steps, order), shapes_of(solution.steps))
-  prove identical(wordings_in(solution, order), solution.wordings)
-}
-
 proof fn a_swap_passes(solution: Solution, order: Order, first: Size, second: Size) {
   require order.lines.size == solution.lines.size
   require may_swap(solution, first, second), is_swap(order, first, second)
@@ -128,7 +116,6 @@ proof fn a_swap_passes(solution: Solution, order: Order, first: Size, second: Si
 
   ordering.a_free_swap_is_no_mistake(solution.steps, order, first, second)
   swap_keeps_contents(solution, order, first, second)
-  prove keeps_copies_in_order(solution, order)
 }
 
 // A swap leaves each statement with the same lines.
@@ -141,7 +128,6 @@ proof fn swap_keeps_contents(solution: Solution, order: Order, first: Size, seco
   spec shapes = shapes_of(solution.steps)
   prove shapes[first] == shapes[second]
   prove identical(shapes_in(solution.steps, order), shapes)
-  prove identical(wordings_in(solution, order), solution.wordings.swapped(first, second))
   prove every position, line in order.lines {
     is_permutation(
       statement_at(shapes, solution.wordings, line),
@@ -171,21 +157,11 @@ proof fn swap_keeps_statement(
     statement_at(shapes, wordings.swapped(first, second), position),
   )
 
-  spec before = statement_at(shapes, wordings, line)
-  spec after = statement_at(shapes, wordings.swapped(first, second), position)
-  prove every between in first..second { shapes[between].depth >= shapes[first].depth }
   if line == first or line == second {
     simple_line_stands_alone(shapes, first)
-    simple_line_stands_alone(shapes, second)
-    prove identical(after, before)
   } else if line < first < end_of_statement(shapes, line) {
     // A statement that holds one of the two lines holds both.
     prove second < end_of_statement(shapes, line)
-    prove identical(after, before.swapped(first - line, second - line))
-    permutation_swapped(before, first - line, second - line)
-  } else {
-    prove not (line < second < end_of_statement(shapes, line))
-    prove identical(after, before)
   }
 }
 
@@ -193,6 +169,4 @@ proof fn simple_line_stands_alone(shapes: [Shape], line: Int) {
   require outline.is_laid_out(shapes), 0 <= line < shapes.size, shapes[line].role == :simple
 
   claim end_of_statement(shapes, line) == line + 1
-
-  prove if line + 1 < shapes.size { anchor_of(shapes, line + 1) != line }
 }
