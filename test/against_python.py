@@ -17,6 +17,7 @@ import re
 import sys
 
 import classroom
+import library_calls
 import updates
 import variety
 
@@ -193,18 +194,26 @@ def independent_pairs(lines):
                 yield at
 
 
-def check(make, count, least_accepted, least_swaps, least_update_swaps=0):
-    rng = random.Random(int(sys.argv[1]) if sys.argv[1:] else 1)
+def drawn(make, count, least_update_swaps, rng):
+    """Returns programs from `make` that run, each with the pairs of lines that may be swapped."""
     programs, update_swaps = [], 0
     while len(programs) < count:
         lines, outside, pairs = make(rng)
-        if expected := behavior(lines, outside):
-            programs.append((lines, outside, [*pairs, *independent_pairs(lines)], expected))
+        if behavior(lines, outside):
+            programs.append((lines, outside, [*pairs, *independent_pairs(lines)]))
             update_swaps += len(pairs)
+    assert update_swaps >= least_update_swaps
+    return programs
 
+
+def check(source, least_accepted, least_swaps):
+    rng = random.Random(int(sys.argv[1]) if sys.argv[1:] else 1)
+    programs = source(rng)
     puzzles = classroom.hand_out([lines for lines, *_ in programs])
     answers, cases = [], []
-    for puzzle, (lines, outside, pairs, expected) in zip(puzzles, programs):
+    for puzzle, (lines, outside, pairs) in zip(puzzles, programs):
+        expected = behavior(lines, outside)
+        assert expected, "it doesn't run:\n" + "\n".join(lines)
         required = {(*range(at), at + 1, at, *range(at + 2, len(lines))) for at in pairs}
         for order in sorted(required | {tuple(order) for order in rearrangements(rng, lines)}):
             answers.append((puzzle, [puzzle.key[line] for line in order]))
@@ -223,15 +232,17 @@ def check(make, count, least_accepted, least_swaps, least_update_swaps=0):
     accepted = sum(marks)
     swaps = sum(is_required for *_, is_required in cases)
     print(f"{accepted} of {len(cases)} orders were accepted, with {swaps} independent swaps")
-    assert accepted > least_accepted and swaps > least_swaps and update_swaps >= least_update_swaps
+    assert accepted > least_accepted and swaps >= least_swaps
 
+
+CHECKS = [
+    # The programs, and the fewest accepted orders and independent swaps that they have to give.
+    (functools.partial(drawn, make_program, 250, 0), 5000, 1500),
+    (functools.partial(drawn, updates.make_program, 1200, 450), 3000, 1300),
+    (functools.partial(drawn, variety.make_program, 250, 0), 5000, 800),
+    (library_calls.make_programs, 5000, 0),
+]
 
 if __name__ == "__main__":
     with concurrent.futures.ProcessPoolExecutor() as pool:
-        for running in [
-            pool.submit(check, make_program, 250, least_accepted=5000, least_swaps=1500),
-            pool.submit(check, updates.make_program, 1200, least_accepted=3000, least_swaps=1300,
-                        least_update_swaps=450),
-            pool.submit(check, variety.make_program, 250, least_accepted=5000, least_swaps=800),
-        ]:
-            running.result()
+        list(pool.map(check, *zip(*CHECKS)))

@@ -15,7 +15,7 @@ class Puzzle(NamedTuple):
     key: list[str]  # the letter of each line of the solution
 
 
-def run(command, solutions, answers=None):
+def run(command, solutions, answers=None, exit_code=0):
     with tempfile.TemporaryDirectory() as folder:
         files = {} if answers is None else {"answers.csv": answers}
         files |= {f"p{at}.py": "\n".join(lines) for at, lines in enumerate(solutions)}
@@ -24,8 +24,14 @@ def run(command, solutions, answers=None):
                 file.write(text)
         arguments = [os.environ["PROGRAM"], command, *files]
         done = subprocess.run(arguments, cwd=folder, capture_output=True, text=True)
-    assert done.returncode == 0, done.stderr
+    assert done.returncode == exit_code, done.stderr
     return done.stdout
+
+
+def are_accepted(solutions):
+    """Returns whether each solution makes a puzzle. At least one has to be refused."""
+    listed = set(re.findall(r"^p(\d+)", run("check", solutions, exit_code=1), re.MULTILINE))
+    return [str(at) in listed for at in range(len(solutions))]
 
 
 def hand_out(solutions):
