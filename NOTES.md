@@ -45,8 +45,9 @@
 - A solution is refused if every order of it works, or if it plainly uses a name before that has a
   value.
 - Each statement needs a line of its own, so `a; b` and `if a: b` are refused. One that spans rows
-  is joined into one puzzle line, unless a string spans them.
-- Solutions are UTF-8, and are handed out with four spaces for each level of indentation.
+  is joined into one puzzle line, unless a string spans them. A refusal names its first row.
+- Solutions are UTF-8, and are handed out with four spaces for each level of indentation. A tab or
+  another control character that's typed inside a string is printed as U+FFFD.
 - Brackets may nest 200 deep, and a chain of operators may be about 300 long.
 - A puzzle's code is its file's name and six hex digits of a hash. Editing comments, spacing or the
   docstring keeps it. Any other edit has about one chance in 16 million of keeping it.

@@ -1,8 +1,9 @@
 #!/usr/bin/env python3
-"""Checks the names that the key says a line reads and changes against Python's own symbol table.
+"""Checks that each form in Python's grammar is either followed or refused.
 
-The lines nest the supported forms in each other. They are never run, so their types need not fit.
-An argument chooses another seed.
+The names that the key says a line reads and sets have to be those in Python's own symbol table. A
+form that can't be followed has to be refused with its line and the reason, wherever it's hidden.
+The lines are never run, so their types needn't fit. An argument chooses another seed.
 """
 import ast
 import random
@@ -35,6 +36,33 @@ STATEMENTS = [
     "from math import pi, tau as t", "if E:", "while E:", "for T in E:", "for T, T in E, E:",
     "def f(N: E, z=E) -> E:",
 ]
+
+# Each form that has to be refused, with part of the reason. In a statement, `#!` marks the line.
+REFUSED_EXPRESSIONS = {
+    "(a := 1)": "`:=` hides", "(yield)": "pauses", "(yield from a)": "pauses",
+    "(await a)": "pauses", "(a @ b)": "`@` runs", "[*a]": "unpacking", "({**a})": "unpacking",
+    "dict(**a)": "unpacking", "max(*a)": "`*` can only", "(lambda: a)": "a lambda can only",
+    "[(n for n in a)]": "runs later", "a.real": "attribute `real`", "a.shake()": "method `shake`",
+    "open(a)": "what `open`", "eval(a)": "what `eval`", "globals()": "what `globals`",
+    "a()": "which function `a`", "len": "used as a value", "map(print, a)": "calls `print` later",
+    "missing": "`missing` is never given",
+}
+REFUSED_STATEMENTS = {
+    "class C: #!\n    pass": "a class's", "with a: #!\n    pass": "`with` runs",
+    "try: #!\n    pass\nfinally:\n    pass": "after `try`",
+    "try: #!\n    pass\nexcept* a:\n    pass": "after `try`",
+    "match a: #!\n    case 0:\n        pass": "`match` pattern",
+    "async def q(): #!\n    pass": "pauses", "async for q in a: #!\n    pass": "pauses",
+    "async with a: #!\n    pass": "pauses", "@a #!\ndef q():\n    pass": "a decorator",
+    "if a:\n    def q(): #!\n        pass": "a function inside",
+    "if a:\n    import math #!": "outside all blocks", "global q #!": "rebinds outer",
+    "nonlocal q #!": "rebinds outer", "del a #!": "`del` can only", "q, *r = a #!": "unpacking",
+    "a.size = 1 #!": "attribute `size`", "q = 1; r = 2 #!": "line of its own",
+    "if a: pass #!": "line of its own",
+}
+# Rows that make no puzzle line of their own, and so could throw the line's number off.
+PADDING = ["", "# note", '"""Two\nrows"""', "print(\n    a,\n)", "b = \\\n    1"]
+HEADERS = ["if a:", "while a:", "for n in a:"]
 
 
 def expand(rng, template, depth):
@@ -82,17 +110,58 @@ def names_by_key(page):
     return tuple(set(filter(str.isidentifier, cell.strip().split(", "))) for cell in cells)
 
 
-def check_names(rng):
-    statements = [draw_statement(rng) for _ in range(PROGRAMS)]
+def check_names(statements):
     pages = classroom.run("key", [SETUP + lines for lines in statements]).split("\nPuzzle ")
     for lines, page in zip(statements, pages, strict=True):
         expected = names_by_python(lines)
         assert names_by_key(page) == expected, f"Python finds {expected} in:\n{page}"
 
 
+def hide(rng, expression):
+    """Returns a statement that has this expression in place of one of the names that it reads."""
+    while True:
+        first, *rest = draw_statement(rng)
+        names = [
+            node for node in ast.walk(ast.parse("\n".join([first, *rest])))
+            if isinstance(node, ast.Name) and isinstance(node.ctx, ast.Load) and node.id in NAMES
+        ]
+        if names:
+            at = rng.choice(names).col_offset
+            return "\n".join([f"{first[:at]}{expression}{first[at + 1:]} #!", *rest])
+
+
+def bury(rng, statement):
+    """Returns the rows of a solution that has this statement below padding, and inside blocks."""
+    lines = statement.split("\n")
+    for header in rng.sample(HEADERS, rng.randint(0, 2)) + ["def outer():"] * rng.randint(0, 1):
+        if not statement.startswith("def "):
+            lines = [header] + ["    " + line for line in lines]
+    return "\n".join(SETUP + rng.choices(PADDING, k=3) + lines + ["print(b)"]).split("\n")
+
+
+def check_refusals(rng):
+    cases = list(REFUSED_STATEMENTS.items()) * 10
+    cases += [(hide(rng, form), why) for form, why in list(REFUSED_EXPRESSIONS.items()) * 50]
+    solutions = [bury(rng, statement) for statement, _ in cases]
+    refusals = classroom.refusals(solutions)
+    for rows, (_, why), (row, reason) in zip(solutions, cases, refusals, strict=True):
+        assert rows[row - 1].endswith("#!") and why in reason, "\n".join([f"{row}: {reason}", *rows])
+
+
+def check_every_form_is_tried(statements):
+    sources = [*map("\n".join, statements), *REFUSED_STATEMENTS, *REFUSED_EXPRESSIONS]
+    tried = {type(node) for source in sources for node in ast.walk(ast.parse(source))}
+    kinds = ast.stmt, ast.expr, ast.operator, ast.unaryop, ast.cmpop, ast.boolop
+    left = {form for kind in kinds for form in kind.__subclasses__()} - tried
+    assert left == {ast.Return, ast.Break, ast.Continue}, left  # against_rules.py draws these.
+
+
 def main():
     rng = random.Random(int(sys.argv[1]) if sys.argv[1:] else 1)
-    check_names(rng)
+    statements = [draw_statement(rng) for _ in range(PROGRAMS)]
+    check_every_form_is_tried(statements)
+    check_names(statements)
+    check_refusals(rng)
 
 
 main()

@@ -15,7 +15,7 @@ class Puzzle(NamedTuple):
     key: list[str]  # the letter of each line of the solution
 
 
-def run(command, solutions, answers=None, exit_code=0):
+def attempt(command, solutions, answers=None):
     with tempfile.TemporaryDirectory() as folder:
         files = {} if answers is None else {"answers.csv": answers}
         files |= {f"p{at}.py": "\n".join(lines) for at, lines in enumerate(solutions)}
@@ -23,7 +23,11 @@ def run(command, solutions, answers=None, exit_code=0):
             with open(os.path.join(folder, name), "w") as file:
                 file.write(text)
         arguments = [os.environ["PROGRAM"], command, *files]
-        done = subprocess.run(arguments, cwd=folder, capture_output=True, text=True)
+        return subprocess.run(arguments, cwd=folder, capture_output=True, text=True)
+
+
+def run(command, solutions, answers=None, exit_code=0):
+    done = attempt(command, solutions, answers)
     assert done.returncode == exit_code, done.stderr
     return done.stdout
 
@@ -32,6 +36,14 @@ def are_accepted(solutions):
     """Returns whether each solution makes a puzzle. At least one has to be refused."""
     listed = set(re.findall(r"^p(\d+)", run("check", solutions, exit_code=1), re.MULTILINE))
     return [str(at) in listed for at in range(len(solutions))]
+
+
+def refusals(solutions):
+    """Returns the line and the reason that each solution is refused with. None may make a puzzle."""
+    done = attempt("worksheet", solutions)
+    assert (done.returncode, done.stdout) == (1, ""), done.stdout or done.stderr
+    found = re.findall(r"^puzzles: p\d+\.py, line (\d+): (.+)", done.stderr, re.MULTILINE)
+    return [(int(row), reason) for row, reason in found]
 
 
 def hand_out(solutions):
