@@ -26,8 +26,8 @@
 ## Other rules that a user would notice
 - Marks are all or nothing. An answer that repeats, omits or invents a letter is wrong, and its hint
   says which.
-- A hint names one mistake: a layout that Python would reject, or else a variable with no value yet,
-  or else a line in the wrong block, or else a pair of lines.
+- A hint names one mistake: a layout that Python would reject or that skips a level of indentation,
+  or else a variable with no value yet, or else a line in the wrong block, or else a pair of lines.
 - An answer's letters may be in either case, with spaces, commas, semicolons or arrows between them.
   With 26 lines or fewer, they need nothing between them.
 - Two assignments to one variable keep their order, even if nothing reads the first.

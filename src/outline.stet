@@ -100,7 +100,7 @@ pub table FlawKind | complaint: Str {
 
 pub data Flaw { line: Size, kind: FlawKind }
 
-// The first reason why Python would reject this layout.
+// The first line that skips a level of indentation, or for which Python would reject this layout.
 pub fn first_flaw(shapes: [Shape]) -> Flaw? {
   claim if result is none { is_laid_out(shapes) }
 

@@ -2,13 +2,14 @@
 """Checks that the marks and the counts are exactly those of the plain version in rules.py.
 
 The programs are full of copies of lines and of whole statements, and each answer picks among the
-copies at random. An argument chooses another seed.
+copies at random. Each hint has to be true of its answer. An argument chooses another seed.
 """
 import random
 import re
 import sys
 
 import classroom
+import hints
 from rules import Rules
 
 PROGRAMS = 500
@@ -83,6 +84,16 @@ def letters_for(rng, puzzle, lines):
         yield letter
 
 
+def check_hints(puzzles, answers, given):
+    rules = {puzzle.code: Rules(puzzle.solution) for puzzle in puzzles}
+    for (puzzle, letters), hint in zip(answers, given, strict=True):
+        lines = [puzzle.printed[letter] for letter in letters]
+        assert not hint or hints.is_true(hint, rules[puzzle.code], letters, lines), "\n".join(
+            ["", *puzzle.solution, f"--- {hint} ---", *map("{:2} | {}".format, letters, lines)]
+        )
+    assert {hints.read(hint)[0] for hint in set(given) if hint} == set(hints.FORMS)
+
+
 def main():
     rng = random.Random(int(sys.argv[1]) if sys.argv[1:] else 1)
     programs = []
@@ -106,12 +117,14 @@ def main():
             answers.append((puzzle, list(letters_for(rng, puzzle, lines))))
             expected.append(lines in right)
 
-    marks = classroom.mark(puzzles, answers)
+    given_hints = classroom.hints_for(puzzles, answers)
+    marks = [not hint for hint in given_hints]
     for (puzzle, letters), is_right, is_correct in zip(answers, expected, marks, strict=True):
         verdict = f"--- was marked {'correct' if is_correct else 'wrong'} as ---"
         rearranged = [puzzle.printed[letter] for letter in letters]
         assert is_correct == is_right, "\n".join(["", *puzzle.solution, verdict, *rearranged])
 
+    check_hints(puzzles, answers, given_hints)
     print(f"{PROGRAMS} counts and {len(marks)} marks agree, and {sum(marks)} marks were correct")
     assert PROGRAMS * 10 < sum(marks) < len(marks) - PROGRAMS * 10
 

@@ -65,6 +65,13 @@ def hand_out(solutions):
 
 def mark(puzzles, answers):
     """Returns whether each answer, which is a puzzle and a list of letters, gets full credit."""
+    return [not hint for hint in hints_for(puzzles, answers)]
+
+
+def hints_for(puzzles, answers):
+    """Returns each answer's hint, once it has seen that only the correct ones have none."""
     rows = "".join(f"x,{puzzle.code},{' '.join(letters)}\n" for puzzle, letters in answers)
     table = run("mark", [puzzle.solution for puzzle in puzzles], "student,puzzle,order\n" + rows)
-    return [row["mark"] == "correct" for row in csv.DictReader(io.StringIO(table))]
+    marks = list(csv.DictReader(io.StringIO(table)))
+    assert all(row["mark"] == ("wrong" if row["hint"] else "correct") for row in marks)
+    return [row["hint"] for row in marks]

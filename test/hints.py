@@ -1,0 +1,79 @@
+"""Says whether a hint is true of the program that the student wrote, by the rules in rules.py."""
+import ast
+import re
+
+from rules import CHANCE, END, ROUND, SCREEN
+
+LAYOUT = r"Line \w+ (is indented further|needs an indented|has no matching).*"
+NO_VALUE = r"(?P<name>\w+) is used before it has a value\. Look at line UPPER"
+BLOCK = r"Line UPPER (is in the wrong block|follows the wrong branch)"
+
+# Each hint about two lines, with what the upper and the lower one must do, and to which places. If
+# none are listed, the hint names one.
+READS, CHANGES = 0, 1
+NAME = r"(what's in )?(?P<name>\w+)"
+PAIRS = {
+    f"Line UPPER uses {NAME} before line LOWER has changed it": (READS, CHANGES),
+    f"Line UPPER changes {NAME} while line LOWER still needs its old value": (CHANGES, READS),
+    f"Line LOWER overwrites {NAME} after line UPPER has set it": (CHANGES, CHANGES),
+    "Lines UPPER and LOWER print or ask for input in the wrong order": (CHANGES, CHANGES, SCREEN),
+    "Lines UPPER and LOWER use the random generator in the wrong order": (CHANGES, CHANGES, CHANCE),
+    "Line UPPER runs too early: line LOWER may have to skip it": (READS, CHANGES, END, ROUND),
+    "Line UPPER could skip line LOWER, which has to run first": (CHANGES, READS, END, ROUND),
+}
+FORMS = [LAYOUT, NO_VALUE, BLOCK, *PAIRS]
+
+
+def read(hint):
+    """Returns a hint's form, and the letters and the name that it has."""
+    for form in FORMS:
+        if found := re.fullmatch(re.sub("UPPER|LOWER", r"(?P<\g<0>>[A-Z]+)", form) + r"\.", hint):
+            return form, found.groupdict()
+    raise ValueError(f"an unknown hint: {hint}")
+
+
+def parse(line):
+    """Parses one line by itself."""
+    text = re.sub("^elif|^else", lambda found: "if 1" if found[0] == "else" else "if", line.strip())
+    return ast.parse(text + " pass" * text.endswith(":")).body[0]
+
+
+def effects(rules, line):
+    statement = parse(line)
+    reads, changes = rules.effects(statement)
+    return reads | changes if isinstance(statement, ast.AugAssign) else reads, changes
+
+
+def names_set(line):
+    for node in ast.walk(parse(line)):
+        match node:
+            case ast.Name(name, ast.Store()) | ast.alias(name) | ast.FunctionDef(name):
+                yield name
+
+
+def is_laid_out(lines):
+    """Whether Python accepts the layout, and no line skips a level of indentation."""
+    try:
+        ast.parse("\n".join(lines))
+    except SyntaxError:
+        return False
+    indents = [len(line) - len(line.lstrip()) for line in lines]
+    return all(below <= above + 4 for above, below in zip(indents, indents[1:]))
+
+
+def is_true(hint, rules, letters, lines):
+    """`letters` and `lines` are in the student's order. A hint about a block is taken on trust."""
+    form, parts = read(hint)
+    if (form == LAYOUT) == is_laid_out(lines):
+        return False
+    if form in (LAYOUT, BLOCK):
+        return True
+
+    upper, name = letters.index(parts["UPPER"]), parts.get("name")
+    if form == NO_VALUE:
+        has_value = any(name in names_set(line) for line in lines[:upper])
+        return name in effects(rules, lines[upper])[READS] and not has_value
+
+    lower, (upper_does, lower_does, *places) = letters.index(parts["LOWER"]), PAIRS[form]
+    contested = effects(rules, lines[upper])[upper_does] & effects(rules, lines[lower])[lower_does]
+    return upper < lower and not contested.isdisjoint(places or [name])
