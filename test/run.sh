@@ -30,5 +30,15 @@ test ! -e ran
 expect_exit 2 "$PROGRAM" check missing
 expect_text err 'no such file or folder'
 
+expect_exit 2 "$PROGRAM" mark missing.csv add.py
+expect_text err 'no such file or folder'
+test ! -s out
+
+# Not every system has a device that's always full.
+if [ -w /dev/full ]; then
+  expect_exit 3 sh -c '"$PROGRAM" worksheet add.py > /dev/full'
+  expect_text err 'the output is incomplete'
+fi
+
 expect_exit 0 "$PROGRAM" --help
 expect_text out usage
