@@ -145,7 +145,8 @@ def check_refusals(rng):
     solutions = [bury(rng, statement) for statement, _ in cases]
     refusals = classroom.refusals(solutions)
     for rows, (_, why), (row, reason) in zip(solutions, cases, refusals, strict=True):
-        assert rows[row - 1].endswith("#!") and why in reason, "\n".join([f"{row}: {reason}", *rows])
+        is_marked = rows[row - 1].endswith("#!")
+        assert is_marked and why in reason, "\n".join([f"{row}: {reason}", *rows])
 
 
 def check_every_form_is_tried(statements):

@@ -39,7 +39,7 @@ def are_accepted(solutions):
 
 
 def refusals(solutions):
-    """Returns the line and the reason that each solution is refused with. None may make a puzzle."""
+    """Returns the line and the reason of each solution's refusal. None may make a puzzle."""
     done = attempt("worksheet", solutions)
     assert (done.returncode, done.stdout) == (1, ""), done.stdout or done.stderr
     found = re.findall(r"^puzzles: p\d+\.py, line (\d+): (.+)", done.stderr, re.MULTILINE)
@@ -47,7 +47,7 @@ def refusals(solutions):
 
 
 def hand_out(solutions):
-    """Returns a puzzle for each solution, once it has seen that the worksheet is fit to hand out."""
+    """Returns each solution's puzzle, once it has seen that the worksheet is fit to hand out."""
     sheets = run("worksheet", solutions).split("\nPuzzle ")[1:]
     keys = re.findall(r"Puzzle (\S+) .*\nOrder: (.*)", run("key", solutions))
     puzzles = []
