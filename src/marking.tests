@@ -68,6 +68,9 @@ test mark_of {
   " b,a "  => :correct
   "BA"     => :correct
   "B -> A" => :correct
+  "B → A"  => :correct
+  "B => A" => :correct
+  "B A."   => :correct
   ""       => :wrong("There's no answer.")
   "B"      => :wrong("Line A is left out.")
   "B A B"  => :wrong("Line B is used more than once.")
