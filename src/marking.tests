@@ -96,6 +96,27 @@ test "letters may be run together only while there are 26 lines or fewer" {
   expect mark(puzzle, answer) == expected and mark(puzzle, answer.lower_ascii()) == expected
 }
 
+test "no punctuation or symbol between the letters changes a mark" {
+  size = each(3, 27)
+  puzzle = Puzzle.of(Solution.of(List.filled_by(size, i => "print({i})\n").join("")), 0)
+  right = List.filled_by(size, line => puzzle.label_of(line))
+  wrong = mark(puzzle, right.reversed().join(" "))
+  for code in 0..0x2_0000 {
+    char = Char.of(u32(code)) else continue
+    if unicode.category(char).label[0] is not 'P' | 'S' | 'Z' or "<←⇐⟵⬅".contains("{char}") {
+      continue
+    }
+
+    // A phone puts U+FE0F after an arrow, to draw it in color.
+    expect mark(puzzle, right.join("{char}\u{fe0f}")) == :correct
+    expect mark(puzzle, right.reversed().join("{char}")) == wrong
+  }
+}
+
+test "an arrow that points back could mean either order, so it earns nothing" {
+  expect mark_of("B {each("<-", "<=", "←", "⇐", "⟵", "⬅")} A") is :wrong(_)
+}
+
 table Line | text: Str {
   set      | "a = 1"
   copy_it  | "b = a"
