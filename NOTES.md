@@ -28,8 +28,9 @@
   says which.
 - A hint names one mistake: a layout that Python would reject or that skips a level of indentation,
   or else a variable with no value yet, or else a line in the wrong block, or else a pair of lines.
-- An answer's letters may be in either case, with spaces, commas, semicolons or arrows between them.
-  With 26 lines or fewer, they need nothing between them.
+- An answer's letters may be in either case, with any spaces, punctuation or symbols around them,
+  apart from `<` and the common arrows that point left. With 26 lines or fewer, they need nothing
+  between them.
 - Two assignments to one variable keep their order, even if nothing reads the first.
 - A function that the top level never calls could be passed anything that its annotations allow, and
   its own calls pass that on. An unannotated value that it passes on as it is doesn't outrank the

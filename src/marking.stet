@@ -118,10 +118,14 @@ fn lines_by_label(puzzle: Puzzle) -> Map<Text, Size> {
 
 fn labels_in(puzzle: Puzzle, answer: Str) -> List<Text> {
   capitals = answer.upper_ascii()
-  words = unicode
-    .split_where(capitals, char => char.is_space() or char is ',' | ';' | '-' | '>')
-    .filter(word => not word.is_empty())
+  words = unicode.split_where(capitals, is_separator).filter(word => not word.is_empty())
   has_long_labels = puzzle.handout.lines.size > 26
   if has_long_labels { return words.map(word => Text(word)) }
   words.flat_map(word => word.char_list().map(char => "{char}"))
+}
+
+// An arrow that points back isn't one, since the student could mean either order by it.
+fn is_separator(char: Char) -> Bool {
+  if char is '<' | '←' | '⇐' | '⟵' | '⬅' { return false }
+  char.is_space() or unicode.is_punctuation_or_symbol(char) or unicode.is_default_ignorable(char)
 }
