@@ -42,3 +42,8 @@ test refusal_of {
   "f()\ndef f():\n  pass"                                  => "1: `f` is used before it has a value"
   "for n in [0, 1]:\n  if n:\n    print(last)\n  last = n" => "accepted"
 }
+
+test "a solution that Python wouldn't start is refused" {
+  line = each(`print("C:\Users", a)`, `print(sep="", a)`, `print(f"{a!z}")`, "assert", "  'Note.'")
+  expect refusal_of("a = 1\n{line}\nprint(a)").starts_with("2: ")
+}
