@@ -2,14 +2,16 @@
 """Checks that each form in Python's grammar is either followed or refused.
 
 The names that the key says a line reads and sets have to be those in Python's own symbol table. A
-form that can't be followed has to be refused with its line and the reason, wherever it's hidden.
-The lines are never run, so their types needn't fit. An argument chooses another seed.
+form that can't be followed has to be refused with its line and the reason, wherever it's hidden,
+and so does a slip that Python can't compile. The lines are never run, so their types needn't fit.
+An argument chooses another seed.
 """
 import ast
 import random
 import re
 import symtable
 import sys
+import warnings
 
 import classroom
 
@@ -63,6 +65,7 @@ REFUSED_STATEMENTS = {
 # Rows that make no puzzle line of their own, and so could throw the line's number off.
 PADDING = ["", "# note", '"""Two\nrows"""', "print(\n    a,\n)", "b = \\\n    1"]
 HEADERS = ["if a:", "while a:", "for n in a:"]
+SLIPS = ["", "", " ", ",", ":", "=", "!", "*", "a", "b", "0", "'", "{", "}", r"\U", "\0", "a=a, "]
 
 
 def expand(rng, template, depth):
@@ -149,6 +152,31 @@ def check_refusals(rng):
         assert is_marked and why in reason, "\n".join([f"{row}: {reason}", *rows])
 
 
+def python_error(rows):
+    """Returns why Python can't compile a solution, or None if it can."""
+    try:
+        with warnings.catch_warnings(action="ignore"):
+            compile("\n".join(rows), "puzzle", "exec")
+    except (SyntaxError, ValueError) as error:
+        return error
+
+
+def check_slips(rng, statements):
+    """Adds, drops or changes a character or so, and keeps the solutions that this breaks."""
+    broken = []
+    for first, *rest in statements:
+        at = rng.randint(0, len(first))
+        slipped = first[:at] + rng.choice(SLIPS) + first[at + rng.randint(0, 1):]
+        if python_error(rows := SETUP + [slipped, *rest]):
+            broken.append(rows)
+
+    assert len(broken) > len(statements) / 3
+    accepted = [rows for rows, is_in in zip(broken, classroom.are_accepted(broken)) if is_in]
+    assert not accepted, f"{len(accepted)} puzzles don't compile, such as {accepted[0]}"
+    for rows, (row, reason) in zip(broken, classroom.refusals(broken), strict=True):
+        assert row > len(SETUP), "\n".join([f"{row}: {reason}", *rows])
+
+
 def check_every_form_is_tried(statements):
     sources = [*map("\n".join, statements), *REFUSED_STATEMENTS, *REFUSED_EXPRESSIONS]
     tried = {type(node) for source in sources for node in ast.walk(ast.parse(source))}
@@ -163,6 +191,7 @@ def main():
     check_every_form_is_tried(statements)
     check_names(statements)
     check_refusals(rng)
+    check_slips(rng, statements)
 
 
 main()
