@@ -4,9 +4,11 @@ import ./outline { Shape }
 import ./refusal { Refusal }
 import ./statements
 import ./syntax { Statement }
+import ./tokenizer { Tokenizer }
 import ./tokens { Tokens }
 
 pub type Program {
+  source: Text,
   pub readonly task: Text,
   pub readonly lines: List<Line>,
   pub readonly statements: List<Statement>,
@@ -17,7 +19,8 @@ pub type Program {
   claim outline.is_laid_out(@shapes)
 
 pub fn Program.of(source: Str) -> Program {
-  Listing { task, lines } = Listing.of(Tokens.of(source))
+  tokens = Tokens.of(source)
+  Listing { task, lines } = Listing.of(tokens)
   if lines.is_empty() {
     fail Refusal { row: 1, reason: "there's no code in the file" }
   }
@@ -28,7 +31,7 @@ pub fn Program.of(source: Str) -> Program {
     fail Refusal { row: lines[flaw.line].row, reason: "this line {flaw.kind.complaint}" }
   }
 
-  program = Program { task, lines, statements: parsed, shapes }
+  program = Program { source: tokens.source, task, lines, statements: parsed, shapes }
   for line in 0..program.lines.size {
     if program.why_out_of_place(line) is some(reason) { fail program.refusal(line, reason) }
   }
@@ -38,6 +41,12 @@ pub fn Program.of(source: Str) -> Program {
 
 pub fn Program.refusal(self, line: Size, reason: Str) -> Refusal {
   Refusal { row: @lines[line].row, reason }
+}
+
+// The parser lets through what makes no difference to the analysis, such as a bad escape.
+pub fn Program.refuse_unless_it_compiles(self) {
+  error = Tokenizer.compile_error(@source) else return
+  fail Refusal { row: error.row, reason: "Python can't compile this: {error.message}" }
 }
 
 fn Program.why_out_of_place(self, line: Size) -> Str? {

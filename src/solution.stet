@@ -66,6 +66,7 @@ pub fn Solution.of(source: Str) -> Solution {
   })
 
   refuse_early_reads(program, usage)
+  program.refuse_unless_it_compiles()  // This comes last, since the other refusals say more.
   steps = List.filled_by(program.lines.size, line => Step {
     shape: program.shapes[line],
     anchor: outline.anchor(program.shapes, line),

@@ -47,3 +47,10 @@ test "a solution that Python wouldn't start is refused" {
   line = each(`print("C:\Users", a)`, `print(sep="", a)`, `print(f"{a!z}")`, "assert", "  'Note.'")
   expect refusal_of("a = 1\n{line}\nprint(a)").starts_with("2: ")
 }
+
+test "a refusal gives Python's reason, and a mere warning isn't one" {
+  expect refusal_of("\u{feff}a = 1\r\rprint(end='', a)")
+    == "3: Python can't compile this: positional argument follows keyword argument"
+  expect refusal_of("a = 1\n# \x00\nprint(a)") == "2: Python can't compile this: it has a null byte"
+  expect refusal_of("a = '\\d'\nprint(a is 1)") == "accepted"
+}

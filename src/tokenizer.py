@@ -1,12 +1,15 @@
-"""The Python side of tokenizer.stet. The source is only split into tokens, and never run."""
+"""The Python side of tokenizer.stet. The source is only read, and never run."""
 import io
 import sys
 import tokenize
+import warnings
 
-from stet import Kind, Position, Problem, RawToken, Scan
+from stet import CompileError, Kind, Position, Problem, RawToken, Scan
 
 if sys.version_info[:2] != (3, 11):
     raise RuntimeError("Python 3.11 is needed, since later versions split f-strings differently")
+
+warnings.simplefilter("ignore")  # Compiling would print one for `a is 1`, with no file's name.
 
 KINDS = {
     tokenize.NAME: Kind.word,
@@ -37,3 +40,15 @@ def scan(source):
             return Scan(tokens, Problem.unfinished_string(row))
         return Scan(tokens, Problem.unfinished_statement)
     return Scan(tokens, None)
+
+
+def compile_error(source):
+    if "\0" in source:  # Python doesn't say where this is.
+        return CompileError(source.count("\n", 0, source.index("\0")) + 1, "it has a null byte")
+    try:
+        compile(source, "<solution>", "exec")
+    except SyntaxError as error:
+        return CompileError(error.lineno, error.msg)
+    except (MemoryError, RecursionError):
+        return CompileError(1, "the file is nested too deeply")
+    return None

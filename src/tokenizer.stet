@@ -1,5 +1,5 @@
-// Asks Python's tokenize module for a source's tokens. tokenizer.py answers the port. Nothing here
-// is believed until tokens.stet has compared it with the source.
+// Asks Python about a source, without running it. tokenizer.py answers the port. No token is
+// believed until tokens.stet has compared it with the source.
 
 pub type Kind =
   | word  // a name or a keyword
@@ -21,6 +21,9 @@ pub data Scan { tokens: List<RawToken>, problem: Problem? }
 
 pub type Problem = unfinished_string(row: Int) | unfinished_statement | bad_dedent(row: Int)
 
+pub data CompileError { row: Int, message: Text }
+
 pub port Tokenizer {
   scan(source: Str) readonly -> Scan
+  compile_error(source: Str) readonly -> CompileError?
 }
