@@ -60,6 +60,17 @@ test "hints about blocks and exits" {
   expect hint_for(guarded, [0, 2, 3, 1, 4]) == "Line 3 could skip line 1, which has to run first."
 }
 
+test "a variable isn't called missing when another function's line gives it a value" {
+  source = "def f():\n  total = 0\n  return total\ndef g():\n  total = 1\n  return total"
+  expect hint_for(source, [0, 4, 2, 3, 1, 5]) == "Line 1 is in the wrong block."
+}
+
+test "the break of an inner loop isn't blamed for skipping a line outside it" {
+  source = "while 1:\n  for n in [1]:\n    break\n  else:\n    continue\n  print(1)"
+  expect hint_for(source, [0, 5, 1, 2, 3, 4])
+    == "Line 5 runs too early: line 4 may have to skip it."
+}
+
 // This is handed out backwards, as that's its only wrong order.
 fn mark_of(answer: Str) -> Mark { mark(Puzzle.of(Solution.of("a = 1\nprint(a)"), 0), answer) }
 
