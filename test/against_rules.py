@@ -12,7 +12,7 @@ import classroom
 import hints
 from rules import Rules
 
-PROGRAMS = 500
+PROGRAMS, LOOKALIKES = 600, 100
 
 # In a template, N is a number that the line's function or the top level owns, and R is any number.
 SIMPLE = [
@@ -64,6 +64,21 @@ def make_program(rng):
     return lines + named(rng, top, *rng.choice([("a", "a"), ("a", "b"), ("ab", "ab")]))
 
 
+def make_lookalikes(rng):
+    """Returns a program whose functions use the same local name, or whose loops hold loops."""
+    lines, simple = ["a = 1"], ["k = R", "k += R", "print(R)", "assert R"]
+    if rng.random() < 0.5:
+        inner = ["for k in range(2):", "    if R:", "        break", "else:", "    continue"]
+        body = rng.sample([inner, block(rng, 1, 2, simple, ["break"])], 2)
+        body = named(rng, body[0] + body[1], "k", "a")
+        return lines + ["k = 0", "while a:"] + ["    " + line for line in body]
+
+    for start, name in enumerate("fg"):
+        body = [f"k = {start}", *block(rng, 1, 1, simple, ["return R"]), "return k"]
+        lines += [f"def {name}(m: int):"] + ["    " + line for line in named(rng, body, "k", "kma")]
+    return lines + ["print(f(a), g(a))"]
+
+
 def near_misses(rng, lines):
     """Yields orders that move one run of lines, or swap two lines."""
     for _ in range(20):
@@ -98,7 +113,7 @@ def main():
     rng = random.Random(int(sys.argv[1]) if sys.argv[1:] else 1)
     programs = []
     while len(programs) < PROGRAMS:
-        lines = make_program(rng)
+        lines = make_program(rng) if len(programs) < PROGRAMS - LOOKALIKES else make_lookalikes(rng)
         try:
             programs.append((lines, Rules(lines).answers()))
         except OverflowError:

@@ -61,6 +61,27 @@ def is_laid_out(lines):
     return all(below <= above + 4 for above, below in zip(indents, indents[1:]))
 
 
+def around(lines, at, kinds):
+    """Returns the positions of the lines in the body of the innermost such statement, if any."""
+    nodes = [node for node in ast.walk(ast.parse("\n".join(lines))) if isinstance(node, kinds)]
+    bodies = [range(node.lineno, node.body[-1].end_lineno) for node in nodes]
+    return min((body for body in bodies if at in body), key=len, default=range(0))
+
+
+def has_value(name, lines, at):
+    """Whether anything could have set the variable that this name means on this line."""
+    def is_set_in(positions):
+        return any(name in names_set(lines[position]) for position in positions)
+
+    top = [each for each in range(len(lines)) if not around(lines, each, ast.FunctionDef)]
+    if at in top:
+        return is_set_in(top[:top.index(at)])
+    body = around(lines, at, ast.FunctionDef)
+    if any(each.arg == name for each in parse(lines[body.start - 1]).args.args):
+        return True
+    return is_set_in(range(body.start, at) if is_set_in(body) else top)
+
+
 def is_true(hint, rules, letters, lines):
     """`letters` and `lines` are in the student's order. A hint about a block is taken on trust."""
     form, parts = read(hint)
@@ -71,9 +92,12 @@ def is_true(hint, rules, letters, lines):
 
     upper, name = letters.index(parts["UPPER"]), parts.get("name")
     if form == NO_VALUE:
-        has_value = any(name in names_set(line) for line in lines[:upper])
-        return name in effects(rules, lines[upper])[READS] and not has_value
+        return name in effects(rules, lines[upper])[READS] and not has_value(name, lines, upper)
 
     lower, (upper_does, lower_does, *places) = letters.index(parts["LOWER"]), PAIRS[form]
     contested = effects(rules, lines[upper])[upper_does] & effects(rules, lines[lower])[lower_does]
+    for jump, skipped in (upper, lower), (lower, upper):
+        is_jump = lines[jump].strip() in ("break", "continue")
+        if is_jump and skipped not in around(lines, jump, (ast.For, ast.While)):
+            return False
     return upper < lower and not contested.isdisjoint(places or [name])
