@@ -28,6 +28,8 @@
   says which.
 - A hint names one mistake: a layout that Python would reject or that skips a level of indentation,
   or else a variable with no value yet, or else a line in the wrong block, or else a pair of lines.
+- A hint says that a variable has no value yet if no line above sets it, even where a condition
+  guards the read. It never does once a line has moved into or out of a function.
 - An answer's letters may be in either case, with any spaces, punctuation or symbols around them,
   apart from `<` and the common arrows that point left. With 26 lines or fewer, they need nothing
   between them.

@@ -1,7 +1,7 @@
 // Tells a student the most basic thing that's wrong with an order, without giving the answer away.
 import ./effects { Effects, Place }
 import ./ordering { Mistake, Order }
-import ./outline
+import ./outline { Shape }
 import ./solution { Solution }
 
 // `labels` has the letter that the student wrote for each line of the solution.
@@ -18,13 +18,20 @@ pub fn Attempt.hint(self, mistake: Mistake) -> Text {
   }
 }
 
+fn Attempt.wanted_shapes(self) -> List<Shape> { @solution.steps.map(step => step.shape) }
+
+fn Attempt.given_shapes(self) -> List<Shape> {
+  @order.lines.map(line => @solution.steps[line].shape)
+}
+
 fn Attempt.broken_layout(self) -> Text? {
-  flaw = try outline.first_flaw(@order.lines.map(line => @solution.steps[line].shape))
+  flaw = try outline.first_flaw(@given_shapes())
   "Line {@labels[@order.lines[flaw.line]]} {flaw.kind.complaint}."
 }
 
 // A loop may rightly read a variable above where it's set, so only new cases of that count.
 fn Attempt.early_read(self) -> Text? {
+  if not @keeps_functions() { return none }
   usage = @solution.usage
   for position, line in @order.lines {
     for variable in usage[line].needs {
@@ -36,6 +43,17 @@ fn Attempt.early_read(self) -> Text? {
   }
 
   none
+}
+
+// A name means another variable once its line moves into or out of a function.
+fn Attempt.keeps_functions(self) -> Bool {
+  (wanted, given) = (@wanted_shapes(), @given_shapes())
+  for position, line in @order.lines {
+    header = outline.definition_around(given, position).map(above => @order.lines[above])
+    if header != outline.definition_around(wanted, line) { return false }
+  }
+
+  true
 }
 
 // The student put the statement `later` above the statement `earlier`.
@@ -84,9 +102,16 @@ table rank(place: Place) -> Int {
 }
 
 fn Attempt.culprit(self, statement: Size, place: Place, is_reading: Bool) -> Str {
-  offset = @solution.usage[statement..].find_where(usage => {
-    if is_reading { usage.effects.reads.has(place) } else { usage.effects.changes.has(place) }
-  }) else panic("a statement's effects come from its lines")
+  shapes = @wanted_shapes()
+  for line in statement..outline.statement_end(shapes, statement) {
+    effects = @solution.usage[line].effects
+    is_to_blame = if is_reading { effects.reads.has(place) } else { effects.changes.has(place) }
+    if not is_to_blame { continue }
 
-  @labels[statement + offset]
+    // The `break` of a loop inside the statement skips nothing outside it.
+    is_jump = not is_reading and place == :reached(:iteration)
+    if not is_jump or outline.loops_around(shapes, line)[0] < statement { return @labels[line] }
+  }
+
+  panic("a statement's effects come from its lines")
 }

@@ -92,6 +92,15 @@ pub fn headers_around(shapes: [Shape], line: Size) -> List<Size> {
   headers
 }
 
+// The headers of the loops that repeat this line, innermost first.
+pub fn loops_around(shapes: [Shape], line: Size) -> List<Size> {
+  headers_around(shapes, line).filter(header => shapes[header].role == :repeat)
+}
+
+pub fn definition_around(shapes: [Shape], line: Size) -> Size? {
+  headers_around(shapes, line).first_where(header => shapes[header].role == :definition)
+}
+
 pub table FlawKind | complaint: Str {
   stray_indent     | "is indented further than the line above it allows"
   empty_block      | "needs an indented line of code right below it"

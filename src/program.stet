@@ -65,7 +65,4 @@ pub fn Program.function_around(self, line: Size) -> Text? {
   if @statements[outermost] is :define(function) { function.name } else { none }
 }
 
-// The headers of the loops that repeat this line, innermost first.
-pub fn Program.loops_around(self, line: Size) -> List<Size> {
-  outline.headers_around(@shapes, line).filter(header => @shapes[header].role == :repeat)
-}
+pub fn Program.loops_around(self, line: Size) -> List<Size> { outline.loops_around(@shapes, line) }
