@@ -1,5 +1,6 @@
 """Says whether a hint is true of the program that the student wrote, by the rules in rules.py."""
 import ast
+import functools
 import re
 
 from rules import CHANCE, END, ROUND, SCREEN
@@ -61,10 +62,15 @@ def is_laid_out(lines):
     return all(below <= above + 4 for above, below in zip(indents, indents[1:]))
 
 
+@functools.lru_cache
+def bodies_in(source, kinds):
+    nodes = [node for node in ast.walk(ast.parse(source)) if isinstance(node, kinds)]
+    return [range(node.lineno, node.body[-1].end_lineno) for node in nodes]
+
+
 def around(lines, at, kinds):
     """Returns the positions of the lines in the body of the innermost such statement, if any."""
-    nodes = [node for node in ast.walk(ast.parse("\n".join(lines))) if isinstance(node, kinds)]
-    bodies = [range(node.lineno, node.body[-1].end_lineno) for node in nodes]
+    bodies = bodies_in("\n".join(lines), kinds)
     return min((body for body in bodies if at in body), key=len, default=range(0))
 
 
