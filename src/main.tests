@@ -57,6 +57,15 @@ test "the worksheet has the task and the scrambled lines" with scenarios {
   })
 }
 
+test "the task keeps its layout, and reads as it does in Python" with scenarios {
+  with_examples(() => {
+    task = "'''\\\nPrint this \\'tree\\':\n\n    *\n   ***\n  *****\n  '''\n"
+    write_file("tree.py", task + "a = 1\nprint(a)\n")
+    page = run_command("worksheet tree.py").stdout
+    expect page.contains("(easy)\nPrint this 'tree':\n\n  *\n ***\n*****\n\n  A |")
+  })
+}
+
 test "the key has an answer, and what each line reads and changes" with scenarios {
   with_examples(() => {
     expect run_command("key average.py") == CommandResult {
