@@ -51,6 +51,8 @@
   is joined into one puzzle line, unless a string spans them. A refusal names its first row.
 - Solutions are UTF-8, and are handed out with four spaces for each level of indentation. A tab or
   another control character that's typed inside a string is printed as U+FFFD.
+- The task is the docstring as Python's `help` shows it, so it keeps its layout, and `\n` in it is a
+  line break unless the string is raw.
 - Brackets may nest 200 deep, and a chain of operators may be about 300 long.
 - A puzzle's code is its file's name and six hex digits of a hash. Editing comments, spacing or the
   docstring keeps it. Any other edit has about one chance in 16 million of keeping it.

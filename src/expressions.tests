@@ -1,9 +1,9 @@
-import ./lines { Listing }
+import ./lines { lines_of }
 import ./syntax { Unsupported }
 
 fn parse(source: Str) -> Expr {
-  listing = Listing.of(Tokens.of("_ = {source}"))
-  var input = Reader(listing.lines[0].tokens[2..])
+  lines = lines_of(Tokens.of("_ = {source}"))
+  var input = Reader(lines[0].tokens[2..])
   parsed = expression_list(edit input)
   if not input.is_done() { fail input.unexpected() }
   parsed

@@ -1,6 +1,5 @@
 // Groups tokens into the lines that students will rearrange. Comments, blank lines and docstrings
 // are left out, and a statement that's spread over several rows becomes one line.
-import unicode
 import ./refusal { Refusal }
 import ./tokens { Token, Tokens }
 
@@ -11,11 +10,8 @@ pub data Line {
   tokens: List<Token>,
 }
 
-// `task` is the file's docstring, which tells students what the program should do.
-pub data Listing { task: Text, lines: List<Line> }
-
-pub fn Listing.of(tokens: Tokens) -> Listing {
-  var task: Text? = none, lines = List<Line>()
+pub fn lines_of(tokens: Tokens) -> List<Line> {
+  var lines = List<Line>()
   var indents: List<Text> = [""], pending = List<Token>(), row_start: Size = 0
   for token in tokens.list {
     if token.kind is not :layout | :comment | :line_end { pending.push(token) }
@@ -28,8 +24,6 @@ pub fn Listing.of(tokens: Tokens) -> Listing {
           text: spell(pending, tokens.source),
           tokens: pending,
         })
-      } else if lines.is_empty() and task is none {
-        task = prose_of(first.text)
       }
 
       pending.clear()
@@ -38,7 +32,7 @@ pub fn Listing.of(tokens: Tokens) -> Listing {
     if pending.is_empty() and token.text.ends_with("\n") { row_start = token.end }
   }
 
-  Listing { task: task else "", lines }
+  lines
 }
 
 // Returns a line's depth, and updates the indentation of each block that's open.
@@ -93,10 +87,6 @@ pub fn split_string(literal: Str) -> (Text, Str) {
 
 fn is_plain_string(token: Token) -> Bool {
   token.kind == :string and not split_string(token.text).0.contains("f")
-}
-
-fn prose_of(docstring: Str) -> Text {
-  unicode.trim(split_string(docstring).1).lines().map(line => line.trim()).join("\n")
 }
 
 // Lines with the same key are the same code, even if they're spaced differently.

@@ -1,8 +1,8 @@
-fn listing(source: Str) -> Listing { Listing.of(Tokens.of(source)) }
+fn listing(source: Str) -> List<Line> { lines_of(Tokens.of(source)) }
 
 fn shown(source: Str) -> Text {
   found = listing(source) catch e { return "{e.row}: {e.reason}" }
-  found.lines.map(line => line.indented()).join("|")
+  found.map(line => line.indented()).join("|")
 }
 
 test shown {
@@ -16,14 +16,7 @@ test shown {
   "a\nb = '''c\nd'''"                           => "2: a string that spans lines can't be one puzzle line"
 }
 
-test "the file's docstring is the task" {
-  expect listing("# Week 1\nr'''\n  Add them.\n  Print it.\n'''\n'no'\na").task
-    == "Add them.\nPrint it."
-  expect listing("a\n'too late'").task == ""
-  expect listing("''\na").task == ""
-}
-
 test "a key ignores spacing, and not depth" {
-  keys = listing("a=1\na = 1\nif b:\n  a = 1").lines.map(line => line.key())
+  keys = listing("a=1\na = 1\nif b:\n  a = 1").map(line => line.key())
   expect keys[0] == keys[1] and keys[0] != keys[3]
 }

@@ -1,5 +1,5 @@
 // A solution's lines, parsed, with a layout that Python would accept.
-import ./lines { Line, Listing }
+import ./lines { Line, lines_of }
 import ./outline { Shape }
 import ./refusal { Refusal }
 import ./statements
@@ -9,7 +9,6 @@ import ./tokens { Tokens }
 
 pub type Program {
   source: Text,
-  pub readonly task: Text,
   pub readonly lines: List<Line>,
   pub readonly statements: List<Statement>,
   pub readonly shapes: List<Shape>,
@@ -20,7 +19,7 @@ pub type Program {
 
 pub fn Program.of(source: Str) -> Program {
   tokens = Tokens.of(source)
-  Listing { task, lines } = Listing.of(tokens)
+  lines = lines_of(tokens)
   if lines.is_empty() {
     fail Refusal { row: 1, reason: "there's no code in the file" }
   }
@@ -31,7 +30,7 @@ pub fn Program.of(source: Str) -> Program {
     fail Refusal { row: lines[flaw.line].row, reason: "this line {flaw.kind.complaint}" }
   }
 
-  program = Program { source: tokens.source, task, lines, statements: parsed, shapes }
+  program = Program { source: tokens.source, lines, statements: parsed, shapes }
   for line in 0..program.lines.size {
     if program.why_out_of_place(line) is some(reason) { fail program.refusal(line, reason) }
   }
@@ -43,10 +42,16 @@ pub fn Program.refusal(self, line: Size, reason: Str) -> Refusal {
   Refusal { row: @lines[line].row, reason }
 }
 
-// The parser lets through what makes no difference to the analysis, such as a bad escape.
-pub fn Program.refuse_unless_it_compiles(self) {
-  error = Tokenizer.compile_error(@source) else return
-  fail Refusal { row: error.row, reason: "Python can't compile this: {error.message}" }
+// Returns the file's docstring, or refuses a file that Python can't compile. Our parser lets
+// through what makes no difference to the analysis, such as a bad escape.
+pub fn Program.compile(self) -> Text {
+  match Tokenizer.try_compiling(@source) {
+    :valid(docstring) => docstring
+    :invalid(error) => fail Refusal {
+      row: error.row,
+      reason: "Python can't compile this: {error.message}",
+    }
+  }
 }
 
 fn Program.why_out_of_place(self, line: Size) -> Str? {

@@ -8,7 +8,7 @@ import ./program { Program }
 import ./tracer
 
 pub type Solution {
-  pub readonly task: Text,
+  pub readonly task: Text,  // what the program should do, from the file's docstring
   pub readonly lines: List<Line>,
   pub readonly steps: List<Step>,
   pub readonly usage: List<Usage>,
@@ -66,7 +66,7 @@ pub fn Solution.of(source: Str) -> Solution {
   })
 
   refuse_early_reads(program, usage)
-  program.refuse_unless_it_compiles()  // This comes last, since the other refusals say more.
+  task = program.compile()  // This comes last, since the other refusals say more.
   steps = List.filled_by(program.lines.size, line => Step {
     shape: program.shapes[line],
     anchor: outline.anchor(program.shapes, line),
@@ -78,7 +78,7 @@ pub fn Solution.of(source: Str) -> Solution {
   prove identical(shapes_of(steps), program.shapes)
   prove every line in 0..usage.size { identical(usage[line].effects, trace.effects[line]) }
   Solution {
-    task: program.task,
+    task,
     lines: program.lines,
     steps,
     usage,

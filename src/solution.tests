@@ -54,3 +54,13 @@ test "a refusal gives Python's reason, and a mere warning isn't one" {
   expect refusal_of("a = 1\n# \x00\nprint(a)") == "2: Python can't compile this: it has a null byte"
   expect refusal_of("a = '\\d'\nprint(a is 1)") == "accepted"
 }
+
+fn task_of(start: Str) -> Text { Solution.of(start + "\na = 1").task }
+
+test task_of {
+  "# Week 1\nr'''\n  Add them.\n  Print it.\n'''\n'no'" => "Add them.\nPrint it."
+  "b = 1\n'too late'" => ""
+  "''"                => ""
+  "'Add ' 'them.'"    => "Add them."
+  `'\ud800'`          => "?"
+}

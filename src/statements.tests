@@ -1,7 +1,7 @@
-import ./lines { Listing }
+import ./lines { lines_of }
 import ./tokens { Tokens }
 
-fn statement_in(source: Str) -> Statement { parse(Listing.of(Tokens.of(source)).lines[0]) }
+fn statement_in(source: Str) -> Statement { parse(lines_of(Tokens.of(source))[0]) }
 
 const a: Expr = :name("a")
 const b: Expr = :name("b")

@@ -1,10 +1,11 @@
 """The Python side of tokenizer.stet. The source is only read, and never run."""
+import ast
 import io
 import sys
 import tokenize
 import warnings
 
-from stet import CompileError, Kind, Position, Problem, RawToken, Scan
+from stet import Compiled, CompileError, Kind, Position, Problem, RawToken, Scan
 
 if sys.version_info[:2] != (3, 11):
     raise RuntimeError("Python 3.11 is needed, since later versions split f-strings differently")
@@ -42,13 +43,20 @@ def scan(source):
     return Scan(tokens, None)
 
 
-def compile_error(source):
+def try_compiling(source):
     if "\0" in source:  # Python doesn't say where this is.
-        return CompileError(source.count("\n", 0, source.index("\0")) + 1, "it has a null byte")
+        return invalid(source.count("\n", 0, source.index("\0")) + 1, "it has a null byte")
     try:
         compile(source, "<solution>", "exec")
+        docstring = ast.get_docstring(ast.parse(source)) or ""
     except SyntaxError as error:
-        return CompileError(error.lineno, error.msg)
+        return invalid(error.lineno, error.msg)
     except (MemoryError, RecursionError):
-        return CompileError(1, "the file is nested too deeply")
-    return None
+        return invalid(1, "the file is nested too deeply")
+
+    # An escape can spell a lone surrogate, which isn't UTF-8.
+    return Compiled.valid(docstring.rstrip().encode(errors="replace").decode())
+
+
+def invalid(row, message):
+    return Compiled.invalid(CompileError(row, message))

@@ -23,7 +23,9 @@ pub type Problem = unfinished_string(row: Int) | unfinished_statement | bad_dede
 
 pub data CompileError { row: Int, message: Text }
 
+pub type Compiled = valid(docstring: Text) | invalid(CompileError)
+
 pub port Tokenizer {
   scan(source: Str) readonly -> Scan
-  compile_error(source: Str) readonly -> CompileError?
+  try_compiling(source: Str) readonly -> Compiled
 }

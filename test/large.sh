@@ -12,6 +12,8 @@ with open("short.py", "w") as file:
 with open("updates.py", "w") as file:
     body = "".join(f"    v{i} = p[0][0]\n    v{i} += p[0][1]\n" for i in range(1000))
     file.write("def f(p):\n" + body + "rows = [" + "[1, 2], " * 1000 + "]\nrows.reverse()\nf(rows)\n")
+with open("branches.py", "w") as file:
+    file.write("a = 1\nif a:\n    print(a)\n" + "elif a:\n    print(a)\n" * 2980)
 with open("chain.py", "w") as file:
     file.write("a = 1" + " + 1" * 50_000)
 PYTHON
@@ -39,6 +41,7 @@ answer_to() {
 test "$(grep -c ',correct,$' marks)" = 20002
 
 code=0
-"$PROGRAM" check chain.py > overview 2> complaint || code=$?
+"$PROGRAM" check chain.py branches.py > overview 2> complaint || code=$?
 test "$code" = 1
 grep -q 'chain.py, line 1: the expression is nested too deeply' complaint
+grep -q 'branches.py, line 1: .* the file is nested too deeply' complaint
