@@ -176,6 +176,16 @@ test "answers that can't be read aren't marked at all" with scenarios {
   })
 }
 
+test "an answer isn't taken for the headings" with scenarios {
+  with_examples(() => {
+    write_file("a.csv", "Ana,average-42bf64,E A C B D\n")
+    expect run_command("mark a.csv average.py") == CommandResult {
+      exit_code: 2,
+      stderr: "puzzles: a.csv: the first row has no heading `student`\n",
+    }
+  })
+}
+
 test "a refused solution is explained, and the others are still used" with scenarios {
   with_examples(() => {
     write_file("files.py", "name = 'a.txt'\n\nprint(open(name).read())\n")
