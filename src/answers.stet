@@ -15,6 +15,12 @@ pub data Unmatched { row: Int, code: Text, is_shared: Bool }
 
 pub data Marks { table: Text, unmatched: List<Unmatched> }
 
+pub data NoHeading { name: Text }
+
+pub NoHeading is Shown {
+  fn text(self) -> Text { "the first row has no heading `{@name}`" }
+}
+
 pub fn mark_all(text: Str, exercises: [Exercise]) -> Marks {
   by_code = puzzles_by_code(exercises)
   var output = csv.Writer.for_people(',', line_ending: :lf), unmatched = List<Unmatched>()
@@ -47,6 +53,10 @@ pub fn mark_all(text: Str, exercises: [Exercise]) -> Marks {
 
     output.end_row()
   }
+
+  // Decoding a row checks the headings too, but the first row may be the only one, and an answer.
+  missing = csv.column_names<Answer>().filter(name => not input.names.has(name))
+  if missing is [name, ..] and not input.names.is_empty() { fail NoHeading { name } }
 
   Marks { table: output.take_text(), unmatched }
 }
