@@ -7,6 +7,13 @@
 - **Does an update of a tuple change its name alone?** The rule for updates asks for a number or a
   string, and also for no list, set or dict. A tuple is none of these, so its update keeps its
   order, though a swap would be harmless.
+- **Should more swaps of two assignments get credit?** These are marked wrong, since the analysis
+  can't tell that they're independent: `a = f(1)` and `b = f(2)` if `f` has a `raise` or an
+  `assert`; `p["x"] = 1` and `p["y"] = 2`; and the two recursive calls of a merge sort that pops.
+- **Should one damaged row stop all the marking?** A row with too many or too few cells, as when
+  `E,A,C` isn't in quotes, stops it with that row's line. It could be listed as `unmarked` instead.
+- **How should a tab inside a string be handed out?** It's printed as U+FFFD, which students can't
+  read. It could be written as `\t`, which is wrong in a raw string, or the solution be refused.
 - **Do students choose the indentation?** The spec only speaks of order, so each line is handed out
   with its indentation.
 
