@@ -71,6 +71,11 @@ test "the break of an inner loop isn't blamed for skipping a line outside it" {
     == "Line 5 runs too early: line 4 may have to skip it."
 }
 
+test "a block that's right isn't blamed for a mistake under a copy of its header" {
+  source = "if 1:\n  a = 1\n  b = 1\nif 1:\n  c = 1\n  d = 1\nif 2:\n  e = 1"
+  expect hint_for(source, [3, 4, 0, 1, 2, 6, 7, 5]) == "Line 5 is in the wrong block."
+}
+
 // This is handed out backwards, as that's its only wrong order.
 fn mark_of(answer: Str) -> Mark { mark(Puzzle.of(Solution.of("a = 1\nprint(a)"), 0), answer) }
 
