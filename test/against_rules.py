@@ -12,7 +12,7 @@ import classroom
 import hints
 from rules import Rules
 
-PROGRAMS, LOOKALIKES = 600, 100
+PROGRAMS, LOOKALIKES = 650, 150
 
 # In a template, N is a number that the line's function or the top level owns, and R is any number.
 SIMPLE = [
@@ -65,8 +65,13 @@ def make_program(rng):
 
 
 def make_lookalikes(rng):
-    """Returns a program whose functions use the same local name, or whose loops hold loops."""
+    """Returns a program with a header twice, a loop in a loop, or one local in two functions."""
     lines, simple = ["a = 1"], ["k = R", "k += R", "print(R)", "assert R"]
+    if rng.random() < 0.33:
+        for names in "bc", "de", "gh":
+            lines += [rng.choice(["if a:", "if a:", "if 1:"])] + [f"    {n} = a" for n in names]
+        return lines
+
     if rng.random() < 0.5:
         inner = ["for k in range(2):", "    if R:", "        break", "else:", "    continue"]
         body = rng.sample([inner, block(rng, 1, 2, simple, ["break"])], 2)

@@ -88,15 +88,30 @@ def has_value(name, lines, at):
     return is_set_in(range(body.start, at) if is_set_in(body) else top)
 
 
+def statements_in(lines):
+    """Returns the lines of each statement at the top level, by its range of positions."""
+    ranges = [range(s.lineno - 1, s.end_lineno) for s in ast.parse("\n".join(lines)).body]
+    return {each: list(lines[each.start:each.stop]) for each in ranges}
+
+
+def is_in_right_statement(rules, lines, at):
+    """Whether the whole statement around this line is the teacher's, and not a copy too many."""
+    given, wanted = statements_in(lines), list(statements_in(rules.lines).values())
+    [statement] = [text for positions, text in given.items() if at in positions]
+    return list(given.values()).count(statement) <= wanted.count(statement)
+
+
 def is_true(hint, rules, letters, lines):
-    """`letters` and `lines` are in the student's order. A hint about a block is taken on trust."""
+    """`letters` and `lines` are in the student's order."""
     form, parts = read(hint)
     if (form == LAYOUT) == is_laid_out(lines):
         return False
-    if form in (LAYOUT, BLOCK):
+    if form == LAYOUT:
         return True
 
     upper, name = letters.index(parts["UPPER"]), parts.get("name")
+    if form == BLOCK:
+        return not is_in_right_statement(rules, lines, upper)
     if form == NO_VALUE:
         return name in effects(rules, lines[upper])[READS] and not has_value(name, lines, upper)
 
