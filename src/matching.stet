@@ -50,6 +50,8 @@ fn match_text(solution: Solution, shapes: [Shape], wordings: [Size]) -> Order {
   proof contents_agree(solution, shapes, wordings, wanted_contents, given_contents)
 
   copies = lines_by_wording(solution)
+  intact = Set.of(given_contents)
+  is_spoken_for = wanted_contents.map(wanted => intact.has(wanted))
   var is_used = List.filled(shapes.size, false), matched = List<Size>()
   for position, wording in wordings {
     invariant matched.size == position
@@ -63,11 +65,20 @@ fn match_text(solution: Solution, shapes: [Shape], wordings: [Size]) -> Order {
       if is_match(solution, shapes, wordings, order) { matched == order.lines[..position] }
     }
 
+    // If no copy fits, this leaves those that fit elsewhere, so that the hint doesn't blame them.
     // The earliest copy wins a tie.
     anchor = outline.anchor(shapes, position).map(above => matched[above])
     best = copies[wording].min_by(line => {
       is_misplaced = solution.steps[line].anchor != anchor
-      (is_used[line], is_misplaced, wanted_contents[line] != given_contents[position], line)
+      misfit = if wanted_contents[line] == given_contents[position] {
+        0
+      } else if is_spoken_for[line] {
+        2
+      } else {
+        1
+      }
+
+      (is_used[line], is_misplaced, misfit, line)
     }) else panic("the given lines are the solution's")
 
     // In an order that's its own match, the line here fits perfectly, and no earlier copy does.
