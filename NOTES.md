@@ -1,21 +1,13 @@
 # Notes
 
 ## Open questions
-- **Is an order right if it only happens to behave the same?** Two updates of one total, or two
-  `elif` branches that exclude each other, could be swapped without harm. The spec accepts orders
-  that preserve dependencies, so these are marked wrong.
-- **Does an update of a tuple change its name alone?** The rule for updates asks for a number or a
-  string, and also for no list, set or dict. A tuple is none of these, so its update keeps its
-  order, though a swap would be harmless.
 - **Should more swaps of two assignments get credit?** These are marked wrong, since the analysis
   can't tell that they're independent: `a = f(1)` and `b = f(2)` if `f` has a `raise` or an
-  `assert`; `p["x"] = 1` and `p["y"] = 2`; and the two recursive calls of a merge sort that pops.
+  `assert`, and `p["x"] = 1` and `p["y"] = 2`.
 - **Should one damaged row stop all the marking?** A row with too many or too few cells, as when
   `E,A,C` isn't in quotes, stops it with that row's line. It could be listed as `unmarked` instead.
 - **How should a tab inside a string be handed out?** It's printed as U+FFFD, which students can't
   read. It could be written as `\t`, which is wrong in a raw string, or the solution be refused.
-- **Do students choose the indentation?** The spec only speaks of order, so each line is handed out
-  with its indentation.
 
 ## Rules that must always hold
 1. An order that reads a variable too early, changes which value a line sees, or rearranges printed
@@ -40,6 +32,8 @@
 - An answer's letters may be in either case, with any spaces, punctuation or symbols around them,
   apart from `<` and the common arrows that point left. With 26 lines or fewer, they need nothing
   between them.
+- An order that only happens to behave the same is wrong, as when two updates of one total, or two
+  `elif` branches that exclude each other, are swapped.
 - Two assignments to one variable keep their order, even if nothing reads the first.
 - A function that the top level never calls could be passed anything that its annotations allow, and
   its own calls pass that on. An unannotated value that it passes on as it is doesn't outrank the
