@@ -202,6 +202,19 @@ test "a refused solution is explained, and the others are still used" with scena
   })
 }
 
+test "a tab that's typed inside a string is refused, and other tabs aren't" with scenarios {
+  with_examples(() => {
+    write_file("tab.py", "name = \"Ana\"\nscore = 3\nprint(name + \"\t\" + str(score))\n")
+    write_file("escape.py", "name = \"Ana\"  #\tthe student\nif name:\n\tprint(name + \"\\t3\")\n")
+    expect run_command("check tab.py escape.py") == CommandResult {
+      exit_code: 1,
+      stdout: "Solution   Lines  Answers  Difficulty\nescape.py      3        1  easy\n",
+      stderr: "puzzles: tab.py, line 3: the character U+0009 can't be printed, "
+        + "so write an escape, such as `\\t` for a tab\n",
+    }
+  })
+}
+
 test "a missing file or a wrong command line stops everything" with scenarios {
   with_examples(() => {
     expect run_command("check average.py x")
