@@ -6,8 +6,9 @@
   `assert`, and `p["x"] = 1` and `p["y"] = 2`.
 - **Should one damaged row stop all the marking?** A row with too many or too few cells, as when
   `E,A,C` isn't in quotes, stops it with that row's line. It could be listed as `unmarked` instead.
-- **How should a tab inside a string be handed out?** It's printed as U+FFFD, which students can't
-  read. It could be written as `\t`, which is wrong in a raw string, or the solution be refused.
+- **Should the three invisible marks of direction be refused too?** The worksheet leaves U+200E,
+  U+200F and U+061C out of a line, and doesn't replace them. Hebrew and Arabic strings often have
+  them, and they don't show on paper, so such a solution is still accepted.
 
 ## Rules that must always hold
 1. An order that reads a variable too early, changes which value a line sees, or rearranges printed
@@ -50,8 +51,8 @@
   value.
 - Each statement needs a line of its own, so `a; b` and `if a: b` are refused. One that spans rows
   is joined into one puzzle line, unless a string spans them. A refusal names its first row.
-- Solutions are UTF-8, and are handed out with four spaces for each level of indentation. A tab or
-  another control character that's typed inside a string is printed as U+FFFD.
+- Solutions are UTF-8, and are handed out with four spaces for each level of indentation. A tab
+  between two tokens is handed out as a space.
 - The task is the docstring as Python's `help` shows it, so it keeps its layout, and `\n` in it is a
   line break unless the string is raw.
 - Brackets may nest 200 deep, and a chain of operators may be about 300 long.

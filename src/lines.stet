@@ -62,6 +62,10 @@ fn spell(tokens: [Token], source: Str) -> Text {
       fail Refusal { row: token.row, reason: "a string that spans lines can't be one puzzle line" }
     }
 
+    if token.text.char_list().first_where(is_replaced_in_print) is some(char) {
+      fail unprintable(char, token.row, first_row: tokens[0].row)
+    }
+
     if i > 0 {
       before = tokens[i - 1]
       if before.row == token.row {
@@ -75,6 +79,19 @@ fn spell(tokens: [Token], source: Str) -> Text {
   }
 
   text
+}
+
+// A table prints these as U+FFFD. It just leaves out the three invisible marks of direction.
+fn is_replaced_in_print(char: Char) -> Bool {
+  char.is_unsafe_to_print() and char is not '\u{61c}' | '\u{200e}' | '\u{200f}'
+}
+
+// The teacher can't see the character, so this gives its row too if the statement has several.
+fn unprintable(char: Char, row: Int, first_row: Int) -> Refusal {
+  place = if row == first_row { "" } else { " on line {row}" }
+  reason = "the character U+{Int(char).hex(4).upper_ascii()}{place} can't be printed, "
+    + "so write an escape, such as `\\t` for a tab"
+  Refusal { row: first_row, reason }
 }
 
 // A string's prefix in lower case, such as "rf", and what's between its quotes.

@@ -16,6 +16,9 @@ test shown {
   "a\nb = '''c\nd'''"                           => "2: a string that spans lines can't be one puzzle line"
 }
 
+expect shown("a = [\n  1,\n  '\x1b',\n]")
+  == "1: the character U+001B on line 3 can't be printed, so write an escape, such as `\\t` for a tab"
+
 test "a key ignores spacing, and not depth" {
   keys = listing("a=1\na = 1\nif b:\n  a = 1").map(line => line.key())
   expect keys[0] == keys[1] and keys[0] != keys[3]
