@@ -160,12 +160,86 @@ test "an answer isn't marked if different puzzles have its code" with scenarios 
   })
 }
 
+test "extra cells are more of the order, if that's the last heading" with scenarios {
+  with_examples(() => {
+    write_file(
+      "a.csv",
+      """
+        student,puzzle,order
+        Ana,average-42bf64,E A C B D,
+        Ben,average-42bf64,E,A,C,B,D
+        ,
+        ,,,,,
+        Dee,average-42bf64,E,A,D,C,B
+        """,
+    )
+
+    expect run_command("mark a.csv average.py") == CommandResult {
+      stdout: """
+        student,puzzle,mark,hint
+        Ana,average-42bf64,correct,
+        Ben,average-42bf64,correct,
+        Dee,average-42bf64,wrong,Line D uses total before line B has changed it.
+
+        """,
+    }
+  })
+}
+
+test "any other uneven row is unmarked, and the rest are marked" with scenarios {
+  with_examples(() => {
+    write_file(
+      "a.csv",
+      """
+        student,order,puzzle
+        Ana,E A C B D,average-42bf64
+        Ben,E,A,C,B,D,average-42bf64
+        Cy
+        Dee,A E C B D,average-42bf64
+        """,
+    )
+
+    expect run_command("mark a.csv average.py") == CommandResult {
+      exit_code: 1,
+      stdout: """
+        student,puzzle,mark,hint
+        Ana,average-42bf64,correct,
+        Ben,A,unmarked,
+        Cy,,unmarked,
+        Dee,average-42bf64,correct,
+
+        """,
+      stderr: """
+        puzzles: a.csv, line 3: the row has too many cells. Does one with a comma need quotes?
+        puzzles: a.csv, line 4: the row has too few cells
+
+        """,
+    }
+
+    write_file("a.csv", "student,puzzle,order\nAna,average-42bf64\nBen,average-42bf64,E A C B D\n")
+    expect run_command("mark a.csv average.py") == CommandResult {
+      exit_code: 1,
+      stdout: """
+        student,puzzle,mark,hint
+        Ana,average-42bf64,unmarked,
+        Ben,average-42bf64,correct,
+
+        """,
+      stderr: "puzzles: a.csv, line 2: the row has too few cells\n",
+    }
+  })
+}
+
 test "answers that can't be read aren't marked at all" with scenarios {
   with_examples(() => {
-    write_file("a.csv", "student,puzzle,order\nAna,average-42bf64,E,A,C,B,D\n")
+    write_file("a.csv", "student,puzzle,order\nAna\nBen,average-42bf64,\"E,A,C,B,D\n")
+    expect run_command("mark a.csv average.py")
+      == CommandResult { exit_code: 2, stderr: "puzzles: a.csv: a quote isn't closed, on line 3\n" }
+
+    write_file("a.csv", "student,puzzle,order,Order\nAna,average-42bf64,EACBD,\n")
     expect run_command("mark a.csv average.py") == CommandResult {
       exit_code: 2,
-      stderr: "puzzles: a.csv: a row has a different number of cells than the header, on line 2\n",
+      stderr: "puzzles: a.csv: two columns have the same name, on line 1\n",
     }
 
     write_file("a.csv", "student,puzzle\nAna,average-42bf64\n")
