@@ -13,3 +13,51 @@ test "each answer gets a row, or the whole file is refused" {
 
   expect marks.table.count("Ana,") == count
 }
+
+// A row's cells, before it's cut short or added to. The right order has a comma in its cell.
+table Kind | order: Str | has_code: Bool | mark: Str {
+  right    | "B,A"      | true           | "correct"
+  wrong    | "A B"      | true           | "wrong"
+  unknown  | "B A"      | false          | "unmarked"
+}
+
+type Damage = intact | unquoted | cut(Few) | padded(Few) | blank(Few)
+type Few = Int where 1 <= it <= 5
+
+test "each row's mark depends on that row alone" (rows: List<(Kind, Damage)>) {
+  exercise = Exercise { file: "p.py", puzzle: Puzzle.of(Solution.of("a = 1\nprint(a)"), 0) }
+  headings = each("student,puzzle,order", "note,puzzle,student,order", "student,puzzle,order,note")
+  names = headings.split(',').map(name => Text(name))
+  var text = "{headings}\n", expected = List<List<Text>>()
+  for at, (kind, damage) in rows {
+    if damage is :blank(count) {
+      text.add(" " + ",".repeat(count - 1) + "\n")
+      continue
+    }
+
+    var cells = names.map(name => match name {
+      "student" => "s{at}"
+      "puzzle" => if kind.has_code { exercise.code() } else { "p" }
+      "order" => if damage == :unquoted { Text(kind.order) } else { "\"{kind.order}\"" }
+      else => "late"
+    })
+
+    if damage is :cut(count) { cells.truncate(max(names.size - count, 1)) }
+    if damage is :padded(count) { cells.grow_by(count, "") }
+    text.add(cells.join(",") + "\n")
+
+    is_long = damage is :padded(_) or (damage == :unquoted and kind == :right)
+    is_unmarked = damage is :cut(_) or (is_long and not headings.ends_with("order"))
+    shown = ["student", "puzzle"].map(name => {
+      Text(cells.get(names.find_where(heading => heading == name) else panic("it's one")) else "")
+    })
+
+    expected.push(shown + [if is_unmarked { "unmarked" } else { Text(kind.mark) }])
+  }
+
+  marks = mark_all(text, [exercise])
+  listed = csv.rows(marks.table, ',')[1..]
+  expect listed.map(row => copy row[..3]) == expected
+  expect listed.all(row => row[3].is_empty() == (row[2] != "wrong"))
+  expect marks.unmatched.size == expected.count(row => row[2] == "unmarked")
+}
