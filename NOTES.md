@@ -4,8 +4,9 @@
 - **Should more swaps of two assignments get credit?** These are marked wrong, since the analysis
   can't tell that they're independent: `a = f(1)` and `b = f(2)` if `f` has a `raise` or an
   `assert`, and `p["x"] = 1` and `p["y"] = 2`.
-- **Should one damaged row stop all the marking?** A row with too many or too few cells, as when
-  `E,A,C` isn't in quotes, stops it with that row's line. It could be listed as `unmarked` instead.
+- **Is `order` the last heading if blank ones follow it?** A spreadsheet may save
+  `student,puzzle,order,,`. A column with no name could hold notes, so it counts as a column, and
+  its cells are never part of the order.
 - **Should the three invisible marks of direction be refused too?** The worksheet leaves U+200E,
   U+200F and U+061C out of a line, and doesn't replace them. Hebrew and Arabic strings often have
   them, and they don't show on paper, so such a solution is still accepted.
@@ -22,10 +23,13 @@
    why, and no puzzle is made from it.
 6. A solution is never run, and no token is used unless the source has it at that position.
 7. An answer is never marked against a puzzle other than the one that the student was given.
+8. Each answer in the file gets one row of marks, and an uneven row never changes another row's
+   mark.
 
 ## Other rules that a user would notice
 - Marks are all or nothing. An answer that repeats, omits or invents a letter is wrong, and its hint
   says which.
+- The headings are the first row that isn't blank. A heading that's repeated stops the marking.
 - A hint names one mistake: a layout that Python would reject or that skips a level of indentation,
   or else a variable with no value yet, or else a line in the wrong block, or else a pair of lines.
 - A hint says that a variable has no value yet if no line above sets it, even where a condition

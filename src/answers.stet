@@ -2,18 +2,17 @@
 import csv
 import printf
 import unicode
-import ./marking
+import ./marking { Mark }
 import ./puzzle { Puzzle }
 import ./reports { Exercise }
 
-data Answer { student: Text, puzzle: Text, order: Text }
-Answer is csv.Csv
+// Why an answer has no mark.
+pub type Obstacle = unknown_code(Text) | shared_code(Text) | too_few_cells | too_many_cells
 
-// An answer that quotes a code that no puzzle has, or that different ones share. `row` is a line of
-// the file.
-pub data Unmatched { row: Int, code: Text, is_shared: Bool }
+// `row` is a line of the file.
+pub data Unmarked { row: Int, obstacle: Obstacle }
 
-pub data Marks { table: Text, unmatched: List<Unmatched> }
+pub data Marks { table: Text, unmarked: List<Unmarked> }
 
 pub data NoHeading { name: Text }
 
@@ -21,24 +20,21 @@ pub NoHeading is Shown {
   fn text(self) -> Text { "the first row has no heading `{@name}`" }
 }
 
+// Where a row has each part of an answer, and how many cells it should have.
+type Columns { student: Size, puzzle: Size, order: Size, count: Size }
+
 pub fn mark_all(text: Str, exercises: [Exercise]) -> Marks {
   by_code = puzzles_by_code(exercises)
-  var output = csv.Writer.for_people(',', line_ending: :lf), unmatched = List<Unmatched>()
+  var output = csv.Writer.for_people(',', line_ending: :lf), unmarked = List<Unmarked>()
   output.write_row(["student", "puzzle", "mark", "hint"])
 
-  var input = csv.named_reader(text, ',')
-  input.rename_columns(loosely)
-  while input.next() {
-    if input.row.all(cell => cell.is_blank()) { continue }  // Spreadsheets leave such rows.
-    answer = input.decode<Answer>()
-    puzzles: [Puzzle] = by_code.get(loosely(answer.puzzle)) else []
-    mark = if puzzles is [puzzle] { marking.mark(puzzle, answer.order) } else { none }
-    if mark is none {
-      unmatched.push(Unmatched {
-        row: input.line,
-        code: answer.puzzle,
-        is_shared: puzzles.size > 1,
-      })
+  var input = csv.reader(text, ',')
+  if not next_row(edit input) { return Marks { table: output.take_text(), unmarked } }
+  columns = Columns.of(input.row, input.line)
+  while next_row(edit input) {
+    mark: Mark? = mark_row(input.row, columns, by_code) catch obstacle {
+      unmarked.push(Unmarked { row: input.line, obstacle })
+      none
     }
 
     (word, hint): (Str, Str) = match mark {
@@ -47,18 +43,52 @@ pub fn mark_all(text: Str, exercises: [Exercise]) -> Marks {
       none => ("unmarked", "")
     }
 
-    for cell in [answer.student[..], answer.puzzle, word, hint] {
+    student: Str = input.row.get(columns.student) else ""
+    code: Str = input.row.get(columns.puzzle) else ""
+    for cell in [student, code, word, hint] {
       output.write_cell(printf.replace_control_chars(cell))
     }
 
     output.end_row()
   }
 
-  // Decoding a row checks the headings too, but the first row may be the only one, and an answer.
-  missing = csv.column_names<Answer>().filter(name => not input.names.has(name))
-  if missing is [name, ..] and not input.names.is_empty() { fail NoHeading { name } }
+  Marks { table: output.take_text(), unmarked }
+}
 
-  Marks { table: output.take_text(), unmatched }
+// Skips the rows of blank cells that spreadsheets leave.
+fn next_row(edit input: csv.Reader) -> Bool {
+  while input.next() {
+    if not input.row.all(cell => cell.is_blank()) { return true }
+  }
+
+  false
+}
+
+fn Columns.of(headings: [Text], line: Size) -> Columns {
+  names = headings.map(heading => loosely(heading))
+  written = names.filter(name => not name.is_empty())
+  if Set.of(written).size < written.size { fail csv.ParseError { line, kind: :duplicate_column } }
+  Columns {
+    student: column_of(names, "student"),
+    puzzle: column_of(names, "puzzle"),
+    order: column_of(names, "order"),
+    count: names.size,
+  }
+}
+
+fn column_of(names: [Text], name: Str) -> Size {
+  names.find_where(heading => heading == name) else fail NoHeading { name }
+}
+
+fn mark_row(cells: [Text], columns: Columns, by_code: Map<Text, List<Puzzle>>) -> Mark {
+  extra = cells.size - columns.count
+  if extra < 0 { fail Obstacle.too_few_cells }
+  if extra > 0 and columns.order != columns.count - 1 { fail Obstacle.too_many_cells }
+
+  code = cells[columns.puzzle]
+  puzzles = by_code.get(loosely(code)) else fail Obstacle.unknown_code(code)
+  [puzzle] = puzzles else fail Obstacle.shared_code(code)
+  marking.mark(puzzle, cells[columns.order..columns.order + 1 + extra].join(","))
 }
 
 // Files of the same name in two folders may happen to get one code. A file that's given twice is

@@ -14,7 +14,12 @@ test "each answer gets a row, or the whole file is refused" {
   expect marks.table.count("Ana,") == count
 }
 
-// A row's cells, before it's cut short or added to. The right order has a comma in its cell.
+test "blank rows above the headings are skipped too" {
+  expect mark_all(",,\n \nstudent,puzzle,order\nAna,p,A\n", []).unmarked
+    == [Unmarked { row: 4, obstacle: :unknown_code("p") }]
+}
+
+// An answer, before its row is damaged. Only the right order has a comma.
 table Kind | order: Str | has_code: Bool | mark: Str {
   right    | "B,A"      | true           | "correct"
   wrong    | "A B"      | true           | "wrong"
@@ -59,5 +64,5 @@ test "each row's mark depends on that row alone" (rows: List<(Kind, Damage)>) {
   listed = csv.rows(marks.table, ',')[1..]
   expect listed.map(row => copy row[..3]) == expected
   expect listed.all(row => row[3].is_empty() == (row[2] != "wrong"))
-  expect marks.unmatched.size == expected.count(row => row[2] == "unmarked")
+  expect marks.unmarked.size == expected.count(row => row[2] == "unmarked")
 }

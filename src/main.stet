@@ -62,12 +62,14 @@ fn mark(sheet: cli.File, exercises: [Exercise], edit problems: List<Text>) -> Te
     fail Unreadable { message: "{sheet.text()}: {e}" }
   }
 
-  for answer in marks.unmatched {
-    reason = if answer.is_shared {
-      "different puzzles have the code `{answer.code}`. Mark each one's answers separately."
-    } else {
-      "no puzzle has the code `{answer.code}`. "
-        + "Is it mistyped, or has the solution or the seed changed?"
+  for answer in marks.unmarked {
+    reason = match answer.obstacle {
+      :unknown_code(code) =>
+        "no puzzle has the code `{code}`. Is it mistyped, or has the solution or the seed changed?"
+      :shared_code(code) =>
+        "different puzzles have the code `{code}`. Mark each one's answers separately."
+      :too_few_cells => "the row has too few cells"
+      :too_many_cells => "the row has too many cells. Does one with a comma need quotes?"
     }
 
     problems.push("{sheet.text()}, line {answer.row}: {reason}")

@@ -245,7 +245,7 @@ test "answers that can't be read aren't marked at all" with scenarios {
     write_file("a.csv", "student,puzzle\nAna,average-42bf64\n")
     expect run_command("mark a.csv average.py") == CommandResult {
       exit_code: 2,
-      stderr: "puzzles: a.csv: order: there's no column with this name, on line 2\n",
+      stderr: "puzzles: a.csv: the first row has no heading `order`\n",
     }
   })
 }
