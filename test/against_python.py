@@ -17,6 +17,7 @@ import re
 import sys
 
 import classroom
+import items
 import library_calls
 import updates
 import variety
@@ -109,8 +110,9 @@ def behavior(lines, outside):
 
     It returns None after an error, unless that's an `assert`, an `exit` or a plain Exception.
     """
-    def show(value):
-        text = repr(value)
+    def show(name, value):
+        is_unordered = name in items.UNORDERED and isinstance(value, dict)
+        text = repr(sorted(map(repr, value.items())) if is_unordered else value)
         if len(text) > 10_000 or len(seen) > 10_000:
             raise OverflowError("it looks as if a loop never ends")
         return re.sub(r" at 0x\w+", "", text)
@@ -121,7 +123,7 @@ def behavior(lines, outside):
             return None
         if event == "line":
             line, known = lines[frame.f_lineno - 1], frame.f_globals | frame.f_locals
-            seen.extend((line, name, show(known.get(name))) for name in names_read(line))
+            seen.extend((line, name, show(name, known.get(name))) for name in names_read(line))
         return watch
 
     seen, output, typed, stop = [], io.StringIO(), iter(range(10, 10_000)), None
@@ -142,7 +144,7 @@ def behavior(lines, outside):
 
     # After a stop, nothing can tell whether a line such as `total = 0` had run.
     del variables["__builtins__"]
-    ending = stop or {name: show(value) for name, value in variables.items()}
+    ending = stop or {name: show(name, value) for name, value in variables.items()}
     return sorted(seen), output.getvalue(), ending
 
 
@@ -194,15 +196,15 @@ def independent_pairs(lines):
                 yield at
 
 
-def drawn(make, count, least_update_swaps, rng):
+def drawn(make, count, least_known_swaps, rng):
     """Returns programs from `make` that run, each with the pairs of lines that may be swapped."""
-    programs, update_swaps = [], 0
+    programs, known_swaps = [], 0
     while len(programs) < count:
         lines, outside, pairs = make(rng)
         if behavior(lines, outside):
             programs.append((lines, outside, [*pairs, *independent_pairs(lines)]))
-            update_swaps += len(pairs)
-    assert update_swaps >= least_update_swaps
+            known_swaps += len(pairs)
+    assert known_swaps >= least_known_swaps
     return programs
 
 
@@ -240,6 +242,7 @@ CHECKS = [
     (functools.partial(drawn, make_program, 250, 0), 5000, 1500),
     (functools.partial(drawn, updates.make_program, 1200, 450), 3000, 1300),
     (functools.partial(drawn, variety.make_program, 250, 0), 5000, 800),
+    (functools.partial(drawn, items.make_program, 1500, 200), 3000, 200),
     (library_calls.make_programs, 5000, 0),
 ]
 

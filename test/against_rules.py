@@ -18,7 +18,8 @@ PROGRAMS, LOOKALIKES = 650, 150
 SIMPLE = [
     "N = 0", "N = R + 1", "N += R", "N, N = 1, 2", "c = R * 2", "c = 'x'", "e = f'{R}'", "e = {R}",
     "N = len(xs)", "N = int(input())", "N = random.randint(1, 6)", "random.seed(1)", "xs.append(R)",
-    "xs[0] = R", "e = xs[:]", "print(R)", "print('-')", "print(xs)", "assert R", "pass",
+    "xs[0] = R", "xs[1] = R", "xs[2] = 0", "xs[1] = xs[0]", "xs[-1] = R", "e = xs[:]", "print(R)",
+    "print('-')", "print(xs)", "assert R", "pass",
 ]
 HEADERS = ["if R:", "if R:", "while R:", "for N in range(2):"]
 

@@ -59,7 +59,8 @@ def outcome(x, y, call):
         changed = tuple(repr(known[name]) != text for name, text in zip("axy", before))
         is_lazy = isinstance(result, collections.abc.Iterator)
         path = next(paths_to(known["a"], result, "r"), None)
-        return changed, is_lazy, path, CHANGES.get(type(known["x"]), "pass")
+        is_dict = isinstance(result, dict)
+        return changed, is_lazy, is_dict, path, CHANGES.get(type(known["x"]), "pass")
     except Exception:
         return None
 
@@ -73,9 +74,11 @@ def programs_for(callee, firsts):
         if found := outcome(x, y, f"{callee}({arguments})"):
             examples.setdefault(found, (x, y, arguments))
 
-    for (_, is_lazy, path, change), (x, y, arguments) in examples.items():
+    for (_, is_lazy, is_dict, path, change), (x, y, arguments) in examples.items():
         lines = [*START, f"x = {x}", f"y = {y}", "b = random.random()", "print(0)"]
         lines += ["c = str(x)", "d = str(y)", f"r = {callee}({arguments})"]
+        if is_dict:
+            yield lines + ["r[5] = 0", "r[6] = 0", "e = str(r)"]
         if path:
             yield lines + [f"z = {path}", "z.append(2)", "e = str(a)"]
         else:

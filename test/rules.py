@@ -1,7 +1,7 @@
 """A slow, plain version of README.md's "Which orders work", on top of Python's own parser.
 
-It's only right for programs in which no two names share a list, and in which no function's own
-variable has the name of one outside it.
+It's only right for programs in which no two names share a list, no function's own variable has the
+name of one outside it, and only the solution's own lists have their items assigned to.
 """
 import ast
 import itertools
@@ -72,7 +72,17 @@ class Rules:
 
     def are_tied(self, first, second):
         (a_reads, a_changes), (b_reads, b_changes) = self.effects(first), self.effects(second)
-        return bool(a_changes & (b_reads | b_changes) or b_changes & a_reads)
+        shared = a_changes & (b_reads | b_changes) | b_changes & a_reads
+        match self.item_set_by(first), self.item_set_by(second):
+            case (name, position), (same, other) if name == same and position != other:
+                shared -= {name}
+        return bool(shared)
+
+    def item_set_by(self, statement):
+        """Returns the list and the position of `name[0] = value`, unless the value reads it."""
+        match statement:
+            case ast.Assign([ast.Subscript(ast.Name(name), ast.Constant(int(position)))], value):
+                return None if name in self.effects(value)[0] else (name, position)
 
     def answers(self):
         """Returns the different programs that should get full credit, each as a tuple of lines."""
