@@ -1,9 +1,10 @@
 # Notes
 
 ## Open questions
-- **Should more swaps of two assignments get credit?** These are marked wrong, since the analysis
-  can't tell that they're independent: `a = f(1)` and `b = f(2)` if `f` has a `raise` or an
-  `assert`, and `p["x"] = 1` and `p["y"] = 2`.
+- **Should more swaps of two assignments get credit?** `a = f(1)` and `b = f(2)` are marked wrong if
+  `f` has a `raise` or an `assert`.
+- **Is a parameter a list that the solution makes, if each call passes one?** It's taken not to be,
+  since a caller from outside could pass a dict. So assignments to its items keep their order.
 - **Is `order` the last heading if blank ones follow it?** A spreadsheet may save
   `student,puzzle,order,,`. A column with no name could hold notes, so it counts as a column, and
   its cells are never part of the order.
@@ -16,7 +17,7 @@
    output, when the solution runs as written, is never accepted.
 2. A student who swaps two independent assignments gets full credit. So does one who swaps two
    updates of different names that share nothing, wherever calls or annotations show that they hold
-   numbers or strings.
+   numbers or strings. So does a swap that README.md allows of two assignments to different items.
 3. No puzzle is handed out already solved, in the teacher's order or in any other that works.
 4. The count that the teacher sees is the number of different programs that get full credit.
 5. When a solution uses something that the analysis can't follow, the teacher is told which line and
@@ -40,6 +41,9 @@
 - An order that only happens to behave the same is wrong, as when two updates of one total, or two
   `elif` branches that exclude each other, are swapped.
 - Two assignments to one variable keep their order, even if nothing reads the first.
+- For a swap of items, a dict comprehension counts as written in braces. After `a = b = {}`, the
+  uses of both names count. A name still counts as a list if it can also hold something whose items
+  can't be assigned to, such as None or a string.
 - A function that the top level never calls could be passed anything that its annotations allow, and
   its own calls pass that on. An unannotated value that it passes on as it is doesn't outrank the
   other function's annotation.

@@ -63,23 +63,33 @@ fn logical(edit input: Reader) -> Expr {
 fn comparison(edit input: Reader) -> Expr {
   var is_negated = false
   while input.eat("not") { is_negated = true }
-  var operands: List<Expr> = [arithmetic(edit input, 1)]
-  while eat_comparator(edit input) { operands.push(arithmetic(edit input, 1)) }
+  var operands: List<Expr> = [arithmetic(edit input, 1)], is_membership = false
+  while comparator(edit input) is some(word) {
+    operands.push(arithmetic(edit input, 1))
+    is_membership = word == "in"
+  }
+
+  if is_membership {
+    container = operands.remove(operands.size - 1)
+    return :membership(:computed(operands), container)
+  }
+
   if operands.size == 1 and not is_negated { operands.remove(0) } else { :computed(operands) }
 }
 
-fn eat_comparator(edit input: Reader) -> Bool {
+// Reads one if it's next, and returns it without any `not`.
+fn comparator(edit input: Reader) -> Text? {
   if input.eat("is") {
     input.eat("not")
-    return true
+    return "is"
   }
 
   if input.eat("not") {
     input.demand("in")
-    return true
+    return "in"
   }
 
-  ["<", ">", "<=", ">=", "==", "!=", "in"].any(comparator => input.eat(comparator))
+  if input.peek() is "<" | ">" | "<=" | ">=" | "==" | "!=" | "in" { input.next() } else { none }
 }
 
 // How tightly an operator binds, or 0 if it isn't one.

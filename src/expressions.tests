@@ -17,7 +17,8 @@ test parse {
   "a + b * c"           => :binary("+", a, :binary("*", b, c))
   "a - b - -1"          => :binary("-", :binary("-", a, b), :number("-1"))
   "not a < b is not c"  => :computed([a, b, c])
-  "a or b not in c"     => :either([a, :computed([b, c])])
+  "a or b not in c"     => :either([a, :membership(:computed([b]), c)])
+  "a in b == c"         => :computed([a, b, c])
   "a if b else c"       => :conditional(b, [a, c])
   "a, (b), (c,),"       => :sequence([a, b, :sequence([c])])
   "\{a: b, 'x' 'y': c}" => :mapping([(a, b), (:string("xy"), c)])

@@ -1,5 +1,5 @@
 // Tells a student the most basic thing that's wrong with an order, without giving the answer away.
-import ./effects { Effects, Place }
+import ./effects { Effects, Place, is_excused }
 import ./ordering { Mistake, Order }
 import ./outline { Shape }
 import ./solution { Solution }
@@ -89,7 +89,8 @@ fn Attempt.flipped(self, earlier: Size, later: Size) -> Text {
 }
 
 fn contested(a: Effects, b: Effects) -> List<Place> {
-  a.changes.intersection(b.reads.union(b.changes)).union(b.changes.intersection(a.reads)).keys()
+  shared = a.changes.intersection(b.reads.union(b.changes)).union(b.changes.intersection(a.reads))
+  shared.keys().filter(place => not is_excused(a, b, place))
 }
 
 // A hint about a variable is the easiest to act on.

@@ -43,6 +43,11 @@ test "hints about values" {
     == "Lines 2 and 1 use the random generator in the wrong order."
 }
 
+test "a hint doesn't blame the list that two items are in" {
+  expect hint_for("t = [0, 0]\nt[0] = input()\nt[1] = input()", [0, 2, 1])
+    == "Lines 2 and 1 print or ask for input in the wrong order."
+}
+
 test "a value from the loop's last round isn't called missing" {
   source = "for n in [0, 1]:\n  if n:\n    print(last)\n  last = n"
   expect hint_for(source, [0, 3, 1, 2])

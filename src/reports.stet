@@ -3,7 +3,7 @@ import printf
 import unicode
 import ./counting { Count, count_answers }
 import ./difficulty
-import ./effects { Place }
+import ./effects { Effects, Place }
 import ./puzzle { Puzzle, label }
 import ./solution { Solution }
 
@@ -79,12 +79,15 @@ pub fn answer_key(exercises: [Exercise]) -> Text {
       var rows: List<List<Text>> = [["", "Line", "Reads", "Changes"]], labels = List<Text>()
       for line, usage in solution.usage {
         labels.push(exercise.puzzle.label_of(line))
-        reads = usage.effects.reads.filter(place => place is not :reached(_))
+        effects = usage.effects
+        reads = effects.reads.filter(
+          place => place is not :reached(_) and item_name(effects, place) is none
+        )
         rows.push([
           labels[line],
           solution.lines[line].indented(),
-          describe(solution, reads),
-          describe(solution, usage.effects.changes),
+          describe(solution, effects, reads),
+          describe(solution, effects, effects.changes),
         ])
       }
 
@@ -95,8 +98,16 @@ pub fn answer_key(exercises: [Exercise]) -> Text {
     .join("\n")
 }
 
-fn describe(solution: Solution, places: Set<Place>) -> Text {
-  Set.of(places.filter_map(place => place_name(solution, place))).keys().join(", ")
+fn describe(solution: Solution, effects: Effects, places: Set<Place>) -> Text {
+  names = places.filter_map(place => item_name(effects, place) else place_name(solution, place))
+  Set.of(names).keys().join(", ")
+}
+
+// Such as `prime[0]`, if that's all that the line changes in this place.
+fn item_name(effects: Effects, place: Place) -> Text? {
+  (some(:to_item(item)), :object(object)) = (effects.assignment, place) else return none
+  if item.used.has(object) or not effects.changes.has(place) { return none }
+  "{item.container.name}[{item.key}]"
 }
 
 // An object that nothing changes has no name, and ties no lines together.

@@ -142,6 +142,7 @@ fn statement_effects(program: Program, own: [Effects], first: Size) -> Effects {
   if program.shapes[first].role == :definition { return own[first] }  // Its body runs at a call.
 
   var all = Effects {}
+  if program.shapes[first].role == :simple { all.assignment = own[first].assignment }
   for line in first..outline.statement_end(program.shapes, first) {
     invariant every done in first..line { includes(all, own[done]) }
 

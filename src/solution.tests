@@ -29,6 +29,11 @@ test "a return ties the lines that it guards" {
   expect not are_tied(source, 1, 3) and are_tied(source, 1, 4)
 }
 
+test "a statement with a block keeps its order with an item of the same list" {
+  source = "t = [0, 0]\nif 1:\n  t[0] = 1\n  t[1] = 1\nt[2] = 1"
+  expect are_tied(source, 1, 4) and not are_tied(source, 2, 3)
+}
+
 fn refusal_of(source: Str) -> Text {
   _ = Solution.of(source) catch e { return "{e.row}: {e.reason}" }
   "accepted"

@@ -3,10 +3,11 @@
 
 pub type Expr =
   | name(Text)
-  | number(Text)          // as it's written, with any signs
-  | string(Text?)         // one without fields, and its text if it has no prefix or escape
+  | number(Text)  // as it's written, with any signs
+  | string(Text?)  // one without fields, and its text if it has no prefix or escape
   | computed(List<Expr>)  // a string, a truth value or a number that's made from these
-  | either(List<Expr>)    // `a or b` and `a and b`, which give one of their operands
+  | either(List<Expr>)  // `a or b` and `a and b`, which give one of their operands
+  | membership(item: Expr, container: Expr)  // `in` and `not in`
   | conditional(test: Expr, choices: List<Expr>)
   | binary(operator: Text, left: Expr, right: Expr)
   | sequence(List<Expr>)    // a tuple or a list

@@ -1,8 +1,8 @@
 // Works out what each line reads and changes, without running it. It ignores the order of the
 // lines, and goes over them until it learns nothing new, so its answer holds for every order.
-part tracer_expressions, tracer_calls, tracer_functions, tracer_scalars
+part tracer_expressions, tracer_calls, tracer_functions, tracer_scalars, tracer_items
 
-import ./effects { Effects, Place, Scope, Variable }
+import ./effects { Effects, Item, Place, Scope, Variable }
 import ./library { Behavior }
 import ./names { Names, assigned_by, scope_of }
 import ./objects { Objects, Slot, Value, any_of }
@@ -26,6 +26,9 @@ type Facts {
   annotated: Map<Variable, Value> = Map(),  // what each parameter's annotation says it holds
   made_by_updates: Value = Set(),
   from_strangers: Value = Set(),
+  dicts: Value = Set(),  // the objects that could be one
+  exposed: Value = Set(),  // those that a name gives to more than `[]`, `get`, `in` and `len`
+  not_only_braces: Set<Variable> = Set(),  // those that get anything but their own dict in braces
   is_seeded: Bool = false,
 }
 
@@ -117,14 +120,13 @@ fn is_literal(value: Expr) -> Bool {
 
 fn Tracer.run(edit self, statement: Statement) {
   match statement {
-    :assign([target], value, annotations) => {
-      for annotation in annotations { @read_type(annotation) }
-      @assign_pairwise(target, value)
-    }
     :assign(targets, value, annotations) => {
       for annotation in annotations { @read_type(annotation) }
-      assigned = @evaluate(value)
-      for target in targets { @assign(target, assigned) }
+      match targets {
+        [:index(:name(name), key)] => @set_item(name, key, value)
+        [target] => @assign_pairwise(target, value)
+        else => @assign_each(targets, value)
+      }
     }
     :update(operator, target, value) => @update(operator, target, value)
     :delete(:index(container, key)) => @change_items(container, [key], Value())
@@ -152,8 +154,19 @@ fn Tracer.assign_pairwise(edit self, target: Expr, value: Expr) {
   if target is :sequence(targets) and value is :sequence(values) and targets.size == values.size {
     for i, inner in targets { @assign_pairwise(inner, values[i]) }
   } else {
-    assigned = @evaluate(value)
-    @assign(target, assigned)
+    @assign_each([target], value)
+  }
+}
+
+fn Tracer.assign_each(edit self, targets: [Expr], value: Expr) {
+  assigned = @evaluate(value)
+  is_own_dict = is_dict_in_braces(value) and targets.all(target => target is :name(_))
+  for target in targets {
+    if target is :name(name) {
+      @set(name, assigned, is_own_dict)
+    } else {
+      @assign(target, assigned)
+    }
   }
 }
 
@@ -174,15 +187,16 @@ fn Tracer.assign(edit self, target: Expr, value: Value) {
   }
 }
 
-fn Tracer.set(edit self, name: Str, value: Value) {
+fn Tracer.set(edit self, name: Str, value: Value, is_own_dict: Bool = false) {
   variable = @find(name) else panic("a name that's assigned to is in scope")
+  if not is_own_dict { @facts.not_only_braces.add(variable) }
   @facts.values.get_or_insert(variable, Value()).add_all(value)
   if variable.scope is not :expression(_) { @effects.changes.add(:variable(variable)) }
 }
 
 // A dict holds its keys as well as its values.
 fn Tracer.change_items(edit self, container: Expr, keys: [Expr], stored: Value) {
-  changed = @evaluate(container)
+  changed = @evaluate(container, is_by_key: true)
   held = @evaluate_all(keys).union(stored)
   @change(changed, root_name(container))
   @facts.objects.hold(changed, held)

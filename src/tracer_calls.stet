@@ -17,7 +17,7 @@ fn Tracer.call(edit self, function: Expr, arguments: Arguments) -> Value {
     return @call_own(own, Given { positional, named })
   }
 
-  callee = @callee(function)
+  callee = @callee(function, is_by_key: function is :attribute(_, "get"))
   var given = Given {}, key: read Expr? = none
   for i, argument in arguments.positional {
     given.positional.push(@argument(callee, argument, i, arguments.positional.size))
@@ -37,7 +37,7 @@ fn Tracer.call(edit self, function: Expr, arguments: Arguments) -> Value {
   @apply(callee, given, first_name)
 }
 
-fn Tracer.callee(edit self, function: Expr) -> Callee {
+fn Tracer.callee(edit self, function: Expr, is_by_key: Bool = false) -> Callee {
   if @library_name(function) is some(name) {
     behavior =
       library.function(name) else fail unsupported("it isn't known what `{name}` reads and changes")
@@ -49,7 +49,7 @@ fn Tracer.callee(edit self, function: Expr) -> Callee {
     fail unsupported("it isn't known which function `{variable}` is")
   }
 
-  receiver = @evaluate(owner)
+  receiver = @evaluate(owner, is_by_key)
   behavior = library.method(name)
     else fail unsupported("it isn't known what the method `{name}` reads and changes")
   Callee { name, behavior, receiver, owner: root_name(owner) }
@@ -93,7 +93,7 @@ fn Tracer.argument(edit self, callee: Callee, argument: Expr, index: Size, count
 
       Value()
     }
-    else => @evaluate(argument)
+    else => @evaluate(argument, is_by_key: callee.name == "len")
   }
 }
 
@@ -167,8 +167,12 @@ fn Tracer.apply(edit self, callee: Callee, given: Given, first_name: Text?) -> V
     }
     :collect if library.loops_over_argument(callee.name) =>
       @new_container(@facts.objects.elements_of(all))
-    :collect => @new_container(@facts.objects.items_of(all))
-    :collect_pairs => @new_container(@merged_items(any_of(positional)).union(any_of(named)))
+    :collect => {
+      made = @new_container(@facts.objects.items_of(all))
+      if callee.name == "copy" and all.has_any(@facts.dicts) { @as_dict(made) } else { made }
+    }
+    :collect_pairs =>
+      @as_dict(@new_container(@merged_items(any_of(positional)).union(any_of(named))))
     :add_up => {
       joined = @new_container(@merged_items(all))
       if rest.is_empty() { Value() } else { joined.union(rest) }

@@ -1,7 +1,8 @@
 part of tracer
 
 // Records what an expression reads and changes, and returns the objects that it could give.
-fn Tracer.evaluate(edit self, value: Expr) -> Value {
+// `is_by_key` says that it's only used in a way that can't show the order of a dict's keys.
+fn Tracer.evaluate(edit self, value: Expr, is_by_key: Bool = false) -> Value {
   max_depth max_chain
 
   if @library_name(value) is some(name) {
@@ -12,13 +13,22 @@ fn Tracer.evaluate(edit self, value: Expr) -> Value {
   }
 
   match value {
-    :name(name) => @look_up(name)
+    :name(name) => {
+      held = @look_up(name)
+      if not is_by_key { @facts.exposed.add_all(held) }
+      held
+    }
     :number(_) | :string(_) => Value()
     :computed(operands) => {
       _ = @evaluate_all(operands)
       Value()
     }
     :either(operands) => @evaluate_all(operands)
+    :membership(item, container) => {
+      _ = @evaluate(item)
+      _ = @evaluate(container, is_by_key: true)
+      Value()
+    }
     :conditional(test, choices) => {
       _ = @evaluate(test)
       @evaluate_all(choices)
@@ -42,7 +52,7 @@ fn Tracer.evaluate(edit self, value: Expr) -> Value {
     }
     :comprehension(comprehension) => @comprehend(comprehension)
     :index(container, key) => {
-      indexed = @evaluate(container)
+      indexed = @evaluate(container, is_by_key: true)
       _ = @evaluate(key)
       @facts.objects.items_of(indexed, slots_for(key))
     }
@@ -124,7 +134,12 @@ fn Tracer.new_dict(edit self, entries: [(Value, Value)], names: [Text] = []) -> 
     if names.size == entries.size { slots.push((:entry(names[i]), item)) }
   }
 
-  @new_container(items, slots)
+  @as_dict(@new_container(items, slots))
+}
+
+fn Tracer.as_dict(edit self, take value: Value) -> Value {
+  @facts.dicts.add_all(value)
+  value
 }
 
 // A copy of a string is only a string.
@@ -148,6 +163,7 @@ table works_on_containers(operator: Str, has_number: Bool) -> Bool {
 
 fn Tracer.operate(edit self, operator: Str, left: Value, right: Value, has_number: Bool) -> Value {
   joined = @new_copy(any_of([left, right]))
+  if operator == "|" { @facts.dicts.add_all(joined) }
 
   // With a number or a string on one side, `+` never gives a container, and `*` may. The rest only
   // do with a dict's view, as in `"ab" - d.keys()`, and a stranger is assumed not to pass one.

@@ -18,7 +18,7 @@ fn Tracer.define(edit self, function: Function) {
     inside = @new_container(Value())
     @facts.objects.hold(inside, inside)
     unknown = @new_container(inside)
-    @facts.from_strangers.add_all(any_of([inside, unknown]))
+    @facts.from_strangers.add_all(@as_dict(any_of([inside, unknown])))
     if @callers == :anyone and not is_scalar(parameter) { value.add_all(unknown) }
 
     stated = if parameter.annotation is some(annotation) {
@@ -43,6 +43,7 @@ fn is_scalar(parameter: Parameter) -> Bool {
 // What a call passes outranks the annotation, unless nothing says what that is.
 fn Tracer.pass(edit self, function: Function, name: Str, value: Value) {
   parameter = Variable { scope: :function(function.name), name }
+  @facts.not_only_braces.add(parameter)
   edit held = @facts.values.get_or_insert(parameter, Value())
   held.add_all(value.difference(unstated()))
   if value.has_any(unstated()) and @facts.annotated.get(parameter) is some(stated) {

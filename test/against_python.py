@@ -101,8 +101,18 @@ def names_in(tree, context):
 @functools.cache
 def names_read(line):
     statement = parse(line)
+    match statement:
+        # Assigning to an item doesn't look at the others, so items.py's two lines may swap.
+        case ast.Assign([ast.Subscript(ast.Name("book"), key)], value):
+            return sorted(names_in(key, ast.Load) | names_in(value, ast.Load))
     is_update = isinstance(statement, ast.AugAssign)
-    return sorted(names_in(statement, (ast.Load, ast.Store) if is_update else ast.Load))
+    loops = [node.target for node in ast.walk(statement) if isinstance(node, ast.comprehension)]
+    own = {name for target in loops for name in names_in(target, ast.Store)}
+    return sorted(names_in(statement, (ast.Load, ast.Store) if is_update else ast.Load) - own)
+
+
+def without_addresses(text):
+    return re.sub(r" at 0x\w+", "", text)
 
 
 def behavior(lines, outside):
@@ -115,7 +125,7 @@ def behavior(lines, outside):
         text = repr(sorted(map(repr, value.items())) if is_unordered else value)
         if len(text) > 10_000 or len(seen) > 10_000:
             raise OverflowError("it looks as if a loop never ends")
-        return re.sub(r" at 0x\w+", "", text)
+        return without_addresses(text)
 
     def watch(frame, event, _):
         name = frame.f_code.co_name
@@ -145,7 +155,7 @@ def behavior(lines, outside):
     # After a stop, nothing can tell whether a line such as `total = 0` had run.
     del variables["__builtins__"]
     ending = stop or {name: show(name, value) for name, value in variables.items()}
-    return sorted(seen), output.getvalue(), ending
+    return sorted(seen), without_addresses(output.getvalue()), ending
 
 
 def indent_of(line):
@@ -242,7 +252,7 @@ CHECKS = [
     (functools.partial(drawn, make_program, 250, 0), 5000, 1500),
     (functools.partial(drawn, updates.make_program, 1200, 450), 3000, 1300),
     (functools.partial(drawn, variety.make_program, 250, 0), 5000, 800),
-    (functools.partial(drawn, items.make_program, 1500, 200), 3000, 200),
+    (functools.partial(drawn, items.make_program, 1800, 200), 3000, 200),
     (library_calls.make_programs, 5000, 0),
 ]
 
