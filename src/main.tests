@@ -549,3 +549,55 @@ test "a dict's items may be swapped, unless the order of its keys could show" wi
     expect run_command("key prices.py").stdout.contains("  prices[\"tea\"]\n")
   })
 }
+
+const area = "def area(side):\n    assert side > 0\n    return side * side\n"
+
+test "a function's assert or raise doesn't tie two assignments together" with scenarios {
+  with_examples(() => {
+    write_file("sieve.py", sieve)
+    write_file("area.py", area + "a = area(1)\nb = area(2)\nprint(a + b)\n")
+    write_file(
+      "a.csv",
+      "student,puzzle,order\ns3,area-2322e2,E C F A D B\ns4,area-2322e2,E C F D B A\n",
+    )
+
+    expect run_command("mark a.csv sieve.py area.py") == CommandResult {
+      stdout: """
+        student,puzzle,mark,hint
+        s3,area-2322e2,correct,
+        s4,area-2322e2,wrong,b is used before it has a value. Look at line B.
+
+        """,
+    }
+
+    write_file(
+      "edge.py",
+      """
+        def area(side):
+            if side < 0:
+                raise ValueError("negative")
+            return side * side
+        w = int(input())
+        a = area(w)
+        edge = 4 * w
+        print(a, edge)
+        """,
+    )
+
+    write_file("ask.py", area + "a = area(1)\nname = input(\"Name? \")\nprint(name, a)\n")
+    loud = area.replace("    return", "    print(side)\n    return")
+    write_file("loud.py", loud + "a = area(1)\nb = area(2)\nprint(a + b)\n")
+    expect run_command("check area.py edge.py ask.py loud.py") == CommandResult {
+      stdout: """
+        Solution  Lines  Answers  Difficulty
+        area.py       6        2  medium
+        edge.py       8        5  medium
+        ask.py        6        1  medium
+        loud.py       7        1  medium
+
+        """,
+    }
+
+    expect run_command("key area.py").stdout.contains("  a, (may raise an error)\n")
+  })
+}
