@@ -4,8 +4,8 @@
 This makes up small programs, rearranges each in many ways, and has $PROGRAM mark the orders. Each
 accepted order is then put together from the worksheet's lines, and run here: every line has to see
 the same values as in the original, and the output and the final variables have to be the same. If
-it stops on purpose, it has to stop with the same error. Swaps of two independent assignments have
-to be accepted. An argument chooses another seed.
+it stops on purpose, it has to stop with the same error, apart from what `is_faithful` allows. Swaps
+of two independent assignments have to be accepted. An argument chooses another seed.
 """
 import ast
 import concurrent.futures
@@ -15,7 +15,11 @@ import io
 import random
 import re
 import sys
+import traceback
+from collections import Counter
+from typing import NamedTuple
 
+import checks
 import classroom
 import items
 import library_calls
@@ -115,11 +119,38 @@ def without_addresses(text):
     return re.sub(r" at 0x\w+", "", text)
 
 
-def behavior(lines, outside):
-    """Runs a program, and returns what its lines saw, what it printed and how it ended.
+@functools.cache
+def assigns_names(line):
+    statement = parse(line)
+    return isinstance(statement, (ast.Assign, ast.AnnAssign)) and not any(
+        isinstance(node, ast.Subscript) and isinstance(node.ctx, ast.Store)
+        for node in ast.walk(statement)
+    )
 
-    It returns None after an error, unless that's an `assert`, an `exit` or a plain Exception.
-    """
+
+class Run(NamedTuple):
+    seen: Counter  # each line, name and value, and whether an assignment to names was under way
+    output: str
+    ending: object  # the error that stopped it, or else the variables
+    is_intended: bool  # whether any error was an `assert`, an `exit` or a plain Exception
+    fails_in_assignment: bool
+
+
+def is_faithful(run, original):
+    """If a call fails a check, assignments around it may run or not, and another may fail first."""
+    if not original.fails_in_assignment:
+        return run == original
+    by_other_lines = Counter({sight: count for sight, count in run.seen.items() if not sight[-1]})
+    is_subset = by_other_lines <= original.seen
+    return run.fails_in_assignment and run.output == original.output and is_subset
+
+
+def behavior(lines, outside):
+    """Runs a program, and returns what its lines saw, what it printed and how it ended."""
+    def is_assigning(stack):
+        rows = [row for frame, row in stack if frame.f_code.co_filename == "puzzle"]
+        return any(assigns_names(lines[row - 1]) for row in rows)
+
     def show(name, value):
         is_unordered = name in items.UNORDERED and isinstance(value, dict)
         text = repr(sorted(map(repr, value.items())) if is_unordered else value)
@@ -133,11 +164,14 @@ def behavior(lines, outside):
             return None
         if event == "line":
             line, known = lines[frame.f_lineno - 1], frame.f_globals | frame.f_locals
-            seen.extend((line, name, show(name, known.get(name))) for name in names_read(line))
+            is_inside = is_assigning(traceback.walk_stack(frame))
+            for name in names_read(line):
+                seen.append((line, name, show(name, known.get(name)), is_inside))
         return watch
 
     seen, output, typed, stop = [], io.StringIO(), iter(range(10, 10_000)), None
     variables = {"input": lambda: next(typed), "exit": sys.exit}
+    is_intended, fails_in_assignment = True, False
     random.seed("not the program's seed")
     try:
         code = compile("\n".join(lines), "puzzle", "exec")
@@ -146,16 +180,18 @@ def behavior(lines, outside):
             exec(code, variables)
             exec(outside, variables)
     except (Exception, SystemExit) as error:
-        if type(error) not in (AssertionError, Exception, SystemExit):
-            return None
+        is_intended = type(error) in (AssertionError, Exception, SystemExit)
+        is_exit = isinstance(error, SystemExit)
+        fails_in_assignment = not is_exit and is_assigning(traceback.walk_tb(error.__traceback__))
         stop = repr(error)
     finally:
         sys.settrace(None)
 
     # After a stop, nothing can tell whether a line such as `total = 0` had run.
-    del variables["__builtins__"]
+    variables.pop("__builtins__", None)
     ending = stop or {name: show(name, value) for name, value in variables.items()}
-    return sorted(seen), without_addresses(output.getvalue()), ending
+    printed = without_addresses(output.getvalue())
+    return Run(Counter(seen), printed, ending, is_intended, fails_in_assignment)
 
 
 def indent_of(line):
@@ -211,7 +247,7 @@ def drawn(make, count, least_known_swaps, rng):
     programs, known_swaps = [], 0
     while len(programs) < count:
         lines, outside, pairs = make(rng)
-        if behavior(lines, outside):
+        if behavior(lines, outside).is_intended:
             programs.append((lines, outside, [*pairs, *independent_pairs(lines)]))
             known_swaps += len(pairs)
     assert known_swaps >= least_known_swaps
@@ -225,7 +261,7 @@ def check(source, least_accepted, least_swaps):
     answers, cases = [], []
     for puzzle, (lines, outside, pairs) in zip(puzzles, programs):
         expected = behavior(lines, outside)
-        assert expected, "it doesn't run:\n" + "\n".join(lines)
+        assert expected.is_intended, "it doesn't run:\n" + "\n".join(lines)
         required = {(*range(at), at + 1, at, *range(at + 2, len(lines))) for at in pairs}
         for order in sorted(required | {tuple(order) for order in rearrangements(rng, lines)}):
             answers.append((puzzle, [puzzle.key[line] for line in order]))
@@ -237,7 +273,8 @@ def check(source, least_accepted, least_swaps):
         rearranged = [puzzle.printed[letter] for letter in letters]
         both = "\n".join(puzzle.solution + ["--- became ---"] + rearranged)
         if is_correct:
-            assert behavior(rearranged, outside) == expected, f"accepted, but it differs:\n{both}"
+            run = behavior(rearranged, outside)
+            assert is_faithful(run, expected), f"accepted, but it differs:\n{both}"
         else:
             assert not is_required, f"an independent swap was refused:\n{both}"
 
@@ -253,6 +290,7 @@ CHECKS = [
     (functools.partial(drawn, updates.make_program, 1200, 450), 3000, 1300),
     (functools.partial(drawn, variety.make_program, 250, 0), 5000, 800),
     (functools.partial(drawn, items.make_program, 1800, 200), 3000, 200),
+    (functools.partial(drawn, checks.make_program, 500, 500), 3000, 500),
     (library_calls.make_programs, 5000, 0),
 ]
 

@@ -12,7 +12,7 @@ import classroom
 import hints
 from rules import Rules
 
-PROGRAMS, LOOKALIKES = 650, 150
+PROGRAMS, LOOKALIKES, CHECKED = 700, 150, 50
 
 # In a template, N is a number that the line's function or the top level owns, and R is any number.
 SIMPLE = [
@@ -60,7 +60,7 @@ def make_program(rng):
         body = block(rng, 1, 2, simple, stop + ["return R"]) + ["return R"]
         body = [re.sub(r"\b[ce] =", "k =", line) for line in named(rng, body, "mn", "mna")]
         lines += [f"def {name}(m: int, n: int):"] + ["    " + line for line in body]
-        simple += [f"c = {name}(R, 1)", f"{name}(1, R)"]
+        simple += [f"c = {name}(R, 1)", f"e = {name}(2, R)", f"{name}(1, R)"]
     top = block(rng, 0, rng.randint(2, 5), simple, stop) + ["print(R)"]
     return lines + named(rng, top, *rng.choice([("a", "a"), ("a", "b"), ("ab", "ab")]))
 
@@ -83,6 +83,13 @@ def make_lookalikes(rng):
         body = [f"k = {start}", *block(rng, 1, 1, simple, ["return R"]), "return k"]
         lines += [f"def {name}(m: int):"] + ["    " + line for line in named(rng, body, "k", "kma")]
     return lines + ["print(f(a), g(a))"]
+
+
+def make_checked(rng):
+    """Returns a program in which assignments call a function that checks its argument."""
+    simple = ["c = f(R)", "e = f(R)", "k = 1 // R", "print(R)"] * 3 + SIMPLE[:3] + ["f(R)"]
+    top = named(rng, block(rng, 0, 5, simple, ["k = f(R)"]), "b", "a")
+    return ["def f(m: int):", "    assert m", "    return m", "a, b = 1, 2"] + top + ["print(a)"]
 
 
 def near_misses(rng, lines):
@@ -118,8 +125,10 @@ def check_hints(puzzles, answers, given):
 def main():
     rng = random.Random(int(sys.argv[1]) if sys.argv[1:] else 1)
     programs = []
+    makers = [make_program] * (PROGRAMS - LOOKALIKES - CHECKED)
+    makers += [make_lookalikes] * LOOKALIKES + [make_checked] * CHECKED
     while len(programs) < PROGRAMS:
-        lines = make_program(rng) if len(programs) < PROGRAMS - LOOKALIKES else make_lookalikes(rng)
+        lines = makers[len(programs)](rng)
         try:
             programs.append((lines, Rules(lines).answers()))
         except OverflowError:

@@ -8,6 +8,7 @@ from rules import CHANCE, END, ROUND, SCREEN
 LAYOUT = r"Line \w+ (is indented further|needs an indented|has no matching).*"
 NO_VALUE = r"(?P<name>\w+) is used before it has a value\. Look at line UPPER"
 BLOCK = r"Line UPPER (is in the wrong block|follows the wrong branch)"
+CUTS_OFF = "Line UPPER could fail before line LOWER has printed or asked for input"
 
 # Each hint about two lines, with what the upper and the lower one must do, and to which places. If
 # none are listed, the hint names one.
@@ -22,7 +23,7 @@ PAIRS = {
     "Line UPPER runs too early: line LOWER may have to skip it": (READS, CHANGES, END, ROUND),
     "Line UPPER could skip line LOWER, which has to run first": (CHANGES, READS, END, ROUND),
 }
-FORMS = [LAYOUT, NO_VALUE, BLOCK, *PAIRS]
+FORMS = [LAYOUT, NO_VALUE, BLOCK, CUTS_OFF, *PAIRS]
 
 
 def read(hint):
@@ -115,7 +116,12 @@ def is_true(hint, rules, letters, lines):
     if form == NO_VALUE:
         return name in effects(rules, lines[upper])[READS] and not has_value(name, lines, upper)
 
-    lower, (upper_does, lower_does, *places) = letters.index(parts["LOWER"]), PAIRS[form]
+    lower = letters.index(parts["LOWER"])
+    if form == CUTS_OFF:
+        may_fail = END in effects(rules, lines[upper])[READS]
+        return upper < lower and may_fail and SCREEN in effects(rules, lines[lower])[CHANGES]
+
+    upper_does, lower_does, *places = PAIRS[form]
     contested = effects(rules, lines[upper])[upper_does] & effects(rules, lines[lower])[lower_does]
     for jump, skipped in (upper, lower), (lower, upper):
         is_jump = lines[jump].strip() in ("break", "continue")

@@ -76,7 +76,19 @@ class Rules:
         match self.item_set_by(first), self.item_set_by(second):
             case (name, position), (same, other) if name == same and position != other:
                 shared -= {name}
+        if self.is_quiet_assignment(first) and self.is_quiet_assignment(second):
+            shared -= {END}
         return bool(shared)
+
+    def is_quiet_assignment(self, statement):
+        if not isinstance(statement, ast.Assign) or SCREEN in self.effects(statement)[1]:
+            return False
+        return not any(isinstance(target, ast.Subscript) for target in statement.targets)
+
+    def could_cut_off(self, earlier, between, later):
+        """Whether `later` may rely on a check that only comes after `earlier` has printed."""
+        is_checked = any(END in self.effects(statement)[1] for statement in between)
+        return SCREEN in self.effects(earlier)[1] and is_checked and not sets_constants(later)
 
     def item_set_by(self, statement):
         """Returns the list and the position of `name[0] = value`, unless the value reads it."""
@@ -89,7 +101,10 @@ class Rules:
         return self.orders_of_block(self.tree.body)
 
     def orders_of_block(self, block):
-        needs = {s: {t for t in block[:at] if self.are_tied(t, s)} for at, s in enumerate(block)}
+        needs = {statement: set() for statement in block}
+        for (i, earlier), (j, later) in itertools.combinations(enumerate(block), 2):
+            if self.are_tied(earlier, later) or self.could_cut_off(earlier, block[i + 1:j], later):
+                needs[later].add(earlier)
         texts = {statement: self.orders_of_statement(statement) for statement in block}
 
         def endings(left):

@@ -1,0 +1,37 @@
+"""Makes up programs that call a function which checks its argument, and may well fail the check.
+
+Other lines rely on that check, as `10 // n` does. In a template, V is a name of the line's own.
+"""
+CHECKS = [["assert n"], ["if not n:", "    raise Exception('zero')"], ["assert n > 0, n"]]
+LOUD = [["if not n:", "    exit(1)"], ["print('checking')", "assert n"], ["assert n", "input()"]]
+
+CALLS = ["V = f(n)", "V = f(1)", "V = f(n - 1)", "V, _V = f(n), 1", "V = _V = [f(k) for k in [n]]"]
+PLAIN = ["V = 10 // n", "V = 'a'[1 - n]", "V = n + 1", "V = 0", "V: int = len(str(n))"]
+OTHERS = [
+    ["print('V')"], ["print(n)"], ["V = input()"], ["f(n)"], ["assert n"], ["total += f(n)"],
+    ["total += 10 // n"], ["xs[0] = f(n)"], ["xs[1] = 10 // n"], ["if n < 2:", "    V = f(n)"],
+    ["if n < 2:", "    print('V')", "    V = f(n)"], ["for _V in 'ab':", "    print(_V)"],
+]
+
+
+def make_program(rng):
+    """Returns a solution, a call from outside it, and where two lines have to be free to swap."""
+    check = rng.choice(CHECKS * 3 + LOUD)
+    lines = ["def f(n):"] + ["    " + line for line in check + ["return n"]]
+    quiet = PLAIN + CALLS * (check in CHECKS)
+    number = rng.choice([0, 0, 1])
+    header, indent, end, outside = rng.choice([
+        ([f"n = {number}"], "", [], ""),
+        (["def g(n):"], "    ", ["print('start')", f"e = g({number})", "h = 10 // 1"], ""),
+        (["def g(n):"], "    ", [], f"g({number})"),
+    ])
+    lines += header + [indent + "total, xs = 0, [0, 0]"]
+
+    pairs, was_quiet = [], False
+    for at in range(5):
+        statement = rng.choice([[rng.choice(CALLS)], [rng.choice(PLAIN)], rng.choice(OTHERS)])
+        is_quiet = statement[0] in quiet
+        pairs += [len(lines) - 1] * (was_quiet and is_quiet)
+        lines += [indent + line.replace("V", f"v{at}") for line in statement]
+        was_quiet = is_quiet
+    return lines + end, outside, pairs
