@@ -1,8 +1,12 @@
 # Notes
 
 ## Open questions
-- **Should more swaps of two assignments get credit?** `a = f(1)` and `b = f(2)` are marked wrong if
-  `f` has a `raise` or an `assert`.
+- **May an assignment that follows a checked call move above an earlier `print`?** Take
+  `print("Hi")`, `a = checked(n)` and `b = 10 / n`. If the check fails, the solution prints "Hi",
+  but with `b` first it fails before it prints. That breaks rule 1, so the order stays wrong, even
+  where `b` couldn't fail.
+- **Is `total += area(1)` an assignment to a plain name?** It's taken to be an update, as elsewhere,
+  so the `assert` in `area` still ties it to other lines.
 - **Is a parameter a list that the solution makes, if each call passes one?** It's taken not to be,
   since a caller from outside could pass a dict. So assignments to its items keep their order.
 - **Is `order` the last heading if blank ones follow it?** A spreadsheet may save
@@ -13,11 +17,12 @@
   them, and they don't show on paper, so such a solution is still accepted.
 
 ## Rules that must always hold
-1. An order that reads a variable too early, changes which value a line sees, or rearranges printed
-   output, when the solution runs as written, is never accepted.
+1. An order that reads a variable too early, changes which value a line sees, or changes what's
+   printed, when the solution runs as written, is never accepted.
 2. A student who swaps two independent assignments gets full credit. So does one who swaps two
    updates of different names that share nothing, wherever calls or annotations show that they hold
-   numbers or strings. So does a swap that README.md allows of two assignments to different items.
+   numbers or strings. So does a swap that README.md allows of two assignments to different items,
+   or of two that only share a called function's `assert` or `raise`.
 3. No puzzle is handed out already solved, in the teacher's order or in any other that works.
 4. The count that the teacher sees is the number of different programs that get full credit.
 5. When a solution uses something that the analysis can't follow, the teacher is told which line and
@@ -54,7 +59,8 @@
 - Calls to `input` keep their order with each other and with `print`.
 - Random draws keep their order only if the solution calls `random.seed`.
 - A line that only gives names constant values, such as `total = 0`, may cross a `return`, a `raise`
-  or an `assert`. No other line may, and nothing may cross a `break` or a `continue` in its loop.
+  or an `assert`. No other line may, apart from README.md's rule for calls that check their
+  arguments, and nothing may cross a `break` or a `continue` in its loop.
 - A solution is refused if every order of it works, or if it plainly uses a name before that has a
   value.
 - Each statement needs a line of its own, so `a; b` and `if a: b` are refused. One that spans rows

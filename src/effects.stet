@@ -9,13 +9,16 @@ pub type Scope = file | function(Text) | expression(Size)
 
 pub type Place =
   | variable(Variable)
-  | object(Size)   // the contents of a list, a dict, a set or an iterator
-  | console        // what's printed and typed
-  | chance         // the state of a seeded random generator
-  | reached(Exit)  // A line that may leave changes this, and a line that it could skip reads it.
+  | object(Size)     // the contents of a list, a dict, a set or an iterator
+  | console          // what's printed and typed
+  | output_of(Size)  // what one line prints, for a later line that could fail before it
+  | chance           // the state of a seeded random generator
+  | reached(Exit)    // A line that may leave changes this, and a line that it could skip reads it.
 
 // A kind of line that may trade places with its like, even though they share something.
-pub type Assignment = | to_item(Item)
+pub type Assignment =
+  | to_item(Item)
+  | quiet  // to plain names, and it neither prints nor asks for input
 
 // `container[key] = value`, where no line can tell in which order different keys were assigned to.
 // `used` has the objects that the value reads or changes, and the container isn't among them.
@@ -38,13 +41,14 @@ pub spec fn Effects.touches(self, place: Place) -> Bool { @reads.has(place) or @
 // Whether two lines may trade places even if they share this.
 pub fn is_excused(a: Effects, b: Effects, place: Place) -> Bool {
   // No variable, output or seeded draw is ever let off.
-  claim if result { place is :object(_) }
+  claim if result { place is :object(_) | :reached(:error) }
 
   match (place, a.assignment, b.assignment) {
     (:object(object), some(:to_item(one)), some(:to_item(other))) => one.container
         == other.container
       and one.key != other.key
       and not (one.used.has(object) and other.used.has(object))
+    (:reached(:error), some(:quiet), some(:quiet)) => true
     else => false
   }
 }

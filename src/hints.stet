@@ -72,6 +72,8 @@ fn Attempt.flipped(self, earlier: Size, later: Size) -> Text {
     :object(object) => "what's in {@solution.object_names.get(object) else "a list"}"
     :console => return "Lines {early} and {late} print or ask for input in the wrong order."
     :chance => return "Lines {early} and {late} use the random generator in the wrong order."
+    :output_of(_) =>
+      return "Line {early} could fail before line {late} has printed or asked for input."
     :reached(_) if second_reads =>
       return "Line {early} runs too early: line {late} may have to skip it."
     :reached(_) => return "Line {early} could skip line {late}, which has to run first."
@@ -95,11 +97,12 @@ fn contested(a: Effects, b: Effects) -> List<Place> {
 
 // A hint about a variable is the easiest to act on.
 table rank(place: Place) -> Int {
-  :variable(_) => 0
-  :object(_)   => 1
-  :console     => 2
-  :chance      => 3
-  :reached(_)  => 4
+  :variable(_)  => 0
+  :object(_)    => 1
+  :console      => 2
+  :chance       => 3
+  :reached(_)   => 4
+  :output_of(_) => 5
 }
 
 fn Attempt.culprit(self, statement: Size, place: Place, is_reading: Bool) -> Str {

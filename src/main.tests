@@ -598,6 +598,6 @@ test "a function's assert or raise doesn't tie two assignments together" with sc
         """,
     }
 
-    expect run_command("key area.py").stdout.contains("  a, (may raise an error)\n")
+    expect run_command("key area.py").stdout.contains("  (may raise an error), a\n")
   })
 }

@@ -48,6 +48,14 @@ test "a hint doesn't blame the list that two items are in" {
     == "Lines 2 and 1 print or ask for input in the wrong order."
 }
 
+test "a line that may rely on a check can't fail ahead of what's printed before that" {
+  source = "def f(n):\n  assert n\nn = 0\nprint(1)\na = f(n)\nprint(2)\nb = 1 / n\nc = 0"
+  expect hint_for(source, [0, 1, 2, 3, 6, 4, 5, 7]) == "correct"
+  expect hint_for(source, [7, 0, 1, 2, 3, 4, 5, 6]) == "correct"
+  expect hint_for(source, [0, 1, 2, 6, 3, 4, 5, 7])
+    == "Line 6 could fail before line 3 has printed or asked for input."
+}
+
 test "a value from the loop's last round isn't called missing" {
   source = "for n in [0, 1]:\n  if n:\n    print(last)\n  last = n"
   expect hint_for(source, [0, 3, 1, 2])

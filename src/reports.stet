@@ -87,7 +87,7 @@ pub fn answer_key(exercises: [Exercise]) -> Text {
           labels[line],
           solution.lines[line].indented(),
           describe(solution, effects, reads),
-          describe(solution, effects, effects.changes),
+          describe(solution, effects, effects.changes.filter(place => place is not :output_of(_))),
         ])
       }
 
@@ -99,7 +99,8 @@ pub fn answer_key(exercises: [Exercise]) -> Text {
 }
 
 fn describe(solution: Solution, effects: Effects, places: Set<Place>) -> Text {
-  names = places.filter_map(place => item_name(effects, place) else place_name(solution, place))
+  names =
+    places.filter_map(place => item_name(effects, place) else place_name(solution, effects, place))
   Set.of(names).keys().join(", ")
 }
 
@@ -111,12 +112,14 @@ fn item_name(effects: Effects, place: Place) -> Text? {
 }
 
 // An object that nothing changes has no name, and ties no lines together.
-fn place_name(solution: Solution, place: Place) -> Text? {
+fn place_name(solution: Solution, effects: Effects, place: Place) -> Text? {
   match place {
     :variable(variable) => variable.name
     :object(object) => "{try solution.object_names.get(object)}[...]"
     :console => "(the screen)"
     :chance => "(random numbers)"
+    :output_of(_) => "(earlier output)"
+    :reached(:error) if effects.assignment == :quiet => "(may raise an error)"
     :reached(_) => "(what runs next)"
   }
 }

@@ -34,6 +34,11 @@ test "a statement with a block keeps its order with an item of the same list" {
   expect are_tied(source, 1, 4) and not are_tied(source, 2, 3)
 }
 
+test "a check inside a block ties the whole statement to an assignment" {
+  source = "def f():\n  assert 0\nif 1:\n  a = f()\n  b = f()\nc = 1 / 0"
+  expect are_tied(source, 2, 5) and not are_tied(source, 3, 4)
+}
+
 fn refusal_of(source: Str) -> Text {
   _ = Solution.of(source) catch e { return "{e.row}: {e.reason}" }
   "accepted"

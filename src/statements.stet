@@ -48,9 +48,7 @@ fn statement(edit input: Reader) -> Statement {
   if input.eat("del") { return :delete(expression(edit input)) }
   if input.eat("break") or input.eat("continue") { return :leave(:iteration, []) }
   if input.eat("return") { return :leave(:function, optional_value(edit input)) }
-  if input.eat("raise") or input.eat("assert") {
-    return :leave(:program, optional_value(edit input))
-  }
+  if input.eat("raise") or input.eat("assert") { return :leave(:error, optional_value(edit input)) }
 
   if input.peek() is "import" | "from" { return import_line(edit input) }
   assignment_or_expression(edit input)

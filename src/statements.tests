@@ -14,7 +14,7 @@ test statement_in {
   "a <= b"                   => :evaluate(:computed([a, b]))
   "del a[b]"                 => :delete(:index(a, b))
   "return"                   => :leave(:function, [])
-  "assert a, b"              => :leave(:program, [:sequence([a, b])])
+  "assert a, b"              => :leave(:error, [:sequence([a, b])])
   "elif a:"                  => :test(:next_branch, a)
   "for a, b in b:"           => :for_each(:sequence([a, b]), b)
   "import math as m"         => :use_module("math", "m")

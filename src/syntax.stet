@@ -45,8 +45,8 @@ pub type Statement =
   | for_each(target: Expr, source: Expr)
   | define(Function)
 
-// What a line may cut short: `break` and `continue`, `return`, or `raise` and `assert`.
-pub type Exit = iteration | function | program
+// What a line may cut short: `break` and `continue`, `return`, `raise` and `assert`, or `exit()`.
+pub type Exit = iteration | function | error | program
 
 pub data Member { original: Text, name: Text }
 

@@ -1,11 +1,12 @@
 // Works out what each line reads and changes, without running it. It ignores the order of the
 // lines, and goes over them until it learns nothing new, so its answer holds for every order.
-part tracer_expressions, tracer_calls, tracer_functions, tracer_scalars, tracer_items
+part tracer_expressions, tracer_calls, tracer_functions, tracer_scalars, tracer_items, tracer_checks
 
 import ./effects { Effects, Item, Place, Scope, Variable }
 import ./library { Behavior }
 import ./names { Names, assigned_by, scope_of }
 import ./objects { Objects, Slot, Value, any_of }
+import ./outline
 import ./program { Program }
 import ./syntax {
   Arguments, Comprehension, Exit, Expr, Function, Parameter, Statement, Unsupported, unsupported,
@@ -59,6 +60,7 @@ pub fn trace(program: Program, names: Names) -> Trace {
     if scope_of(program, line) == :file { found.effects[line] = effects }
   }
 
+  keep_output_before_checks(program, edit found.effects)
   found
 }
 
@@ -94,6 +96,7 @@ fn Tracer.trace_line(edit self, program: Program, line: Size) -> Effects {
   // Nothing can tell whether `total = 0` ran before a `return`, but it matters before a `break`.
   exits: List<Exit> = if sets_constants(statement) { [:iteration] } else { Exit.all }
   for exit in exits { @effects.reads.add(:reached(exit)) }
+  if is_quiet_assignment(statement, @effects) { @effects.assignment = :quiet }
   effects = replace(edit @effects, Effects {})
   if @scope is :function(name) { @summary(name).effects.add(effects) }
   effects

@@ -73,8 +73,8 @@ fn Tracer.call_own(edit self, function: Function, given: Given) -> Value {
   for place in summary.effects.changes {
     is_noticed = match place {
       :object(object) => visible_objects.has(object)
-      :console | :chance | :reached(:program) => true
-      :variable(_) | :reached(:iteration | :function) => false
+      :console | :chance | :reached(:error | :program) => true
+      :variable(_) | :output_of(_) | :reached(:iteration | :function) => false
     }
 
     if is_noticed { @effects.changes.add(place) }

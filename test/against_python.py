@@ -188,7 +188,8 @@ def behavior(lines, outside):
         sys.settrace(None)
 
     # After a stop, nothing can tell whether a line such as `total = 0` had run.
-    variables.pop("__builtins__", None)
+    for name in "__builtins__", "__annotations__":
+        variables.pop(name, None)
     ending = stop or {name: show(name, value) for name, value in variables.items()}
     printed = without_addresses(output.getvalue())
     return Run(Counter(seen), printed, ending, is_intended, fails_in_assignment)
@@ -295,5 +296,5 @@ CHECKS = [
 ]
 
 if __name__ == "__main__":
-    with concurrent.futures.ProcessPoolExecutor() as pool:
+    with concurrent.futures.ProcessPoolExecutor(len(CHECKS)) as pool:
         list(pool.map(check, *zip(*CHECKS)))

@@ -87,9 +87,9 @@ def make_lookalikes(rng):
 
 def make_checked(rng):
     """Returns a program in which assignments call a function that checks its argument."""
-    simple = ["c = f(R)", "e = f(R)", "k = 1 // R", "print(R)"] * 3 + SIMPLE[:3] + ["f(R)"]
-    top = named(rng, block(rng, 0, 5, simple, ["k = f(R)"]), "b", "a")
-    return ["def f(m: int):", "    assert m", "    return m", "a, b = 1, 2"] + top + ["print(a)"]
+    simple = ["c = f(R)", "e = f(R)", "k = 1 // R", "h = R + 1", "print(R)"] * 3 + SIMPLE[:3]
+    top = ["print(0)"] + block(rng, 0, 4, simple + ["f(R)"], ["k = f(R)"])
+    return ["def f(m: int):", "    assert m", "a, b = 1, 2"] + named(rng, top, "b", "a")
 
 
 def near_misses(rng, lines):
@@ -119,7 +119,8 @@ def check_hints(puzzles, answers, given):
         assert not hint or hints.is_true(hint, rules[puzzle.code], letters, lines), "\n".join(
             ["", *puzzle.solution, f"--- {hint} ---", *map("{:2} | {}".format, letters, lines)]
         )
-    assert {hints.read(hint)[0] for hint in set(given) if hint} == set(hints.FORMS)
+    unseen = set(hints.FORMS) - {hints.read(hint)[0] for hint in set(given) if hint}
+    assert not unseen, unseen
 
 
 def main():
