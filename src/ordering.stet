@@ -1,5 +1,5 @@
 // Decides whether an order of a solution's lines works. Every mark and every shuffle ends here.
-import ./effects { Effects, Place, are_independent, conflict }
+import ./effects { Effects, Place, are_independent, conflict, is_excused }
 import ./outline { Shape, anchor_of, is_laid_out }
 
 // A line of the solution. `effects` covers the whole statement that it begins, with its blocks, so
@@ -117,19 +117,23 @@ pub fn must_stay_in_order(a: Step, b: Step) -> Bool {
 
 // The rest says what an accepted order can never do, and what a student may always do.
 
-// Whether `writer` is the last statement of its block to change `place` before `reader` runs.
+// Whether `writer` changes `place` before `reader` runs, and no statement of their block overwrites
+// that in between. One that's excused, as it assigns to another item, doesn't overwrite it.
 spec fn sees(steps: [Step], positions: [Int], reader: Int, writer: Int, place: Place) -> Bool {
   changes_beside(steps, writer, reader, place)
     and positions[writer] < positions[reader]
     and every other in 0..steps.size {
-      if changes_beside(steps, other, reader, place) {
+      if changes_beside(steps, other, reader, place)
+          and changes_beside(steps, other, writer, place) {
         not (positions[writer] < positions[other] < positions[reader])
       }
     }
 }
 
 spec fn changes_beside(steps: [Step], line: Int, neighbor: Int, place: Place) -> Bool {
-  steps[line].anchor == steps[neighbor].anchor and steps[line].effects.changes.has(place)
+  steps[line].anchor == steps[neighbor].anchor
+    and steps[line].effects.changes.has(place)
+    and not is_excused(steps[line].effects, steps[neighbor].effects, place)
 }
 
 // A statement gets each value from the same statement as in the solution, so it never reads one too
@@ -157,6 +161,30 @@ pub proof fn prints_in_the_same_order(steps: [Step], order: Order, first: Size, 
 
   claim if first_mistake(steps, order) returns none {
     order.positions[first] < order.positions[second]
+  }
+}
+
+// Only README.md's two kinds of swap ever reverse a change and a use of it. So no statement crosses
+// one that changes a variable that it uses, or that assigns to the same item.
+pub proof fn keeps_changes_in_order(
+  steps: [Step],
+  order: Order,
+  writer: Size,
+  user: Size,
+  place: Place,
+) {
+  require order.lines.size == steps.size, writer < steps.size, user < steps.size
+  require steps[writer].anchor == steps[user].anchor
+  require steps[writer].effects.changes.has(place), steps[user].effects.touches(place)
+
+  claim if first_mistake(steps, order) returns none
+      and (order.positions[writer] < order.positions[user]) != (writer < user) {
+    match (place, steps[writer].effects.assignment, steps[user].effects.assignment) {
+      (:object(_), some(:to_item(a)), some(:to_item(b))) =>
+        a.container == b.container and a.key != b.key
+      (:reached(:error), some(:quiet), some(:quiet)) => true
+      else => false
+    }
   }
 }
 

@@ -25,6 +25,12 @@ pub type Solution {
   claim every first, step in @steps {
     includes_its_lines(step.effects, shapes_of(@steps), @usage.map(line => line.effects), first)
   }
+  // Only a line that opens no block is ever excused, and only as the analysis found.
+  claim every line, step in @steps {
+    step.effects.assignment is none
+      or (step.shape.role == :simple
+        and identical(step.effects.assignment, @usage[line].effects.assignment))
+  }
 
 // A `def` doesn't run its body, and a `break` may be no concern of a statement that holds its loop.
 spec fn includes_its_lines(whole: Effects, shapes: [Shape], own: [Effects], first: Int) -> Bool {
@@ -137,9 +143,14 @@ fn is_set_in_earlier_round(
 // What running the whole statement that begins at `first` could do.
 fn statement_effects(program: Program, own: [Effects], first: Size) -> Effects {
   claim includes_its_lines(result, program.shapes, own, first)
+  claim result.assignment is none
+    or (program.shapes[first].role == :simple
+      and identical(result.assignment, own[first].assignment))
 
   if program.shapes[first].continues() { return Effects {} }
-  if program.shapes[first].role == :definition { return own[first] }  // Its body runs at a call.
+  if program.shapes[first].role == :definition {
+    return Effects { ..own[first], assignment: none }  // Its body runs at a call.
+  }
 
   var all = Effects {}
   if program.shapes[first].role == :simple { all.assignment = own[first].assignment }
