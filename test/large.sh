@@ -12,15 +12,22 @@ with open("short.py", "w") as file:
 with open("updates.py", "w") as file:
     body = "".join(f"    v{i} = p[0][0]\n    v{i} += p[0][1]\n" for i in range(1000))
     file.write("def f(p):\n" + body + "rows = [" + "[1, 2], " * 1000 + "]\nrows.reverse()\nf(rows)\n")
+with open("items.py", "w") as file:
+    file.write("t = {}\n" + "".join(f"t[{i}] = {i}\n" for i in range(2000)) + "print(len(t))\n")
+with open("checks.py", "w") as file:
+    body = "".join(f"a{i} = f(n)\nb{i} = 1 / n\n" for i in range(1000))
+    file.write("def f(n):\n    assert n\nn = int(input())\n" + body)
 with open("branches.py", "w") as file:
     file.write("a = 1\nif a:\n    print(a)\n" + "elif a:\n    print(a)\n" * 2980)
 with open("chain.py", "w") as file:
     file.write("a = 1" + " + 1" * 50_000)
 PYTHON
 
-"$PROGRAM" check long.py copies.py updates.py > overview
+"$PROGRAM" check long.py copies.py updates.py items.py checks.py > overview
 grep -q '^long.py  *1999  *over 10,000  *hard  *many answers$' overview
 grep -q '^updates.py  *2004  *over 10,000  *hard  *many answers$' overview
+grep -q '^items.py  *2002  *over 10,000  *hard  *many answers$' overview
+grep -q '^checks.py  *2003  *over 10,000  *hard  *many answers$' overview
 grep -q '^copies.py  *2001  *1  *hard$' overview
 
 "$PROGRAM" worksheet long.py copies.py > worksheet
@@ -35,10 +42,11 @@ answer_to() {
   echo student,puzzle,order
   answer_to long.py
   answer_to copies.py
+  answer_to items.py | tr ' ' ,
   answer_to short.py | awk '{ for (i = 0; i < 20000; i++) print }'
 } > answers.csv
-"$PROGRAM" mark answers.csv long.py copies.py short.py > marks
-test "$(grep -c ',correct,$' marks)" = 20002
+"$PROGRAM" mark answers.csv long.py copies.py items.py short.py > marks
+test "$(grep -c ',correct,$' marks)" = 20003
 
 code=0
 "$PROGRAM" check chain.py branches.py > overview 2> complaint || code=$?
