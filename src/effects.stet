@@ -36,7 +36,7 @@ pub fn Effects.add(edit self, other: Effects) {
   @changes.add_all(other.changes)
 }
 
-pub spec fn Effects.touches(self, place: Place) -> Bool { @reads.has(place) or @changes.has(place) }
+pub fn Effects.touches(self, place: Place) -> Bool { @reads.has(place) or @changes.has(place) }
 
 // Whether two lines may trade places even if they share this.
 pub fn is_excused(a: Effects, b: Effects, place: Place) -> Bool {
@@ -44,10 +44,10 @@ pub fn is_excused(a: Effects, b: Effects, place: Place) -> Bool {
   claim if result { place is :object(_) | :reached(:error) }
 
   match (place, a.assignment, b.assignment) {
-    (:object(object), some(:to_item(one)), some(:to_item(other))) => one.container
-        == other.container
-      and one.key != other.key
-      and not (one.used.has(object) and other.used.has(object))
+    (:object(object), some(:to_item(one)), some(:to_item(other))) => {
+      is_in_both_values = one.used.has(object) and other.used.has(object)
+      one.container == other.container and one.key != other.key and not is_in_both_values
+    }
     (:reached(:error), some(:quiet), some(:quiet)) => true
     else => false
   }
@@ -66,7 +66,6 @@ pub fn conflict(a: Effects, b: Effects) -> Bool {
     return a.changes.has_any(b.reads) or a.changes.has_any(b.changes) or b.changes.has_any(a.reads)
   }
 
-  a.changes.any(
-    place => (b.reads.has(place) or b.changes.has(place)) and not is_excused(a, b, place)
-  ) or b.changes.any(place => a.reads.has(place) and not is_excused(a, b, place))
+  a.changes.any(place => b.touches(place) and not is_excused(a, b, place))
+    or b.changes.any(place => a.reads.has(place) and not is_excused(a, b, place))
 }
