@@ -36,7 +36,7 @@ pub fn Effects.add(edit self, other: Effects) {
   @changes.add_all(other.changes)
 }
 
-pub fn Effects.touches(self, place: Place) -> Bool { @reads.has(place) or @changes.has(place) }
+pub spec fn Effects.touches(self, place: Place) -> Bool { @reads.has(place) or @changes.has(place) }
 
 // Whether two lines may trade places even if they share this.
 pub fn is_excused(a: Effects, b: Effects, place: Place) -> Bool {
@@ -66,6 +66,7 @@ pub fn conflict(a: Effects, b: Effects) -> Bool {
     return a.changes.has_any(b.reads) or a.changes.has_any(b.changes) or b.changes.has_any(a.reads)
   }
 
-  a.changes.any(place => b.touches(place) and not is_excused(a, b, place))
-    or b.changes.any(place => a.reads.has(place) and not is_excused(a, b, place))
+  a.changes.any(
+    place => (b.reads.has(place) or b.changes.has(place)) and not is_excused(a, b, place)
+  ) or b.changes.any(place => a.reads.has(place) and not is_excused(a, b, place))
 }
