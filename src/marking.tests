@@ -56,6 +56,11 @@ test "a line that may rely on a check can't fail ahead of what's printed before 
     == "Line 6 could fail before line 3 has printed or asked for input."
 }
 
+test "arithmetic that can't fail isn't held below what's printed before a check" {
+  source = "def f(n):\n  assert n\nw = int(input())\nh = input()\na = f(w)\nedge = 4 * w"
+  expect hint_for(source, [0, 1, 2, 5, 3, 4]) == "correct"
+}
+
 test "a value from the loop's last round isn't called missing" {
   source = "for n in [0, 1]:\n  if n:\n    print(last)\n  last = n"
   expect hint_for(source, [0, 3, 1, 2])
