@@ -292,6 +292,7 @@ CHECKS = [
     (functools.partial(drawn, variety.make_program, 250, 0), 5000, 800),
     (functools.partial(drawn, items.make_program, 1800, 200), 3000, 200),
     (functools.partial(drawn, checks.make_program, 500, 500), 3000, 500),
+    (functools.partial(drawn, checks.make_arithmetic, 200, 200), 1000, 200),
     (library_calls.make_programs, 5000, 0),
 ]
 

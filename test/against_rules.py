@@ -88,7 +88,8 @@ def make_lookalikes(rng):
 def make_checked(rng):
     """Returns a program in which assignments call a function that checks its argument."""
     simple = ["c = f(R)", "e = f(R)", "k = 1 // R", "h = R + 1", "print(R)"] * 3 + SIMPLE[:3]
-    top = ["print(0)"] + block(rng, 0, 4, simple + ["f(R)"], ["k = f(R)"])
+    start = rng.choice([["print(0)"], ["print(0)"], ["a = int(input())", "print(0)"]])
+    top = start + block(rng, 0, 4, simple + ["f(R)", "a = f(R)"], ["k = f(R)"])
     return ["def f(m: int):", "    assert m", "a, b = 1, 2"] + named(rng, top, "b", "a")
 
 

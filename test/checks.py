@@ -13,6 +13,23 @@ OTHERS = [
     ["if n < 2:", "    print('V')", "    V = f(n)"], ["for _V in 'ab':", "    print(_V)"],
 ]
 
+# Ways to give w a value, with some of which the arithmetic fails if n is 0.
+SOURCES = [
+    ["w = 2"], ["w = int(input())"], ["w = len('ab')"], ["u = 2", "w = u * u"], ["w = n or None"],
+    ["w = n or 'a'"], ["u, w = 1, n or None"], ["if n:", "    w = 2"], ["w = int(10 ** 400)"],
+    ["if not n:", "    w = None"], ["for w in [n or None]:", "    u = 2"],
+]
+ARITHMETIC = ["V = 4 * w", "V = w + 1", "V = (1 - w) * w", "V = w", "V = w * 1.5", "V = w // n"]
+
+
+def make_arithmetic(rng):
+    """Like make_program, but only arithmetic that may or may not fail follows the check."""
+    lines = ["def f(n):", "    assert n", f"n = {rng.choice([0, 0, 1])}"]
+    lines += [line for source in rng.sample(SOURCES, rng.randint(1, 2)) for line in source]
+    lines += ["print('start')", "a = f(n)"]
+    ending = [line.replace("V", f"v{at}") for at, line in enumerate(rng.sample(ARITHMETIC, 2))]
+    return lines + ending, "", [len(lines) - 1]
+
 
 def make_program(rng):
     """Returns a solution, a call from outside it, and where two lines have to be free to swap."""

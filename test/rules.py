@@ -6,6 +6,7 @@ name of one outside it, and only the solution's own lists have their items assig
 import ast
 import itertools
 import math
+import re
 
 END, ROUND, SCREEN, CHANCE = "(the end)", "(this round)", "(the screen)", "(random numbers)"
 
@@ -90,6 +91,21 @@ class Rules:
         is_checked = any(END in self.effects(statement)[1] for statement in between)
         return SCREEN in self.effects(earlier)[1] and is_checked and not sets_constants(later)
 
+    def safe_arithmetic(self, block):
+        """Yields the assignments that only add, subtract and multiply the block's whole numbers."""
+        whole = set()
+        for statement in block:
+            made = set()
+            match statement:
+                case ast.Assign([ast.Name(name)], ast.Call(ast.Name("int" | "len"))):
+                    made = {name}
+                case ast.Assign([ast.Name(name)], value):
+                    operands = re.split(r" [-+*] ", ast.unparse(value))
+                    if all(o.strip("()") in whole or o.strip("(-)").isdigit() for o in operands):
+                        made = {name}
+                        yield statement
+            whole = whole - self.effects(statement)[1] | made
+
     def item_set_by(self, statement):
         """Returns the list and the position of `name[0] = value`, unless the value reads it."""
         match statement:
@@ -102,8 +118,10 @@ class Rules:
 
     def orders_of_block(self, block):
         needs = {statement: set() for statement in block}
+        safe = set(self.safe_arithmetic(block))
         for (i, earlier), (j, later) in itertools.combinations(enumerate(block), 2):
-            if self.are_tied(earlier, later) or self.could_cut_off(earlier, block[i + 1:j], later):
+            is_held = later not in safe and self.could_cut_off(earlier, block[i + 1:j], later)
+            if is_held or self.are_tied(earlier, later):
                 needs[later].add(earlier)
         texts = {statement: self.orders_of_statement(statement) for statement in block}
 
