@@ -3,8 +3,9 @@
 ## Open questions
 - **May an assignment that follows a checked call move above an earlier `print`?** Take
   `print("Hi")`, `a = checked(n)` and `b = 10 / n`. If the check fails, the solution prints "Hi",
-  but with `b` first it fails before it prints. That breaks rule 1, so the order stays wrong, even
-  where `b` couldn't fail.
+  but with `b` first it fails before it prints. That breaks rule 1, so the order stays wrong. It's
+  accepted only where `b` plainly can't fail: it's a constant, or the arithmetic on whole numbers
+  that README.md describes.
 - **Is `total += area(1)` an assignment to a plain name?** It's taken to be an update, as elsewhere,
   so the `assert` in `area` still ties it to other lines.
 - **Is a parameter a list that the solution makes, if each call passes one?** It's taken not to be,

@@ -61,6 +61,20 @@ test "arithmetic that can't fail isn't held below what's printed before a check"
   expect hint_for(source, [0, 1, 2, 5, 3, 4]) == "correct"
 }
 
+test "arithmetic is held there unless its names are sure to hold whole numbers" {
+  (start, value) = each(
+    ("w = 1\nw = None\npass", "4 * w"),
+    ("w = 1\nif w:\n  w = None", "4 * w"),
+    ("pass\nif 0:\n  w = 1", "w"),
+    ("def len(s):\n  pass\nw = len('')", "w + 1"),
+    ("pass\npass\nw = int(input())", each("4 // w", "w * 1.5")),
+  )
+
+  source = "{start}\ndef f(n):\n  assert n\nprint(1)\na = f(0)\nb = {value}"
+  expect hint_for(source, [0, 1, 2, 3, 4, 7, 5, 6])
+    == "Line 7 could fail before line 5 has printed or asked for input."
+}
+
 test "a value from the loop's last round isn't called missing" {
   source = "for n in [0, 1]:\n  if n:\n    print(last)\n  last = n"
   expect hint_for(source, [0, 3, 1, 2])

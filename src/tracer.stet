@@ -60,7 +60,7 @@ pub fn trace(program: Program, names: Names) -> Trace {
     if scope_of(program, line) == :file { found.effects[line] = effects }
   }
 
-  keep_output_before_checks(program, edit found.effects)
+  keep_output_before_checks(program, names, edit found.effects)
   found
 }
 
