@@ -1,21 +1,13 @@
 # Notes
 
 ## Open questions
-- **May an assignment that follows a checked call move above an earlier `print`?** Take
-  `print("Hi")`, `a = checked(n)` and `b = 10 / n`. If the check fails, the solution prints "Hi",
-  but with `b` first it fails before it prints. That breaks rule 1, so the order stays wrong. It's
-  accepted only where `b` plainly can't fail: it's a constant, or the arithmetic on whole numbers
-  that README.md describes.
-- **Is `total += area(1)` an assignment to a plain name?** It's taken to be an update, as elsewhere,
-  so the `assert` in `area` still ties it to other lines.
-- **Is a parameter a list that the solution makes, if each call passes one?** It's taken not to be,
-  since a caller from outside could pass a dict. So assignments to its items keep their order.
-- **Is `order` the last heading if blank ones follow it?** A spreadsheet may save
-  `student,puzzle,order,,`. A column with no name could hold notes, so it counts as a column, and
-  its cells are never part of the order.
-- **Should the three invisible marks of direction be refused too?** The worksheet leaves U+200E,
-  U+200F and U+061C out of a line, and doesn't replace them. Hebrew and Arabic strings often have
-  them, and they don't show on paper, so such a solution is still accepted.
+- **Are `Weiß` and `Weiss` one student?** Both are `WEISS` in capitals, so they're taken to be. So
+  are two names that differ only in whether an accent was typed as a character of its own.
+- **Whose is an uneven row?** It goes to the name that `mark` lists for it. If `student` comes after
+  the cell that's split or missing, that may be a letter of the order, or blank. Then the real
+  student's total isn't `unmarked`, and only the line on standard error shows that it may be low.
+- **Should a puzzle that nobody answered get the warning about 10,000 answers?** It does, since it's
+  on the command line. One whose code is shared doesn't, since it earns nothing at all.
 
 ## Rules that must always hold
 1. An order that reads a variable too early, changes which value a line sees, or changes what's
@@ -30,13 +22,21 @@
    why, and no puzzle is made from it.
 6. A solution is never run, and no token is used unless the source has it at that position.
 7. An answer is never marked against a puzzle other than the one that the student was given.
-8. Each answer in the file gets one row of marks, and an uneven row never changes another row's
-   mark.
+8. Each answer in the file gets one row from `mark` and from `points`, and an uneven row never
+   changes another row's mark.
+9. An answer earns all of its puzzle's points if `mark` calls it correct, and never otherwise.
+10. In a puzzle with up to 10,000 answers, one slip from any right answer costs two points at most.
+11. A total is the sum of its row, and no student's rows change another's points.
 
 ## Other rules that a user would notice
-- Marks are all or nothing. An answer that repeats, omits or invents a letter is wrong, and its hint
-  says which.
+- An answer that repeats, omits or invents a letter is wrong, and its hint says which.
+- Slips are counted in the letters as `mark` reads them. So a `<` is an invented letter, and with 26
+  lines or fewer, `10` is two.
 - The headings are the first row that isn't blank. A heading that's repeated stops the marking.
+- Blank headings count as columns, apart from those that end the row straight after `order`.
+- `points` lists a row with a blank name, as `mark` does. `gradebook` and `summary` report such a
+  row twice if it's also unmarked, once for each reason.
+- A student whose total is `unmarked` still counts in `summary`, with the answers that were marked.
 - A hint names one mistake: a layout that Python would reject or that skips a level of indentation,
   or else a variable with no value yet, or else a line in the wrong block, or else a pair of lines.
 - A hint says that a variable has no value yet if no line above sets it, even where a condition
@@ -47,6 +47,8 @@
 - An order that only happens to behave the same is wrong, as when two updates of one total, or two
   `elif` branches that exclude each other, are swapped.
 - Two assignments to one variable keep their order, even if nothing reads the first.
+- `total += area(1)` is an update, and not an assignment to a plain name, so an `assert` in `area`
+  ties it to other lines.
 - For a swap of items, a dict comprehension counts as written in braces. After `a = b = {}`, the
   uses of both names count. A name still counts as a list if it can also hold something whose items
   can't be assigned to, such as None or a string.
@@ -68,6 +70,8 @@
   is joined into one puzzle line, unless a string spans them. A refusal names its first row.
 - Solutions are UTF-8, and are handed out with four spaces for each level of indentation. A tab
   between two tokens is handed out as a space.
+- The invisible marks of direction U+200E, U+200F and U+061C are left out of a printed line, and the
+  solution isn't refused.
 - The task is the docstring as Python's `help` shows it, so it keeps its layout, and `\n` in it is a
   line break unless the string is raw.
 - Brackets may nest 200 deep, and a chain of operators may be about 300 long.
