@@ -68,12 +68,12 @@ fn Columns.of(headings: [Text], line: Size) -> Columns {
   names = headings.map(heading => loosely(heading))
   written = names.filter(name => not name.is_empty())
   if Set.of(written).size < written.size { fail csv.ParseError { line, kind: :duplicate_column } }
-  Columns {
-    student: column_of(names, "student"),
-    puzzle: column_of(names, "puzzle"),
-    order: column_of(names, "order"),
-    count: names.size,
-  }
+  (student, puzzle) = (column_of(names, "student"), column_of(names, "puzzle"))
+  order = column_of(names, "order")
+
+  // A spreadsheet with a letter in each cell saves a blank heading for each letter after the first.
+  is_order_last = names[order + 1..].all(name => name.is_blank())
+  Columns { student, puzzle, order, count: if is_order_last { order + 1 } else { names.size } }
 }
 
 fn column_of(names: [Text], name: Str) -> Size {

@@ -186,6 +186,50 @@ test "extra cells are more of the order, if that's the last heading" with scenar
   })
 }
 
+test "blank headings after order aren't columns" with scenarios {
+  with_examples(() => {
+    write_file(
+      "a.csv",
+      """
+        student,puzzle,order,,,,
+        Ana,average-42bf64,E A C B D,,,,
+        Ben,average-42bf64,E,A,C,B,D
+        Cy,average-42bf64,A E C B D
+        Dee,average-42bf64,E,A,D,C,B
+        """,
+    )
+
+    expect run_command("mark a.csv average.py") == CommandResult {
+      stdout: """
+        student,puzzle,mark,hint
+        Ana,average-42bf64,correct,
+        Ben,average-42bf64,correct,
+        Cy,average-42bf64,correct,
+        Dee,average-42bf64,wrong,Line D uses total before line B has changed it.
+
+        """,
+    }
+  })
+}
+
+test "any other blank heading is still a column" with scenarios {
+  with_examples(() => {
+    (headings, row) = each(
+      ("student,puzzle,order,,note", "Ana,average-42bf64,EACBD,late,"),
+      ("student,order,puzzle,,", "Ana,EACBD,average-42bf64,late,"),
+      ("student,,puzzle,order, ,", "Ana,late,average-42bf64,EACBD"),
+    )
+
+    write_file("a.csv", "{headings}\n{row}\n{row.cut_last(',').0}\n")
+    expect run_command("mark a.csv average.py") == CommandResult {
+      exit_code: 1,
+      stdout: "student,puzzle,mark,hint\nAna,average-42bf64,correct,\n"
+        + "Ana,average-42bf64,unmarked,\n",
+      stderr: "puzzles: a.csv, line 3: the row has too few cells\n",
+    }
+  })
+}
+
 test "any other uneven row is unmarked, and the rest are marked" with scenarios {
   with_examples(() => {
     write_file(
