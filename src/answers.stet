@@ -1,18 +1,21 @@
-// Marks a class's answers, which come in and go out as CSV.
+// Reads a class's answers and lists their marks. Both are CSV.
 import csv
 import printf
 import unicode
 import ./marking { Mark }
-import ./puzzle { Puzzle }
 import ./reports { Exercise }
 
 // Why an answer has no mark.
 pub type Obstacle = unknown_code(Text) | shared_code(Text) | too_few_cells | too_many_cells
 
-// `row` is a line of the file.
-pub data Unmarked { row: Int, obstacle: Obstacle }
+// `puzzle` is a position among the sheet's exercises.
+pub type Content = answer(puzzle: Size, order: Text) | unmarked(Obstacle)
 
-pub data Marks { table: Text, unmarked: List<Unmarked> }
+// `line` is a line of the file. The name and the code are as they were written.
+pub data Row { line: Size, student: Text, code: Text, content: Content }
+
+// `exercises` has each one that can be marked, once, in the order in which they were given.
+pub data Sheet { exercises: List<Exercise>, rows: List<Row> }
 
 pub data NoHeading { name: Text }
 
@@ -23,37 +26,65 @@ pub NoHeading is Shown {
 // Where a row has each part of an answer, and how many cells it should have.
 type Columns { student: Size, puzzle: Size, order: Size, count: Size }
 
-pub fn mark_all(text: Str, exercises: [Exercise]) -> Marks {
-  by_code = puzzles_by_code(exercises)
-  var output = csv.Writer.for_people(',', line_ending: :lf), unmarked = List<Unmarked>()
-  output.write_row(["student", "puzzle", "mark", "hint"])
-
-  var input = csv.reader(text, ',')
-  if not next_row(edit input) { return Marks { table: output.take_text(), unmarked } }
-  columns = Columns.of(input.row, input.line)
-  while next_row(edit input) {
-    mark: Mark? = mark_row(input.row, columns, by_code) catch obstacle {
-      unmarked.push(Unmarked { row: input.line, obstacle })
-      none
-    }
-
-    (word, hint): (Str, Str) = match mark {
-      some(:correct) => ("correct", "")
-      some(:wrong(advice)) => ("wrong", advice)
-      none => ("unmarked", "")
-    }
-
-    student: Str = input.row.get(columns.student) else ""
-    code: Str = input.row.get(columns.puzzle) else ""
-    for cell in [student, code, word, hint] {
-      output.write_cell(printf.replace_control_chars(cell))
-    }
-
-    output.end_row()
+pub fn Sheet.of(text: Str, given: [Exercise]) -> Sheet {
+  var exercises = List<Exercise>(), by_code = Map<Text, Size?>()
+  for code, sharers in exercises_by_code(given) {
+    by_code[code] = if sharers.size == 1 { exercises.size } else { none }
+    if sharers is [exercise] { exercises.push(exercise) }
   }
 
-  Marks { table: output.take_text(), unmarked }
+  var input = csv.reader(text, ','), rows = List<Row>()
+  if not next_row(edit input) { return Sheet { exercises, rows } }
+  columns = Columns.of(input.row, input.line)
+  while next_row(edit input) {
+    student: Str = input.row.get(columns.student) else ""
+    code: Str = input.row.get(columns.puzzle) else ""
+    content = content_of(input.row, columns, by_code)
+    rows.push(Row { line: input.line, student, code, content })
+  }
+
+  Sheet { exercises, rows }
 }
+
+pub fn mark_all(sheet: Sheet) -> Text {
+  var table = Table(["student", "puzzle", "mark", "hint"])
+  for row in sheet.rows {
+    mark: Mark? = match row.content {
+      :answer(puzzle, order) => marking.mark(sheet.exercises[puzzle].puzzle, order)
+      :unmarked(_) => none
+    }
+
+    (word, hint) = describe(mark)
+    table.add([row.student, row.code, word, hint])
+  }
+
+  table.take_text()
+}
+
+// The cells for a mark and its hint.
+pub fn describe(mark: Mark?) -> (Text, Text) {
+  match mark {
+    some(:correct) => ("correct", "")
+    some(:wrong(hint)) => ("wrong", hint)
+    none => ("unmarked", "")
+  }
+}
+
+// CSV that's safe to show in a terminal and to open in a spreadsheet, whatever its cells hold.
+pub type Table { writer: csv.Writer }
+
+pub fn Table.new(headings: [Text]) -> Table {
+  var table = Table { writer: csv.Writer.for_people(',', line_ending: :lf) }
+  table.add(headings)
+  table
+}
+
+pub fn Table.add(edit self, cells: [Text]) {
+  for cell in cells { @writer.write_cell(printf.replace_control_chars(cell)) }
+  @writer.end_row()
+}
+
+pub fn Table.take_text(edit self) -> Text { @writer.take_text() }
 
 // Skips the rows of blank cells that spreadsheets leave.
 fn next_row(edit input: csv.Reader) -> Bool {
@@ -80,25 +111,26 @@ fn column_of(names: [Text], name: Str) -> Size {
   names.find_where(heading => heading == name) else fail NoHeading { name }
 }
 
-fn mark_row(cells: [Text], columns: Columns, by_code: Map<Text, List<Puzzle>>) -> Mark {
+// `by_code` has none for a code that different puzzles share.
+fn content_of(cells: [Text], columns: Columns, by_code: Map<Text, Size?>) -> Content {
   extra = cells.size - columns.count
-  if extra < 0 { fail Obstacle.too_few_cells }
-  if extra > 0 and columns.order != columns.count - 1 { fail Obstacle.too_many_cells }
+  if extra < 0 { return :unmarked(:too_few_cells) }
+  if extra > 0 and columns.order != columns.count - 1 { return :unmarked(:too_many_cells) }
 
   code = cells[columns.puzzle]
-  puzzles = by_code.get(loosely(code)) else fail Obstacle.unknown_code(code)
-  [puzzle] = puzzles else fail Obstacle.shared_code(code)
-  marking.mark(puzzle, cells[columns.order..columns.order + 1 + extra].join(","))
+  known = by_code.get(loosely(code)) else return :unmarked(:unknown_code(code))
+  puzzle = known else return :unmarked(:shared_code(code))
+  :answer(puzzle, cells[columns.order..columns.order + 1 + extra].join(","))
 }
 
 // Files of the same name in two folders may happen to get one code. A file that's given twice is
 // still one puzzle.
-fn puzzles_by_code(exercises: [Exercise]) -> Map<Text, List<Puzzle>> {
-  var by_code = Map<Text, List<Puzzle>>()
+fn exercises_by_code(exercises: [Exercise]) -> Map<Text, List<Exercise>> {
+  var by_code = Map<Text, List<Exercise>>()
   for exercise in exercises {
-    edit puzzles = by_code.get_or_insert(loosely(exercise.code()), [])
-    is_new = puzzles.all(puzzle => puzzle.identity() != exercise.puzzle.identity())
-    if is_new { puzzles.push(exercise.puzzle) }
+    edit sharers = by_code.get_or_insert(loosely(exercise.code()), [])
+    is_new = sharers.all(known => known.puzzle.identity() != exercise.puzzle.identity())
+    if is_new { sharers.push(exercise) }
   }
 
   by_code

@@ -1,3 +1,4 @@
+import ./puzzle { Puzzle }
 import ./solution { Solution }
 
 test "each answer gets a row, or the whole file is refused" {
@@ -6,17 +7,17 @@ test "each answer gets a row, or the whole file is refused" {
   headings = each(proper, "", "\n", ",,\n", "name,code,answer\n", "student,puzzle,\n")
   (code, count) = (each(exercise.code(), "unknown"), each(0..=3))
   text = headings + "Ana,{code},B A\n".repeat(count) + each("", "\n", ",,\n")
-  marks = mark_all(text, [exercise]) catch _ {
+  sheet = Sheet.of(text, [exercise]) catch _ {
     expect headings != proper
     return
   }
 
-  expect marks.table.count("Ana,") == count
+  expect mark_all(sheet).count("Ana,") == count
 }
 
 test "blank rows above the headings are skipped too" {
-  expect mark_all(",,\n \nstudent,puzzle,order\nAna,p,A\n", []).unmarked
-    == [Unmarked { row: 4, obstacle: :unknown_code("p") }]
+  expect Sheet.of(",,\n \nstudent,puzzle,order\nAna,p,A\n", []).rows
+    == [Row { line: 4, student: "Ana", code: "p", content: :unmarked(:unknown_code("p")) }]
 }
 
 // An answer, before its row is damaged. Only the right order has a comma.
@@ -60,9 +61,10 @@ test "each row's mark depends on that row alone" (rows: List<(Kind, Damage)>) {
     expected.push(shown + [if is_unmarked { "unmarked" } else { Text(kind.mark) }])
   }
 
-  marks = mark_all(text, [exercise])
-  listed = csv.rows(marks.table, ',')[1..]
+  sheet = Sheet.of(text, [exercise])
+  listed = csv.rows(mark_all(sheet), ',')[1..]
   expect listed.map(row => copy row[..3]) == expected
   expect listed.all(row => row[3].is_empty() == (row[2] != "wrong"))
-  expect marks.unmarked.size == expected.count(row => row[2] == "unmarked")
+  expect sheet.rows.count(row => row.content is :unmarked(_))
+    == expected.count(row => row[2] == "unmarked")
 }

@@ -2,7 +2,7 @@
 import cli
 import io
 import system
-import ./answers
+import ./answers { Obstacle, Sheet }
 import ./puzzle { Puzzle }
 import ./refusal { Refusal }
 import ./reports { Exercise }
@@ -35,7 +35,7 @@ fn run(options: Options) -> Outcome {
     :check(files) => reports.overview(load(files, options.seed, edit problems))
     :worksheet(files) => reports.worksheet(load(files, options.seed, edit problems))
     :key(files) => reports.answer_key(load(files, options.seed, edit problems))
-    :mark(sheet, files) => mark(sheet, load(files, options.seed, edit problems), edit problems)
+    :mark(file, files) => answers.mark_all(read_sheet(file, files, options.seed, edit problems))
   }
 
   Outcome { text, problems }
@@ -56,26 +56,33 @@ fn load(files: [cli.File], seed: u32, edit problems: List<Text>) -> List<Exercis
   exercises
 }
 
-fn mark(sheet: cli.File, exercises: [Exercise], edit problems: List<Text>) -> Text {
-  text = io.read_text(sheet.path()) catch e { fail Unreadable { message: "{e}" } }
-  marks = answers.mark_all(text, exercises) catch e {
-    fail Unreadable { message: "{sheet.text()}: {e}" }
-  }
-
-  for answer in marks.unmarked {
-    reason = match answer.obstacle {
-      :unknown_code(code) =>
-        "no puzzle has the code `{code}`. Is it mistyped, or has the solution or the seed changed?"
-      :shared_code(code) =>
-        "different puzzles have the code `{code}`. Mark each one's answers separately."
-      :too_few_cells => "the row has too few cells"
-      :too_many_cells => "the row has too many cells. Does one with a comma need quotes?"
+fn read_sheet(
+  file: cli.File,
+  solutions: [cli.File],
+  seed: u32,
+  edit problems: List<Text>,
+) -> Sheet {
+  exercises = load(solutions, seed, edit problems)
+  text = io.read_text(file.path()) catch e { fail Unreadable { message: "{e}" } }
+  sheet = Sheet.of(text, exercises) catch e { fail Unreadable { message: "{file.text()}: {e}" } }
+  for row in sheet.rows {
+    if row.content is :unmarked(obstacle) {
+      problems.push("{file.text()}, line {row.line}: {explain(obstacle)}")
     }
-
-    problems.push("{sheet.text()}, line {answer.row}: {reason}")
   }
 
-  marks.table
+  sheet
+}
+
+fn explain(obstacle: Obstacle) -> Text {
+  match obstacle {
+    :unknown_code(code) =>
+      "no puzzle has the code `{code}`. Is it mistyped, or has the solution or the seed changed?"
+    :shared_code(code) =>
+      "different puzzles have the code `{code}`. Mark each one's answers separately."
+    :too_few_cells => "the row has too few cells"
+    :too_many_cells => "the row has too many cells. Does one with a comma need quotes?"
+  }
 }
 
 fn decode(bytes: [u8]) -> Str {
