@@ -19,7 +19,7 @@ pub fn Count.text(self) -> Text {
 // Blocks are rearranged independently, so their counts multiply.
 pub fn count_answers(solution: Solution) -> Count {
   var total = 1
-  for block in blocks(solution) {
+  for _, block in blocks(solution) {
     total *= count_orders(block) else return :over_cap
     if total > cap { return :over_cap }
   }
@@ -27,32 +27,44 @@ pub fn count_answers(solution: Solution) -> Count {
   :exactly(total)
 }
 
-// For each statement of a block, the earlier ones that it has to follow.
-pub type Block = List<BitSet>
+// For each statement of a block, its first line, and the earlier statements that it has to follow.
+pub data Block { lines: List<Size>, needs: List<BitSet> }
 
-pub fn blocks(solution: Solution) -> List<Block> {
+pub fn Block.can_place(self, statement: Size, placed: BitSet) -> Bool {
+  not placed.has(statement) and placed.has_all(@needs[statement])
+}
+
+// Each block by its header, which is none for the top level.
+pub fn blocks(solution: Solution) -> Map<Size?, Block> {
   steps = solution.steps
   contents = matching.contents(solution)
   firsts = matching.range_of(steps.size).filter(line => not steps[line].shape.continues())
-  firsts.group_by(line => steps[line].anchor).values().map(lines => {
-    // Swapping two copies of a statement doesn't make a different program.
-    List.filled_by(lines.size, later => BitSet.of(matching.range_of(later).filter(earlier => {
-      ordering.must_stay_in_order(steps[lines[earlier]], steps[lines[later]])
-        or contents[lines[earlier]] == contents[lines[later]]
-    })))
-  })
+  var found = Map<Size?, Block>()
+  for header, lines in firsts.group_by(line => steps[line].anchor) {
+    needs = List.filled_by(lines.size, later => {
+      // Swapping two copies of a statement doesn't make a different program.
+      BitSet.of(matching.range_of(later).filter(earlier => {
+        ordering.must_stay_in_order(steps[lines[earlier]], steps[lines[later]])
+          or contents[lines[earlier]] == contents[lines[later]]
+      }))
+    })
+
+    found[header] = Block { lines, needs }
+  }
+
+  found
 }
 
 // Places one statement at a time, and keeps the number of ways to reach each set of placed ones.
 // Every such start can be finished, so once there are more starts than the cap, this returns none.
 fn count_orders(block: Block) -> Int? {
   var ways = Map.of_pairs([(List<u64>(), 1)])
-  for _ in block {
+  for _ in block.lines {
     var longer = Map<List<u64>, Int>(), starts = 0
     for words, count in ways {
       placed = BitSet.of_words(words)
-      for statement, needed in block {
-        if placed.has(statement) or not placed.has_all(needed) { continue }
+      for statement in 0..block.lines.size {
+        if not block.can_place(statement, placed) { continue }
         var next = copy placed
         next.add(statement)
         longer.get_or_insert(next.key(), 0) += count

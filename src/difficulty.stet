@@ -6,7 +6,8 @@ pub type Difficulty = easy | medium | hard
 
 // A statement that has to follow another is worth one point, and a block is worth two.
 fn points(solution: Solution) -> Int {
-  tied = counting.blocks(solution).sum(block => block.count(needed => not needed.is_empty()))
+  blocks = counting.blocks(solution).values()
+  tied = blocks.sum(block => block.needs.count(needed => not needed.is_empty()))
   tied + 2 * solution.steps.count(step => step.shape.role != :simple)
 }
 
