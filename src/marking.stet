@@ -91,6 +91,12 @@ fn read_order(puzzle: Puzzle, labels: [Text]) -> Order {
   Order.of(used.keys()) else panic("each line is used once")
 }
 
+// The line that each of an answer's letters stands for, or none for an invented one.
+pub fn lines_in(puzzle: Puzzle, answer: Str) -> List<Size?> {
+  by_label = lines_by_label(puzzle)
+  labels_in(puzzle, answer).map(written => by_label.get(written))
+}
+
 fn lines_by_label(puzzle: Puzzle) -> Map<Text, Size> {
   claim every name, line in result {
     line < puzzle.handout.lines.size and is_label(name.bytes, puzzle.handout.positions[line])
