@@ -3,6 +3,8 @@ import cli
 import io
 import system
 import ./answers { Obstacle, Sheet }
+import ./counting
+import ./grading { Grades }
 import ./puzzle { Puzzle }
 import ./refusal { Refusal }
 import ./reports { Exercise }
@@ -19,26 +21,32 @@ type Command =
   | worksheet(solutions: Files)  // print the puzzles for students
   | key(solutions: Files)  // print an answer to each, and what its lines read and change
   | mark(answers: cli.File, solutions: Files)  // mark a CSV file of student,puzzle,order
+  | points(answers: cli.File, solutions: Files)  // mark it, with part marks
 
 type Files = List<cli.File> where it.size > 0
 
 Options is cli.Cli { seed as "--seed N", command as "COMMAND" }
 
 // `problems` are the inputs that were left out of `text`, each with its place and the reason.
-type Outcome { text: Text, problems: List<Text> }
+// `warnings` don't change the exit code.
+type Outcome { text: Text, problems: List<Text>, warnings: List<Text> }
 
 type Unreadable { message: Text }
 
 fn run(options: Options) -> Outcome {
-  var problems = List<Text>()
+  var problems = List<Text>(), warnings = List<Text>()
   text = match options.command {
     :check(files) => reports.overview(load(files, options.seed, edit problems))
     :worksheet(files) => reports.worksheet(load(files, options.seed, edit problems))
     :key(files) => reports.answer_key(load(files, options.seed, edit problems))
     :mark(file, files) => answers.mark_all(read_sheet(file, files, options.seed, edit problems))
+    :points(file, files) => {
+      sheet = read_sheet(file, files, options.seed, edit problems)
+      grading.list_points(grade(sheet, edit warnings))
+    }
   }
 
-  Outcome { text, problems }
+  Outcome { text, problems, warnings }
 }
 
 fn load(files: [cli.File], seed: u32, edit problems: List<Text>) -> List<Exercise> {
@@ -85,6 +93,18 @@ fn explain(obstacle: Obstacle) -> Text {
   }
 }
 
+fn grade(sheet: Sheet, edit warnings: List<Text>) -> Grades {
+  grades = Grades.of(sheet)
+  for column in grades.columns {
+    if column.scheme.is_all_or_nothing() {
+      limit = counting.cap.with_commas()
+      warnings.push("`{column.code}` has over {limit} answers, so it earns all or nothing")
+    }
+  }
+
+  grades
+}
+
 fn decode(bytes: [u8]) -> Str {
   bytes.utf8() else {
     damaged = bytes.split('\n').list().find_where(line => line.utf8() is none)
@@ -101,6 +121,7 @@ fn main() -> u8 {
   options = cli.read<Options>("puzzles") catch e { return cli.report(e) }
   outcome = run(options) catch e { return complain(2, e.message) }
 
+  for warning in outcome.warnings { _ = complain(0, warning) }
   var exit_code: u8 = 0
   for problem in outcome.problems { exit_code = complain(1, problem) }
   io.with_stdout(add => add(outcome.text)) catch e {
