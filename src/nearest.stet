@@ -40,7 +40,7 @@ fn RightOrders.after_block(self, block: Block, answer: [Size], take before: Kept
         if not block.can_place(statement, placed) { continue }
         var next = copy placed
         next.add(statement)
-        after = @after_statement(first, answer, kept)
+        after = @after_statement(first, answer, copy kept)
         edit best = longer.get_or_insert(next.key(), after)
         for n, count in after { best[n] = max(best[n], count) }
       }
