@@ -161,4 +161,5 @@ def main():
     assert PROGRAMS * 10 < sum(marks) < len(marks) - PROGRAMS * 10
 
 
-main()
+if __name__ == "__main__":
+    main()
