@@ -4,6 +4,7 @@ import io
 import system
 import ./answers { Obstacle, Sheet }
 import ./counting
+import ./gradebook
 import ./grading { Grades }
 import ./puzzle { Puzzle }
 import ./refusal { Refusal }
@@ -22,6 +23,7 @@ type Command =
   | key(solutions: Files)  // print an answer to each, and what its lines read and change
   | mark(answers: cli.File, solutions: Files)  // mark a CSV file of student,puzzle,order
   | points(answers: cli.File, solutions: Files)  // mark it, with part marks
+  | gradebook(answers: cli.File, solutions: Files)  // list each student's points and total
 
 type Files = List<cli.File> where it.size > 0
 
@@ -43,6 +45,10 @@ fn run(options: Options) -> Outcome {
     :points(file, files) => {
       sheet = read_sheet(file, files, options.seed, edit problems)
       grading.list_points(grade(sheet, edit warnings))
+    }
+    :gradebook(file, files) => {
+      sheet = read_sheet(file, files, options.seed, edit problems, needs_names: true)
+      gradebook.list_students(grade(sheet, edit warnings))
     }
   }
 
@@ -69,6 +75,7 @@ fn read_sheet(
   solutions: [cli.File],
   seed: u32,
   edit problems: List<Text>,
+  needs_names: Bool = false,
 ) -> Sheet {
   exercises = load(solutions, seed, edit problems)
   text = io.read_text(file.path()) catch e { fail Unreadable { message: "{e}" } }
@@ -76,6 +83,10 @@ fn read_sheet(
   for row in sheet.rows {
     if row.content is :unmarked(obstacle) {
       problems.push("{file.text()}, line {row.line}: {explain(obstacle)}")
+    }
+
+    if needs_names and gradebook.is_nameless(row.student) {
+      problems.push("{file.text()}, line {row.line}: the name is blank, so the row is left out")
     }
   }
 

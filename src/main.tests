@@ -774,3 +774,94 @@ test "a puzzle with over 10,000 answers earns all or nothing" with scenarios {
     }
   })
 }
+
+test "the gradebook has each student's last answer to each puzzle" with scenarios {
+  with_examples(() => {
+    write_file(
+      "a.csv",
+      """
+        student,puzzle,order
+        Ana,average-42bf64,E A C B D
+        Ben,receipt-eaae1f,B A F E D C
+        Cy,average-42bf64,E A C B D
+         ANA ,receipt-eaae1f,E F A B C D
+        Ben,average-42bf64,E A D C B
+        Cy,average-42bf64,E C B A D
+        Dee,average-42bf64,E C B A D
+        ben,average-42bf64,A E C B D
+        Dee,receipt-eaae1f,
+        """,
+    )
+
+    expect run_command("gradebook a.csv week1/receipt.py average.py week1/receipt.py")
+      == CommandResult {
+        stdout: """
+          student,receipt-eaae1f,average-42bf64,total,out_of
+          Ana,6,5,11,11
+          Ben,4,5,9,11
+          Cy,,3,3,11
+          Dee,0,3,3,11
+
+          """,
+      }
+  })
+}
+
+fn blank_name(line: Int) -> Text {
+  "puzzles: a.csv, line {line}: the name is blank, so the row is left out\n"
+}
+
+test "an unmarked row leaves no total, and a row with no name is left out" with scenarios {
+  with_examples(() => {
+    write_file("files.py", "with open(\"a.txt\") as f:\n    print(f.read())\n")
+    write_file(
+      "a.csv",
+      """
+        student,puzzle,order
+        Ana,average-42bf64,E A C B D
+        Ben,average-42bf64,E A D C B
+        Ben,average-000000,E A C B D
+        ,average-42bf64,E A C B D
+        Cy,average-42bf64,A E C B D
+        Cy,average-42bf64
+        Dee,files-123456,A B
+        """,
+    )
+
+    expect run_command("gradebook a.csv files.py average.py") == CommandResult {
+      exit_code: 1,
+      stdout: """
+        student,average-42bf64,total,out_of
+        Ana,5,5,5
+        Ben,3,unmarked,5
+        Cy,5,unmarked,5
+        Dee,,unmarked,5
+
+        """,
+      stderr: "puzzles: files.py, line 1: `with` runs code that isn't in the solution\n"
+        + unknown_code(4, "average-000000")
+        + blank_name(5)
+        + "puzzles: a.csv, line 7: the row has too few cells\n"
+        + unknown_code(8, "files-123456"),
+    }
+  })
+}
+
+test "a code that different puzzles share gets no column" with scenarios {
+  with_examples(() => {
+    write_file("n.py", "a = 559\nprint(a)\nprint(0)\n")
+    write_file("week1/n.py", "a = 1517\nprint(a)\nprint(0)\n")
+    write_file("a.csv", "student,puzzle,order\nAna,average-42bf64,EACBD\n")
+    expect run_command("gradebook a.csv n.py average.py week1/n.py")
+      == CommandResult { stdout: "student,average-42bf64,total,out_of\nAna,5,5,5\n" }
+  })
+}
+
+test "a blank name is no problem for points" with scenarios {
+  with_examples(() => {
+    write_file("a.csv", "student,puzzle,order\n,average-42bf64,EACBD\n")
+    expect run_command("points a.csv average.py") == CommandResult {
+      stdout: "student,puzzle,mark,points,out_of,hint\n,average-42bf64,correct,5,5,\n",
+    }
+  })
+}
