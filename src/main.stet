@@ -10,6 +10,7 @@ import ./puzzle { Puzzle }
 import ./refusal { Refusal }
 import ./reports { Exercise }
 import ./solution { Solution }
+import ./summary
 
 // Makes scrambled-line puzzles from Python solutions, and marks the answers.
 data Options {
@@ -24,6 +25,7 @@ type Command =
   | mark(answers: cli.File, solutions: Files)  // mark a CSV file of student,puzzle,order
   | points(answers: cli.File, solutions: Files)  // mark it, with part marks
   | gradebook(answers: cli.File, solutions: Files)  // list each student's points and total
+  | summary(answers: cli.File, solutions: Files)  // show how the class did on each puzzle
 
 type Files = List<cli.File> where it.size > 0
 
@@ -49,6 +51,10 @@ fn run(options: Options) -> Outcome {
     :gradebook(file, files) => {
       sheet = read_sheet(file, files, options.seed, edit problems, needs_names: true)
       gradebook.list_students(grade(sheet, edit warnings))
+    }
+    :summary(file, files) => {
+      sheet = read_sheet(file, files, options.seed, edit problems, needs_names: true)
+      summary.list_puzzles(grade(sheet, edit warnings))
     }
   }
 

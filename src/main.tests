@@ -1,4 +1,5 @@
 // These tests run the real main, and the real Python, on a simulated machine.
+import csv
 import server/scenarios { CommandResult, run_command, write_file }
 
 const average: [u8] = embed "../examples/average.py"
@@ -864,4 +865,98 @@ test "a blank name is no problem for points" with scenarios {
       stdout: "student,puzzle,mark,points,out_of,hint\n,average-42bf64,correct,5,5,\n",
     }
   })
+}
+
+test "the summary uses the answers that count in the gradebook" with scenarios {
+  with_examples(() => {
+    write_file("frame.py", frame)
+    write_file(
+      "a.csv",
+      """
+        student,puzzle,order
+        Ana,average-42bf64,E A C B D
+        Ben,receipt-eaae1f,B A F E D C
+        Cy,average-42bf64,E A C B D
+         ANA ,receipt-eaae1f,E F A B C D
+        Ben,average-42bf64,E A D C B
+        Cy,average-42bf64,E C B A D
+        Dee,average-42bf64,E C B A D
+        ben,average-42bf64,A E C B D
+        Dee,receipt-eaae1f,
+        """,
+    )
+
+    expect run_command("summary a.csv average.py frame.py week1/receipt.py") == CommandResult {
+      stdout: """
+        puzzle,students,correct,average,out_of,hint,times
+        average-42bf64,4,2,4.0,5,total is used before it has a value. Look at line B.,2
+        frame-c3d933,0,0,,9,,
+        receipt-eaae1f,3,1,3.3,6,subtotal is used before it has a value. Look at line D.,1
+
+        """,
+    }
+  })
+}
+
+test "a tie between hints goes to the counted answer that comes first" with scenarios {
+  with_examples(() => {
+    write_file(
+      "a.csv",
+      """
+        student,puzzle,order
+        Ana,average-42bf64,E C B A D
+        Ben,average-42bf64,E A D C B
+        Cy,average-42bf64,D B C A E
+        Ana,average-42bf64,E A C B
+        Dee,average-42bf64,A E C B D
+        Dee,receipt-eaae1f,B A F E C D
+        ,receipt-eaae1f,
+        """,
+    )
+
+    expect run_command("summary a.csv average.py week1/receipt.py") == CommandResult {
+      exit_code: 1,
+      stdout: """
+        puzzle,students,correct,average,out_of,hint,times
+        average-42bf64,4,1,2.8,5,Line D uses total before line B has changed it.,1
+        receipt-eaae1f,1,1,6.0,6,,
+
+        """,
+      stderr: blank_name(8),
+    }
+  })
+}
+
+test "each command with points warns once of a puzzle that earns all or nothing" with scenarios {
+  with_examples(() => {
+    write_file("eight.py", sum_of("abcdefgh"))
+    write_file("a.csv", "student,puzzle,order\n" + "Ana,eight-151b4e,A\n".repeat(each(0, 2)))
+    done = run_command("{each("points", "gradebook", "summary")} a.csv eight.py eight.py")
+    expect (done.exit_code, done.stderr) == (0, eight_warning)
+    expect run_command("mark a.csv eight.py").stderr == ""
+  })
+}
+
+test "a file that stops the marking stops the points too" with scenarios {
+  with_examples(() => {
+    write_file("a.csv", each("student,puzzle\n", "student,puzzle,order\nAna,p,\"A\n"))
+    expect run_command("{each("points", "gradebook", "summary")} a.csv average.py")
+      == run_command("mark a.csv average.py")
+  })
+}
+
+test "names, codes and hints are safe to open in a spreadsheet" with scenarios {
+  with_examples(() => {
+    write_file("=a.py", average)
+    write_file("a.csv", "student,puzzle,order\n =1+1\x1b,=a-42bf64,\x1b\n")
+    (name, code, hint) = ("1+1\u{fffd}", "'=a-42bf64", "There's no line \u{fffd}.")
+    expect cells_from("points")[1] == [" ={name}", code, "wrong", "0", "5", hint]
+    expect cells_from("gradebook")
+      == [["student", code, "total", "out_of"], ["'={name}", "0", "0", "5"]]
+    expect cells_from("summary")[1] == [code, "1", "0", "0.0", "5", hint, "1"]
+  })
+}
+
+fn cells_from(command: Str) -> List<List<Text>> {
+  csv.rows(run_command("{command} a.csv =a.py").stdout, ',') catch _ { panic("it's CSV") }
 }
