@@ -19,6 +19,11 @@ with open("checks.py", "w") as file:
     file.write("def f(n):\n    assert n\nn = int(input())\n" + body)
 with open("branches.py", "w") as file:
     file.write("a = 1\nif a:\n    print(a)\n" + "elif a:\n    print(a)\n" * 2980)
+with open("thirty.py", "w") as file:
+    file.write("".join(f"{name} = 1\n" for name in "abcdefg"))
+    file.write("".join(f"print(a, b, c, d, e, f, g, {i})\n" for i in range(23)))
+with open("floating.py", "w") as file:
+    file.write("a = 0\n" + "".join(f"print({i})\n" for i in range(1999)))
 with open("chain.py", "w") as file:
     file.write("a = 1" + " + 1" * 50_000)
 PYTHON
@@ -47,6 +52,34 @@ answer_to() {
 } > answers.csv
 "$PROGRAM" mark answers.csv long.py copies.py items.py short.py > marks
 test "$(grep -c ',correct,$' marks)" = 20003
+
+"$PROGRAM" summary answers.csv long.py copies.py items.py short.py > summary 2> warnings
+test "$(grep -c '^[^,]*,1,1,' summary)" = 4
+test "$(grep -c 'all or nothing' warnings)" = 2
+
+# 300 students each put the last line first, in a puzzle of 30 lines with 5,040 right orders.
+{
+  echo student,puzzle,order
+  answer_to thirty.py | sed -E 's/^Ana(,.*,)(.*) (.*)$/\1\3 \2/' \
+    | awk '{ for (i = 0; i < 300; i++) print "s" i $0 }'
+} > class.csv
+"$PROGRAM" check thirty.py | grep -q '^thirty.py  *30  *5,040 '
+timeout 10 "$PROGRAM" points class.csv thirty.py > points
+timeout 10 "$PROGRAM" gradebook class.csv thirty.py > gradebook
+timeout 10 "$PROGRAM" summary class.csv thirty.py > summary
+test "$(grep -c ',wrong,28,30,' points)" = 300
+test "$(grep -c ',28,28,30$' gradebook)" = 300
+grep -q ',300,0,28.0,30,.*,300$' summary
+
+# Two long puzzles' answers lack their last line, and one answer has a million letters too many.
+{
+  echo student,puzzle,order
+  answer_to copies.py | sed 's/ [A-Z]*$//'
+  answer_to floating.py | sed 's/ [A-Z]*$//'
+  answer_to thirty.py | awk '{ printf "%s", $0; for (i = 0; i < 1e6; i++) printf " A"; print "" }'
+} > class.csv
+"$PROGRAM" gradebook class.csv copies.py floating.py thirty.py > gradebook
+grep -q '^Ana,1999,1998,0,3997,4031$' gradebook
 
 code=0
 "$PROGRAM" check chain.py branches.py > overview 2> complaint || code=$?
