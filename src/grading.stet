@@ -14,6 +14,21 @@ pub data Entry { line: Size, student: Text, code: Text, grade: Grade? }
 pub data Grades { columns: List<Column>, entries: List<Entry> }
 
 pub fn Grades.of(sheet: Sheet) -> Grades {
+  claim result.columns.size == sheet.exercises.size and result.entries.size == sheet.rows.size
+  claim every at, column in result.columns {
+    identical(column.scheme.puzzle, sheet.exercises[at].puzzle)
+  }
+
+  // Each row's grade comes from that row and its puzzle alone.
+  claim every at, row in sheet.rows {
+    entry = result.entries[at]
+    entry.student == row.student and match row.content {
+      :answer(puzzle, order) => entry.grade
+        == Grade { puzzle, score: result.columns[puzzle].scheme.score(order) }
+      :unmarked(_) => entry.grade is none
+    }
+  }
+
   columns = sheet.exercises.map(exercise => {
     Column { code: exercise.code(), scheme: Scheme.of(exercise.puzzle) }
   })
