@@ -1,13 +1,12 @@
 # Notes
 
 ## Open questions
-- **Are `Weiß` and `Weiss` one student?** Both are `WEISS` in capitals, so they're taken to be. So
-  are two names that differ only in whether an accent was typed as a character of its own.
-- **Whose is an uneven row?** It goes to the name that `mark` lists for it. If `student` comes after
-  the cell that's split or missing, that may be a letter of the order, or blank. Then the real
-  student's total isn't `unmarked`, and only the line on standard error shows that it may be low.
-- **Should a puzzle that nobody answered get the warning about 10,000 answers?** It does, since it's
-  on the command line. One whose code is shared doesn't, since it earns nothing at all.
+- **What if a head start would solve the puzzle?** The ticket asks for N letters, but rule 3 comes
+  first. So a puzzle gets fewer when N would leave no blank, one blank, or only lines that work in
+  any order. It gets as many as still leave a wrong order to avoid, and standard error says so.
+- **Is a puzzle solved if the lines that are left happen to be printed in a right order?** It's
+  taken not to be, since the student still has to choose between that order and a wrong one. So
+  `--start 3` gives `E A C ___ ___` for examples/average.py, though B and D follow in that order.
 
 ## Rules that must always hold
 1. An order that reads a variable too early, changes which value a line sees, or changes what's
@@ -16,7 +15,8 @@
    updates of different names that share nothing, wherever calls or annotations show that they hold
    numbers or strings. So does a swap that README.md allows of two assignments to different items,
    or of two that only share a called function's `assert` or `raise`.
-3. No puzzle is handed out already solved, in the teacher's order or in any other that works.
+3. No puzzle is handed out already solved, in the teacher's order or in any other that works. Nor
+   does a head start solve it: some order of the lines that are left is still wrong.
 4. The count that the teacher sees is the number of different programs that get full credit.
 5. When a solution uses something that the analysis can't follow, the teacher is told which line and
    why, and no puzzle is made from it.
@@ -27,6 +27,8 @@
 9. An answer earns all of its puzzle's points if `mark` calls it correct, and never otherwise.
 10. In a puzzle with up to 10,000 answers, one slip from any right answer costs two points at most.
 11. A total is the sum of its row, and no student's rows change another's points.
+12. The letters that are filled in are always the start of an order that gets full credit.
+13. A head start never changes a puzzle's code, a line's letter, or any answer's mark or points.
 
 ## Other rules that a user would notice
 - An answer that repeats, omits or invents a letter is wrong, and its hint says which.
@@ -34,6 +36,13 @@
   lines or fewer, `10` is two.
 - The headings are the first row that isn't blank. A heading that's repeated stops the marking.
 - Blank headings count as columns, apart from those that end the row straight after `order`.
+- An uneven row goes to the name that `mark` lists for it. If `student` comes after the cell that's
+  split or missing, that may be a letter of the order, or blank. Then the real student's total isn't
+  `unmarked`, and only the line on standard error shows that it may be low.
+- `Weiß` and `Weiss` are one student, since both are `WEISS` in capitals. So are two names that
+  differ only in whether an accent was typed as a character of its own.
+- A puzzle with over 10,000 answers gets its warning even if nobody answered it, unless its code is
+  shared.
 - `points` lists a row with a blank name, as `mark` does. `gradebook` and `summary` report such a
   row twice if it's also unmarked, once for each reason.
 - A student whose total is `unmarked` still counts in `summary`, with the answers that were marked.
@@ -80,3 +89,4 @@
 - If different puzzles that are marked together happen to have one code, its answers are unmarked.
 - A puzzle's shuffle is the first that its seed draws that isn't a right answer. So when more orders
   come to be accepted, it keeps its shuffle and its code, unless that shuffle is one of them.
+- With `--start` above 0, the instructions have their extra line even if no puzzle gets a letter.
