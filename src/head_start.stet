@@ -1,0 +1,33 @@
+// The first letters of an answer, which a worksheet can give away.
+import ./matching { range_of, works }
+import ./ordering { Order }
+import ./puzzle { Puzzle }
+import ./solution { Solution }
+
+// The first `wanted` letters of the key's order, or fewer if that many would solve the puzzle.
+pub fn letters(puzzle: Puzzle, wanted: Int) -> List<Text> {
+  require wanted >= 0
+
+  if wanted == 0 { return [] }
+  List.filled_by(min(wanted, longest(puzzle.solution)), line => puzzle.label_of(line))
+}
+
+// The most lines that can be given while some order of the rest is still wrong. If the lines after
+// one work in any order, the only mistake left is to put that one too late, so this tries it last.
+fn longest(solution: Solution) -> Size {
+  size = solution.lines.size
+  for line in reverse 1..size {
+    if not works(solution, with_line_last(size, line)) { return line }
+  }
+
+  0
+}
+
+// The teacher's order, with one line moved to the end.
+fn with_line_last(size: Size, line: Size) -> Order {
+  require line < size
+
+  var lines = range_of(size)
+  lines.push(lines.remove(line))
+  Order.of(lines) else panic("a move keeps each line")
+}

@@ -1,0 +1,52 @@
+import ./marking { mark }
+
+fn puzzle_of(source: Str, seed: u32 = 0) -> Puzzle { Puzzle.of(Solution.of(source), seed) }
+
+fn most_given(source: Str) -> Size { letters(puzzle_of(source), Int.max_value()).size }
+
+test most_given {
+  "a = 1\nprint(a)"                            => 0
+  "a = 1\nprint(a)\nprint(2)"                  => 1
+  "a = 1\nprint(a)\nb = 2\nc = 3"              => 0
+  "print(0)\nprint(1)\nprint(2)\nb = 2\nc = 3" => 1
+  "print(0)\nprint(1)\nprint(2)\nprint(2)"     => 1
+  "print(0)\nprint(1)\nprint(2)\nprint(1)"     => 2
+  "a = 1\nif a:\n  b = 2\n  c = 3"             => 1
+  "a = 1\nif a:\n  b = 2\n  c = 3\nd = 4"      => 3
+}
+
+table Part | text: Str {
+  set_a    | "a = 1"
+  set_b    | "b = 2"
+  copy_a   | "b = a"
+  show     | "print(a)"
+  nothing  | "pass"
+  guard    | "assert a"
+  idle_if  | "if 1:\n  pass"
+  if_both  | "if 1:\n  a = 1\n  b = 2"
+  if_else  | "if 1:\n  pass\nelse:\n  b = 2"
+  nested   | "for c in '':\n  if 1:\n    pass"
+}
+
+// Whether these letters can be followed by all the others so that the answer is marked wrong.
+fn can_go_wrong(puzzle: Puzzle, start: [Text], others: [Text]) -> Bool {
+  if others.is_empty() { return mark(puzzle, start.join(" ")) is :wrong(_) }
+  others.any(next => can_go_wrong(puzzle, start + [next], others.filter(other => other != next)))
+}
+
+test "letters are held back only when they would solve the puzzle" (parts: List<Part>, seed: u32) {
+  var source = "a = 0\nprint(a)\n"
+  for part in parts {
+    if source.lines().size + part.text.lines().size <= 7 { source.add("{part.text}\n") }
+  }
+
+  puzzle = puzzle_of(source, seed)
+  key = List.filled_by(source.lines().size, line => puzzle.label_of(line))
+  expect mark(puzzle, key.join(" ")) == :correct
+
+  var most = 0
+  for wanted in 0..key.size + 2 {
+    if wanted <= key.size and can_go_wrong(puzzle, key[..wanted], key[wanted..]) { most = wanted }
+    expect letters(puzzle, wanted) == key[..most]
+  }
+}
