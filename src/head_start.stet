@@ -4,10 +4,10 @@ import ./ordering { Order }
 import ./puzzle { Puzzle }
 import ./solution { Solution }
 
-// The first `wanted` letters of the key's order, or fewer if that many would solve the puzzle.
-pub fn letters(puzzle: Puzzle, wanted: Int) -> List<Text> {
-  require wanted >= 0
+pub type LetterCount = Int where it >= 0
 
+// The first `wanted` letters of the key's order, or fewer if that many would solve the puzzle.
+pub fn letters(puzzle: Puzzle, wanted: LetterCount) -> List<Text> {
   if wanted == 0 { return [] }
   List.filled_by(min(wanted, longest(puzzle.solution)), line => puzzle.label_of(line))
 }

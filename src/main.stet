@@ -6,6 +6,7 @@ import ./answers { Obstacle, Sheet }
 import ./counting
 import ./gradebook
 import ./grading { Grades }
+import ./head_start { LetterCount }
 import ./puzzle { Puzzle }
 import ./refusal { Refusal }
 import ./reports { Exercise }
@@ -14,7 +15,8 @@ import ./summary
 
 // Makes scrambled-line puzzles from Python solutions, and marks the answers.
 data Options {
-  seed: u32 = 0,  // choose another shuffle
+  seed: u32 = 0,           // choose another shuffle
+  start: LetterCount = 0,  // fill in the first N letters of each order on the worksheet
   command: Command,
 }
 
@@ -29,7 +31,9 @@ type Command =
 
 type Files = List<cli.File> where it.size > 0
 
-Options is cli.Cli { seed as "--seed N", command as "COMMAND" }
+Options is cli.Cli {
+  seed as "--seed N", start as "--start N", command as "COMMAND"
+}
 
 // `problems` are the inputs that were left out of `text`, each with its place and the reason.
 // `warnings` don't change the exit code.
@@ -41,7 +45,8 @@ fn run(options: Options) -> Outcome {
   var problems = List<Text>(), warnings = List<Text>()
   text = match options.command {
     :check(files) => reports.overview(load(files, options.seed, edit problems))
-    :worksheet(files) => reports.worksheet(load(files, options.seed, edit problems))
+    :worksheet(files) =>
+      reports.worksheet(load(files, options.seed, edit problems), options.start, edit warnings)
     :key(files) => reports.answer_key(load(files, options.seed, edit problems))
     :mark(file, files) => answers.mark_all(read_sheet(file, files, options.seed, edit problems))
     :points(file, files) => {

@@ -4,6 +4,7 @@ import unicode
 import ./counting { Count, count_answers }
 import ./difficulty
 import ./effects { Effects, Place }
+import ./head_start { LetterCount }
 import ./puzzle { Puzzle, label }
 import ./solution { Solution }
 
@@ -48,9 +49,13 @@ const instructions = """
 
   """
 
-pub fn worksheet(exercises: [Exercise]) -> Text {
+pub fn worksheet(exercises: [Exercise], start: LetterCount, edit warnings: List<Text>) -> Text {
   if exercises.is_empty() { return "" }
   var page = Text(instructions)
+  if start > 0 {
+    page.add("Letters that are already filled in are part of your answer.\n")
+  }
+
   for exercise in exercises {
     puzzle = exercise.puzzle
     page.add("\n{heading(exercise)}\n")
@@ -61,7 +66,15 @@ pub fn worksheet(exercises: [Exercise]) -> Text {
       rows.push(["  {label(position)} |", puzzle.solution.lines[line].indented()])
     }
 
-    page.add("\n{unicode.format_table(rows, [:right])}\nOrder:{" ___".repeat(rows.size)}\n")
+    given = head_start.letters(puzzle, start)
+    if given.size < start {
+      warnings.push(
+        "`{exercise.code()}` gets a head start of {given.size}, since more would solve it"
+      )
+    }
+
+    order = List.filled_by(rows.size, at => given.get(at) else "___")
+    page.add("\n{unicode.format_table(rows, [:right])}\nOrder: {order.join(" ")}\n")
   }
 
   page

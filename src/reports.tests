@@ -3,11 +3,17 @@ import ./refusal { Refusal }
 // The worksheet leaves out these invisible marks, which Hebrew and Arabic text often has.
 fn is_left_out(char: Char) -> Bool { char is '\u{61c}' | '\u{200e}' | '\u{200f}' }
 
+fn plain_worksheet(exercise: Exercise) -> Text {
+  var warnings = List<Text>()
+  worksheet([exercise], 0, edit warnings)
+}
+
 // Whether the worksheet and the key both have this line just as it's written.
 fn is_handed_out(line: Str) -> Bool {
   exercise = Exercise { file: "p.py", puzzle: Puzzle.of(Solution.of("a = 1\n{line}"), 0) }
   shown = line.char_list().filter(char => not is_left_out(char)).map(char => "{char}").join("")
-  worksheet([exercise]).contains("|  {shown}\n") and answer_key([exercise]).contains("  {shown}  ")
+  plain_worksheet(exercise).contains("|  {shown}\n")
+    and answer_key([exercise]).contains("  {shown}  ")
 }
 
 fn all_chars() -> List<Char> {
@@ -29,6 +35,6 @@ test "every other character is handed out as it's written" {
 
 test "comments, docstrings and spacing may have tabs" {
   source = "'''Say\tit.'''\ndef f():\t#\tone\n\t'Two\twords.'\n\tprint(1,\t2)\nf()"
-  page = worksheet([Exercise { file: "p.py", puzzle: Puzzle.of(Solution.of(source), 0) }])
+  page = plain_worksheet(Exercise { file: "p.py", puzzle: Puzzle.of(Solution.of(source), 0) })
   expect page.contains("|      print(1, 2)\n") and not page.contains("\u{fffd}")
 }
