@@ -1,6 +1,6 @@
 // The first letters of an answer, which a worksheet can give away.
 import ./matching { range_of, works }
-import ./ordering { Order }
+import ./ordering { Order, must_stay_in_order }
 import ./puzzle { Puzzle }
 import ./solution { Solution }
 
@@ -17,10 +17,24 @@ pub fn letters(puzzle: Puzzle, wanted: LetterCount) -> List<Text> {
 fn longest(solution: Solution) -> Size {
   size = solution.lines.size
   for line in reverse 1..size {
-    if not works(solution, with_line_last(size, line)) { return line }
+    if is_held_back(solution, line) and not works(solution, with_line_last(size, line)) {
+      return line
+    }
   }
 
   0
+}
+
+// Whether a later line could keep this one from going last. It's much quicker than marking.
+fn is_held_back(solution: Solution, line: Size) -> Bool {
+  step = solution.steps[line]
+  for later in line + 1..solution.steps.size {
+    if solution.wordings[later] == solution.wordings[line] { continue }
+    other = solution.steps[later]
+    if other.anchor != step.anchor or must_stay_in_order(step, other) { return true }
+  }
+
+  false
 }
 
 // The teacher's order, with one line moved to the end.

@@ -24,6 +24,8 @@ with open("thirty.py", "w") as file:
     file.write("".join(f"print(a, b, c, d, e, f, g, {i})\n" for i in range(23)))
 with open("floating.py", "w") as file:
     file.write("a = 0\n" + "".join(f"print({i})\n" for i in range(1999)))
+with open("same.py", "w") as file:
+    file.write("a = 0\nprint(0)\n" + "print(a)\n" * 1998)
 with open("chain.py", "w") as file:
     file.write("a = 1" + " + 1" * 50_000)
 PYTHON
@@ -37,6 +39,11 @@ grep -q '^copies.py  *2001  *1  *hard$' overview
 
 "$PROGRAM" worksheet long.py copies.py > worksheet
 test "$(grep -c ' |  ' worksheet)" = 4000
+
+# Each gets as long a head start as leaves it unsolved. The last lines of same.py are all alike.
+timeout 20 "$PROGRAM" worksheet --start 5000 copies.py items.py same.py > worksheet 2> warnings
+test "$(awk '/^Order:/ { printf "%d ", gsub(/___/, "") }' worksheet)" = "2 2 1999 "
+test "$(grep -c 'more would solve it' warnings)" = 3
 
 # Prints a row with the key's own answer to a solution.
 answer_to() {
