@@ -90,3 +90,4 @@
 - A puzzle's shuffle is the first that its seed draws that isn't a right answer. So when more orders
   come to be accepted, it keeps its shuffle and its code, unless that shuffle is one of them.
 - With `--start` above 0, the instructions have their extra line even if no puzzle gets a letter.
+- A `--start` of 2^63 or more is a wrong command line.
