@@ -213,6 +213,46 @@ test "blank headings after order aren't columns" with scenarios {
   })
 }
 
+test "blank headings after order are part of it, whichever heading follows" with scenarios {
+  with_examples(() => {
+    write_file(
+      "a.csv",
+      """
+        student,puzzle,order,,,,,notes
+        Ana,average-42bf64,E,A,C,B,D,late
+        Ben,average-42bf64,A,E,C,B,D,
+        Cy,average-42bf64,E A C B D,,,,,second try
+        Dee,average-42bf64,E,A,D,C,B,came late
+        """,
+    )
+
+    expect run_command("points a.csv average.py") == CommandResult {
+      stdout: """
+        student,puzzle,mark,points,out_of,hint
+        Ana,average-42bf64,correct,5,5,
+        Ben,average-42bf64,correct,5,5,
+        Cy,average-42bf64,correct,5,5,
+        Dee,average-42bf64,wrong,3,5,Line D uses total before line B has changed it.
+
+        """,
+    }
+
+    write_file(
+      "a.csv",
+      """
+        puzzle,order,,,,,student
+        average-42bf64,E,A,C,B,D,Ana
+        average-42bf64,E,A,C,B,,Ben
+        average-42bf64,E,A,D,C,B,Dee
+        """,
+    )
+
+    expect run_command("gradebook a.csv average.py") == CommandResult {
+      stdout: "student,average-42bf64,total,out_of\nAna,5,5,5\nBen,3,3,5\nDee,3,3,5\n",
+    }
+  })
+}
+
 test "any other blank heading is still a column" with scenarios {
   with_examples(() => {
     (headings, row) = each(
