@@ -68,3 +68,41 @@ test "each row's mark depends on that row alone" (rows: List<(Kind, Damage)>) {
   expect sheet.rows.count(row => row.content is :unmarked(_))
     == expected.count(row => row[2] == "unmarked")
 }
+
+type Heading = student | puzzle | order | notes
+type Letter = a | b | c
+
+fn three_lines() -> Exercise {
+  Exercise { file: "p.py", puzzle: Puzzle.of(Solution.of("a = 1\nb = 2\nprint(a, b)"), 0) }
+}
+
+// Each heading once, beginning with these.
+fn all_headings(first: [Heading]) -> List<Heading> {
+  var headings = Set.of(first)
+  headings.extend(Heading.all)
+  headings.keys()
+}
+
+test "a letter in each cell is marked as in one cell" (first: List<Heading>, order: List<Letter>) {
+  exercise = three_lines()
+  letters = order.map(letter => Text(letter.name))
+  var headings = List<Text>(), cells = List<Text>()
+  for heading in all_headings(first) {
+    var under: List<Text> = match heading {
+      :student => ["Ana"]
+      :puzzle => [exercise.code()]
+      :order => copy letters
+      :notes => [each("", "b", "came late")]
+    }
+
+    if heading == :order { under.grow_by(each(0, 2), "") }
+    under.grow_to(max(under.size, 1), "")
+    headings.push(heading.name)
+    headings.grow_by(under.size - 1, "")
+    cells += under
+  }
+
+  plain = "student,puzzle,order\nAna,{exercise.code()},{letters.join(" ")}"
+  expect mark_all(Sheet.of("{headings.join(",")}\n{cells.join(",")}", [exercise]))
+    == mark_all(Sheet.of(plain, [exercise]))
+}
