@@ -35,7 +35,7 @@
 - Slips are counted in the letters as `mark` reads them. So a `<` is an invented letter, and with 26
   lines or fewer, `10` is two.
 - The headings are the first row that isn't blank. A heading that's repeated stops the marking.
-- Blank headings count as columns, apart from those that end the row straight after `order`.
+- A blank heading that isn't one of those straight after `order` is a column, which is ignored.
 - An uneven row goes to the name that `mark` lists for it. If `student` comes after the cell that's
   split or missing, that may be a letter of the order, or blank. Then the real student's total isn't
   `unmarked`, and only the line on standard error shows that it may be low.

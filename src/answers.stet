@@ -23,8 +23,9 @@ pub NoHeading is Shown {
   fn text(self) -> Text { "the first row has no heading `{@name}`" }
 }
 
-// Where a row has each part of an answer, and how many cells it should have.
-type Columns { student: Size, puzzle: Size, order: Size, count: Size }
+// Where a row has each part of an answer, and how many cells it should have. The order fills the
+// cells from `order` up to `order_end`, and any extra ones too if that's the end of the row.
+type Columns { student: Size, puzzle: Size, order: Size, order_end: Size, count: Size }
 
 pub fn Sheet.of(text: Str, given: [Exercise]) -> Sheet {
   var exercises = List<Exercise>(), by_code = Map<Text, Size?>()
@@ -103,8 +104,9 @@ fn Columns.of(headings: [Text], line: Size) -> Columns {
   order = column_of(names, "order")
 
   // A spreadsheet with a letter in each cell saves a blank heading for each letter after the first.
-  is_order_last = names[order + 1..].all(name => name.is_blank())
-  Columns { student, puzzle, order, count: if is_order_last { order + 1 } else { names.size } }
+  blanks = names[order + 1..].find_where(name => not name.is_blank())
+    else return Columns { student, puzzle, order, order_end: order + 1, count: order + 1 }
+  Columns { student, puzzle, order, order_end: order + 1 + blanks, count: names.size }
 }
 
 fn column_of(names: [Text], name: Str) -> Size {
@@ -115,12 +117,12 @@ fn column_of(names: [Text], name: Str) -> Size {
 fn content_of(cells: [Text], columns: Columns, by_code: Map<Text, Size?>) -> Content {
   extra = cells.size - columns.count
   if extra < 0 { return :unmarked(:too_few_cells) }
-  if extra > 0 and columns.order != columns.count - 1 { return :unmarked(:too_many_cells) }
+  if extra > 0 and columns.order_end != columns.count { return :unmarked(:too_many_cells) }
 
   code = cells[columns.puzzle]
   known = by_code.get(loosely(code)) else return :unmarked(:unknown_code(code))
   puzzle = known else return :unmarked(:shared_code(code))
-  :answer(puzzle, cells[columns.order..columns.order + 1 + extra].join(","))
+  :answer(puzzle, cells[columns.order..columns.order_end + extra].join(","))
 }
 
 // Files of the same name in two folders may happen to get one code. A file that's given twice is

@@ -253,10 +253,20 @@ test "blank headings after order are part of it, whichever heading follows" with
   })
 }
 
+test "a row has to fit the headings if another follows the order's" with scenarios {
+  with_examples(() => {
+    (cells, amount) = each(("E,A,C,B,D", "few"), ("E A C B D", "few"), ("E,A,C,B,D,,late", "many"))
+    write_file("a.csv", "student,puzzle,order,,,,,notes\nAna,average-42bf64,{cells}\n")
+    done = run_command("mark a.csv average.py")
+    expect done.stdout == "student,puzzle,mark,hint\nAna,average-42bf64,unmarked,\n"
+    expect done.exit_code == 1 and done.stderr.contains("line 2: the row has too {amount} cells")
+  })
+}
+
 test "any other blank heading is still a column" with scenarios {
   with_examples(() => {
     (headings, row) = each(
-      ("student,puzzle,order,,note", "Ana,average-42bf64,EACBD,late,"),
+      ("student,puzzle,order,note,", "Ana,average-42bf64,EACBD,,late"),
       ("student,order,puzzle,,", "Ana,EACBD,average-42bf64,late,"),
       ("student,,puzzle,order, ,", "Ana,late,average-42bf64,EACBD"),
     )
