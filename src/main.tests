@@ -325,6 +325,45 @@ test "any other uneven row is unmarked, and the rest are marked" with scenarios 
   })
 }
 
+fn unclear_order(line: Int) -> Text {
+  "puzzles: a.csv, line {line}: the order's cells may hold something else too. "
+    + "Does a name need quotes, or a note a heading?\n"
+}
+
+test "a name or a note that runs into the order isn't a wrong answer" with scenarios {
+  with_examples(() => {
+    write_file(
+      "a.csv",
+      """
+        puzzle,student,order
+        average-42bf64,Lee,E A C B D
+        average-42bf64,Lee, Bo,E A C B D
+        average-42bf64,Ana,E,A,C,B,D,late
+        average-42bf64,Ben,E A, C B D
+        average-42bf64,Cy,E A D C B,,
+        average-42bf64,Dee,E,A,D,C,B
+        """,
+    )
+
+    expect run_command("points a.csv average.py") == CommandResult {
+      exit_code: 1,
+      stdout: """
+        student,puzzle,mark,points,out_of,hint
+        Lee,average-42bf64,correct,5,5,
+        Lee,average-42bf64,unmarked,,,
+        Ana,average-42bf64,unmarked,,,
+        Ben,average-42bf64,correct,5,5,
+        Cy,average-42bf64,wrong,3,5,Line D uses total before line B has changed it.
+        Dee,average-42bf64,wrong,3,5,Line D uses total before line B has changed it.
+
+        """,
+      stderr: unclear_order(3) + unclear_order(4),
+    }
+
+    expect run_command("gradebook a.csv average.py").stdout.contains("\nLee,5,unmarked,5\n")
+  })
+}
+
 test "answers that can't be read aren't marked at all" with scenarios {
   with_examples(() => {
     write_file("a.csv", "student,puzzle,order\nAna\nBen,average-42bf64,\"E,A,C,B,D\n")
