@@ -106,3 +106,54 @@ test "a letter in each cell is marked as in one cell" (first: List<Heading>, ord
   expect mark_all(Sheet.of("{headings.join(",")}\n{cells.join(",")}", [exercise]))
     == mark_all(Sheet.of(plain, [exercise]))
 }
+
+// What may turn up under the order's headings.
+table Cell | text: Str | letters: Int {
+  empty    | ""        | 0
+  spaces   | "  "      | 0
+  dash     | "-"       | 0
+  a        | "A"       | 1
+  b        | " b. "    | 1
+  c        | "C"       | 1
+  accented | "É"       | 1
+  pair     | "A C"     | 2
+  joined   | "BC"      | 2
+  name     | " Bo"     | 2
+  note     | "late"    | 4
+}
+
+fn marks_in(text: Str, exercise: Exercise) -> List<Text> {
+  csv.rows(mark_all(Sheet.of(text, [exercise])), ',')[1..].map(row => Text(row[2]))
+}
+
+test "only an order in one cell, or with a letter in each, is ever wrong" (more: List<Cell>) {
+  exercise = three_lines()
+  cells = [each(Cell.all)] + more.first_items(each(1..=4))
+  order = cells.map(cell => Text(cell.text)).join(",")
+  is_sure =
+    cells.count(cell => cell is not :empty | :spaces) < 2 or cells.all(cell => cell.letters < 2)
+  expected = match marking.mark(exercise.puzzle, order) {
+    :correct => "correct"
+    :wrong(_) => if is_sure { "wrong" } else { "unmarked" }
+  }
+
+  (later_headings, later_cells) = each(("", ""), (",".repeat(cells.size) + "notes", ",late"))
+  text = "puzzle,student,order{later_headings}\n{exercise.code()},Lee,{order}{later_cells}"
+  expect marks_in(text, exercise) == [expected]
+}
+
+test "a stray comma in a name or a note never makes a right answer wrong" (first: List<Heading>) {
+  exercise = three_lines()
+  headings = all_headings(first)
+  key = List.filled_by(3, line => exercise.puzzle.label_of(line)).join(each(" ", "", ","))
+  cells = headings.map(heading => match heading {
+    :student => Text(each("Lee", "Lee, Bo", "Lee, Bo, Jr."))
+    :puzzle => exercise.code()
+    :order => key
+    :notes => Text(each("late", "late, again"))
+  })
+
+  names = headings.map(heading => Text(heading.name))
+  text = "{names.join(",")}\n{cells.join(",")}{each("", ",no heading")}"
+  expect marks_in(text, exercise) is ["correct" | "unmarked"]
+}
