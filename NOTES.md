@@ -23,7 +23,8 @@
 6. A solution is never run, and no token is used unless the source has it at that position.
 7. An answer is never marked against a puzzle other than the one that the student was given.
 8. Each answer in the file gets one row from `mark` and from `points`, and an uneven row never
-   changes another row's mark.
+   changes another row's mark. An order that's spread over several cells, one of which holds more
+   than one letter, is never marked wrong.
 9. An answer earns all of its puzzle's points if `mark` calls it correct, and never otherwise.
 10. In a puzzle with up to 10,000 answers, one slip from any right answer costs two points at most.
 11. A total is the sum of its row, and no student's rows change another's points.
@@ -37,8 +38,10 @@
 - The headings are the first row that isn't blank. A heading that's repeated stops the marking.
 - A blank heading that isn't one of those straight after `order` is a column, which is ignored.
 - An uneven row goes to the name that `mark` lists for it. If `student` comes after the cell that's
-  split or missing, that may be a letter of the order, or blank. Then the real student's total isn't
-  `unmarked`, and only the line on standard error shows that it may be low.
+  split or missing, that may be a letter of the order, or blank, and for an unquoted `Lee, Bo` it's
+  `Lee`. Then the real student's total isn't `unmarked`, and only the line on standard error shows
+  that it may be low.
+- A cell of an order that has only punctuation, such as `-`, isn't blank, and holds no letter.
 - `Weiß` and `Weiss` are one student, since both are `WEISS` in capitals. So are two names that
   differ only in whether an accent was typed as a character of its own.
 - A puzzle with over 10,000 answers gets its warning even if nobody answered it, unless its code is

@@ -3,10 +3,16 @@ import csv
 import printf
 import unicode
 import ./marking { Mark }
+import ./puzzle { Puzzle }
 import ./reports { Exercise }
 
 // Why an answer has no mark.
-pub type Obstacle = unknown_code(Text) | shared_code(Text) | too_few_cells | too_many_cells
+pub type Obstacle =
+  | unknown_code(Text)
+  | shared_code(Text)
+  | too_few_cells
+  | too_many_cells
+  | unclear_order
 
 // `puzzle` is a position among the sheet's exercises.
 pub type Content = answer(puzzle: Size, order: Text) | unmarked(Obstacle)
@@ -40,7 +46,7 @@ pub fn Sheet.of(text: Str, given: [Exercise]) -> Sheet {
   while next_row(edit input) {
     student: Str = input.row.get(columns.student) else ""
     code: Str = input.row.get(columns.puzzle) else ""
-    content = content_of(input.row, columns, by_code)
+    content = content_of(input.row, columns, by_code, exercises)
     rows.push(Row { line: input.line, student, code, content })
   }
 
@@ -114,7 +120,12 @@ fn column_of(names: [Text], name: Str) -> Size {
 }
 
 // `by_code` has none for a code that different puzzles share.
-fn content_of(cells: [Text], columns: Columns, by_code: Map<Text, Size?>) -> Content {
+fn content_of(
+  cells: [Text],
+  columns: Columns,
+  by_code: Map<Text, Size?>,
+  exercises: [Exercise],
+) -> Content {
   extra = cells.size - columns.count
   if extra < 0 { return :unmarked(:too_few_cells) }
   if extra > 0 and columns.order_end != columns.count { return :unmarked(:too_many_cells) }
@@ -122,7 +133,18 @@ fn content_of(cells: [Text], columns: Columns, by_code: Map<Text, Size?>) -> Con
   code = cells[columns.puzzle]
   known = by_code.get(loosely(code)) else return :unmarked(:unknown_code(code))
   puzzle = known else return :unmarked(:shared_code(code))
-  :answer(puzzle, cells[columns.order..columns.order_end + extra].join(","))
+  parts = cells[columns.order..columns.order_end + extra]
+  order = order_in(parts, exercises[puzzle].puzzle) else return :unmarked(:unclear_order)
+  :answer(puzzle, order)
+}
+
+// Several cells are plainly one order if each has a letter at most, or if they make a right answer.
+// Otherwise one of them could be a note, or the rest of a name such as `Lee, Bo`.
+fn order_in(cells: [Text], puzzle: Puzzle) -> Text? {
+  order = cells.join(",")
+  is_plain = cells.count(cell => not cell.is_blank()) <= 1
+    or cells.all(cell => marking.labels_in(puzzle, cell).size <= 1)
+  if is_plain or marking.mark(puzzle, order) is :correct { order } else { none }
 }
 
 // Files of the same name in two folders may happen to get one code. A file that's given twice is

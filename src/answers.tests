@@ -1,4 +1,3 @@
-import ./puzzle { Puzzle }
 import ./solution { Solution }
 
 test "each answer gets a row, or the whole file is refused" {

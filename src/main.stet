@@ -112,6 +112,8 @@ fn explain(obstacle: Obstacle) -> Text {
       "different puzzles have the code `{code}`. Mark each one's answers separately."
     :too_few_cells => "the row has too few cells"
     :too_many_cells => "the row has too many cells. Does one with a comma need quotes?"
+    :unclear_order =>
+      "the order's cells may hold something else too. Does a name need quotes, or a note a heading?"
   }
 }
 

@@ -364,6 +364,16 @@ test "a name or a note that runs into the order isn't a wrong answer" with scena
   })
 }
 
+test "in a long puzzle, a cell such as AA holds one letter" with scenarios {
+  with_examples(() => {
+    write_file("long.py", List.filled_by(28, i => "print({i})\n").join(""))
+    code = run_command("key long.py").stdout.words().get(1) else panic("it has a heading")
+    write_file("a.csv", "student,puzzle,order\nAna,{code},AA,AB\nBen,{code},AA,A B\n")
+    done = run_command("mark a.csv long.py")
+    expect done.stdout.contains("Ana,{code},wrong,") and done.stderr == unclear_order(3)
+  })
+}
+
 test "answers that can't be read aren't marked at all" with scenarios {
   with_examples(() => {
     write_file("a.csv", "student,puzzle,order\nAna\nBen,average-42bf64,\"E,A,C,B,D\n")

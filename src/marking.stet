@@ -122,7 +122,7 @@ fn lines_by_label(puzzle: Puzzle) -> Map<Text, Size> {
   found
 }
 
-fn labels_in(puzzle: Puzzle, answer: Str) -> List<Text> {
+pub fn labels_in(puzzle: Puzzle, answer: Str) -> List<Text> {
   capitals = answer.upper_ascii()
   words = unicode.split_where(capitals, is_separator).filter(word => not word.is_empty())
   has_long_labels = puzzle.handout.lines.size > 26
