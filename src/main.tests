@@ -625,6 +625,113 @@ test "a line that could change a list keeps its order" with scenarios {
   })
 }
 
+test "a name that's reused for a new list costs no credit" with scenarios {
+  with_examples(() => {
+    write_file(
+      "spread.py",
+      """
+        nums = map(int, input().split())
+        nums = list(nums)
+        low = min(nums)
+        high = max(nums)
+        print(high - low)
+        """,
+    )
+
+    write_file(
+      "drop.py",
+      """
+        def drop_lowest(scores):
+            scores = sorted(scores)
+            scores.pop(0)
+            return scores
+        marks = [70, 90, 80]
+        best = drop_lowest(marks)
+        count = len(marks)
+        print(best, count)
+        """,
+    )
+
+    write_file(
+      "a.csv",
+      "student,puzzle,order\nAna,spread-84fc10,E C D A B\nAna,drop-c827a6,F H C G E D A B\n",
+    )
+
+    expect run_command("points a.csv spread.py drop.py") == CommandResult {
+      stdout: """
+        student,puzzle,mark,points,out_of,hint
+        Ana,spread-84fc10,correct,5,5,
+        Ana,drop-c827a6,correct,8,8,
+
+        """,
+    }
+
+    expect run_command("check spread.py drop.py") == CommandResult {
+      stdout: """
+        Solution   Lines  Answers  Difficulty
+        spread.py      5        2  easy
+        drop.py        8        5  medium
+
+        """,
+    }
+  })
+}
+
+test "a line that may still meet a name's old value keeps its order" with scenarios {
+  with_examples(() => {
+    write_file(
+      "maybe.py",
+      """
+        nums = map(int, input().split())
+        if input() == "y":
+            nums = list(nums)
+        total = sum(nums)
+        count = len(list(nums))
+        print(total, count)
+        """,
+    )
+
+    write_file(
+      "kept.py",
+      """
+        def drop_first(scores):
+            kept = scores
+            scores = sorted(scores)
+            kept.pop(0)
+            return scores
+        marks = [70, 90, 80]
+        best = drop_first(marks)
+        count = len(marks)
+        print(best, count)
+        """,
+    )
+
+    write_file(
+      "trim.py",
+      """
+        def trim(rows):
+            rows = list(rows)
+            rows[0].pop()
+            return rows
+        grid = [[1, 2], [3, 4]]
+        short = trim(grid)
+        width = len(grid[0])
+        print(short, width)
+        """,
+    )
+
+    expect run_command("check maybe.py kept.py trim.py") == CommandResult {
+      stdout: """
+        Solution  Lines  Answers  Difficulty
+        maybe.py      6        1  medium
+        kept.py       9        2  medium
+        trim.py       8        2  medium
+
+        """,
+    }
+  })
+}
+
 const sieve = "prime = [True] * 20\nprime[0] = False\nprime[1] = False\nprint(prime)\n"
 
 test "assignments to different items of a list may be swapped" with scenarios {
