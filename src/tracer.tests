@@ -360,6 +360,72 @@ test "a call that exits, or that prints as well as checks, still ties assignment
   expect are_tied("{checked}def h():\n  {body}\na = h()\nb = 1 / n")
 }
 
+// In these lines, NEW is the name that's given a new value. `old` may share `given`'s lists.
+table Renewal | text: Str {
+  listed      | "NEW = list(old)"
+  sorted      | "NEW = sorted(old)"
+  filtered    | "NEW = [x for x in old if x]"
+  fresh       | "NEW = [0, 0]"
+  braces      | "NEW = \{}"
+  item        | "NEW = max(old)"
+  lazy        | "NEW = iter(old)"
+  paired      | "NEW, kept = list(old), old"
+}
+
+table Later  | text: Str {
+  low        | "low = min(NEW)"
+  size       | "size = len(NEW)"
+  pop        | "NEW.pop()"
+  pop_inner  | "NEW[0].pop()"
+  first      | "NEW[0] = 1"
+  second     | "NEW[1] = 2"
+  extend     | "NEW += NEW"
+  again      | "NEW = NEW[:]"
+  read_kept  | "shown = str(kept)"
+  pop_kept   | "kept.pop()"
+  read_given | "count = len(given)"
+  call       | "last = drop(NEW)"
+  branch     | "if 1:\n  low = min(NEW)\n  high = max(NEW)"
+  repeat     | "while 1:\n  high = max(NEW)\n  NEW.pop()"
+}
+
+fn indented(block: Str) -> Text { block.lines().map(line => "  {line}\n").join("") }
+
+// The pairs of lines that have to stay in order, from the line `first` on.
+fn ties_from(source: Str, first: Size) -> List<(Int, Int)> {
+  effects = traced(source).effects
+  var ties = List<(Int, Int)>()
+  for a in first..effects.size {
+    for b in a + 1..effects.size {
+      if conflict(effects[a], effects[b]) { ties.push((a, b)) }
+    }
+  }
+
+  ties
+}
+
+test "later lines are tied alike whether a name is reused or new" (
+  renewal: Renewal,
+  later: List<Later>,
+) {
+  origin = each("given", "given[0]", "map(str, given)", "dict(given)")
+  (header, ending) = each(
+    ("", ""),
+    ("", "def f():\n  a = min(NEW)\n  b = max(NEW)\nc = f()\nd = len(NEW)"),
+    ("if 1:\n", ""),
+    ("for _ in 'ab':\n", ""),
+    ("def f(given):\n", "a = f(given)\nb = str(given)"),
+  )
+
+  start = "def drop(xs):\n  return xs.pop()\ngiven = [[1], [2]]\n{header}"
+  block = "old = {origin}\nkept = old\n{renewal.text}\n"
+    + later.first_items(6).map(line => "{line.text}\n").join("")
+  source = start + (if header.is_empty() { block } else { indented(block) }) + ending
+  first = start.lines().size + 3
+  expect ties_from(source.replace("NEW", "old"), first)
+    == ties_from(source.replace("NEW", "new"), first)
+}
+
 fn refusal_of(source: Str) -> Text {
   _ = traced(source) catch e { return "{e.row}: {e.reason}" }
   "accepted"

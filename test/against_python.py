@@ -23,6 +23,7 @@ import checks
 import classroom
 import items
 import library_calls
+import reuse
 import updates
 import variety
 
@@ -109,6 +110,9 @@ def names_read(line):
         # Assigning to an item doesn't look at the others, so items.py's two lines may swap.
         case ast.Assign([ast.Subscript(ast.Name("book"), key)], value):
             return sorted(names_in(key, ast.Load) | names_in(value, ast.Load))
+        # In `xs, xs[0] = ys, 5`, the name already has its new value when the item is assigned to.
+        case ast.Assign([ast.Tuple([ast.Name(name), ast.Subscript() as item])], value):
+            return sorted(names_in(item, ast.Load) - {name} | names_in(value, ast.Load))
     is_update = isinstance(statement, ast.AugAssign)
     loops = [node.target for node in ast.walk(statement) if isinstance(node, ast.comprehension)]
     own = {name for target in loops for name in names_in(target, ast.Store)}
@@ -293,6 +297,7 @@ CHECKS = [
     (functools.partial(drawn, items.make_program, 1800, 200), 3000, 200),
     (functools.partial(drawn, checks.make_program, 500, 500), 3000, 500),
     (functools.partial(drawn, checks.make_arithmetic, 200, 200), 1000, 200),
+    (functools.partial(drawn, reuse.make_program, 800, 0), 20_000, 2000),
     (library_calls.make_programs, 5000, 0),
 ]
 
