@@ -14,7 +14,8 @@
 2. A student who swaps two independent assignments gets full credit. So does one who swaps two
    updates of different names that share nothing, wherever calls or annotations show that they hold
    numbers or strings. So does a swap that README.md allows of two assignments to different items,
-   or of two that only share a called function's `assert` or `raise`.
+   or of two that only share a called function's `assert` or `raise`. Reusing a name for a new value
+   makes no difference to the later lines of that block, or of the blocks inside them.
 3. No puzzle is handed out already solved, in the teacher's order or in any other that works. Nor
    does a head start solve it: some order of the lines that are left is still wrong.
 4. The count that the teacher sees is the number of different programs that get full credit.

@@ -1,6 +1,8 @@
-// Works out what each line reads and changes, without running it. It ignores the order of the
-// lines, and goes over them until it learns nothing new, so its answer holds for every order.
+// Works out what each line reads and changes, without running it. It goes over the lines until it
+// learns nothing new. Only what a variable holds depends on their order, and no order that's
+// accepted changes which assignments a line meets, so the answer holds for all of those.
 part tracer_expressions, tracer_calls, tracer_functions, tracer_scalars, tracer_items, tracer_checks
+part tracer_variables
 
 import ./effects { Effects, Item, Place, Scope, Variable }
 import ./library { Behavior }
@@ -21,15 +23,17 @@ pub data Trace { effects: List<Effects>, object_names: Map<Size, Text> }
 // What has been learned so far. It only ever grows.
 type Facts {
   objects: Objects = Objects(),
-  values: Map<Variable, Value> = Map(),
+  passed: Holdings = Map(),  // all that a function, a comprehension or a lambda is given
+  after_loops: Map<Size, Holdings> = Map(),  // what each loop could leave in the variables it sets
   object_names: Map<Size, Text> = Map(),
   summaries: Map<Text, Summary> = Map(),
   annotated: Map<Variable, Value> = Map(),  // what each parameter's annotation says it holds
+  updated: Map<Size, Value> = Map(),        // what each line such as `a += b` finds in its target
   made_by_updates: Value = Set(),
   from_strangers: Value = Set(),
-  dicts: Value = Set(),  // the objects that could be one
-  exposed: Value = Set(),  // those that a name gives to more than `[]`, `get`, `in` and `len`
-  not_only_braces: Set<Variable> = Set(),  // those that get anything but their own dict in braces
+  dicts: Value = Set(),      // the objects that could be one
+  exposed: Value = Set(),    // those that a name gives to more than `[]`, `get`, `in` and `len`
+  in_braces: Value = Set(),  // the dicts that are written in braces, and given to names alone
   is_seeded: Bool = false,
 }
 
@@ -45,7 +49,10 @@ type Tracer {
   scalars: Scalars = Map(),
   facts: Facts = Facts {},
   next_id: Size = 0,
+  line: Size = 0,
   scope: Scope = :file,
+  holdings: Holdings = Map(),        // at the current line
+  blocks: List<Block> = [],          // those that we're inside, outermost first
   temporaries: List<Variable> = [],  // the variables of the comprehensions that we're inside
   effects: Effects = Effects {},     // of the current line
 }
@@ -54,8 +61,12 @@ type Tracer {
 // lines only meet the values that the file makes, and knowing that ties fewer of them together.
 pub fn trace(program: Program, names: Names) -> Trace {
   scalars = find_scalars(program, names)
-  var found = Tracer { names, callers: :anyone, scalars }.settle(program)
-  closed = Tracer { names, callers: :this_file, scalars }.settle(program)
+  var open = Tracer { names, callers: :anyone, scalars }
+  var found = open.settle(program)
+
+  // A function that only a stranger calls can still show the order of a dict's keys.
+  facts = Facts { exposed: open.facts.exposed }
+  closed = Tracer { names, callers: :this_file, scalars, facts }.settle(program)
   for line, effects in closed.effects {
     if scope_of(program, line) == :file { found.effects[line] = effects }
   }
@@ -74,7 +85,16 @@ fn Tracer.settle(edit self, program: Program) -> Trace {
 
 fn Tracer.trace_lines(edit self, program: Program) -> List<Effects> {
   @next_id = 0
-  List.filled_by(program.lines.size, line => @trace_line(program, line))
+  @holdings = Map()
+  effects = List.filled_by(program.lines.size, line => @trace_line(program, line))
+  @close_blocks(0)
+
+  // A stranger can only call a function once the top level has finished.
+  if @callers != :this_file {
+    for variable in @holdings.keys() { @show_to_functions(variable) }
+  }
+
+  effects
 }
 
 // Every pass has to ask for the same ids in the same order, whatever it knows so far.
@@ -84,8 +104,11 @@ fn Tracer.new_id(edit self) -> Size {
 }
 
 fn Tracer.trace_line(edit self, program: Program, line: Size) -> Effects {
+  @line = line
   @scope = scope_of(program, line)
   statement = program.statements[line]
+  @close_blocks(program.shapes[line].depth)
+  if statement.role() != :simple { @open_block(is_loop: statement.role() == :repeat) }
   @run(statement) catch e {
     fail match e {
       Unsupported(problem) => program.refusal(line, problem.reason)
@@ -125,10 +148,10 @@ fn Tracer.run(edit self, statement: Statement) {
   match statement {
     :assign(targets, value, annotations) => {
       for annotation in annotations { @read_type(annotation) }
-      match targets {
-        [:index(:name(name), key)] => @set_item(name, key, value)
-        [target] => @assign_pairwise(target, value)
-        else => @assign_each(targets, value)
+      if targets is [:index(:name(name), key)] {
+        @set_item(name, key, value)
+      } else {
+        for (target, assigned) in @evaluate_for(targets, value) { @assign(target, assigned) }
       }
     }
     :update(operator, target, value) => @update(operator, target, value)
@@ -152,25 +175,22 @@ fn Tracer.run(edit self, statement: Statement) {
   }
 }
 
-// This keeps the two lists in `a, b = [], []` apart.
-fn Tracer.assign_pairwise(edit self, target: Expr, value: Expr) {
-  if target is :sequence(targets) and value is :sequence(values) and targets.size == values.size {
-    for i, inner in targets { @assign_pairwise(inner, values[i]) }
-  } else {
-    @assign_each([target], value)
-  }
-}
+// What each target gets. As in Python, all of `a, b = b, a` is read before any of it is assigned.
+fn Tracer.evaluate_for(edit self, targets: [Expr], value: Expr) -> List<(Expr, Value)> {
+  var pairs = List<(Expr, Value)>()
 
-fn Tracer.assign_each(edit self, targets: [Expr], value: Expr) {
-  assigned = @evaluate(value)
-  is_own_dict = is_dict_in_braces(value) and targets.all(target => target is :name(_))
-  for target in targets {
-    if target is :name(name) {
-      @set(name, assigned, is_own_dict)
-    } else {
-      @assign(target, assigned)
-    }
+  // This keeps the two lists in `a, b = [], []` apart.
+  if targets is [:sequence(parts)] and value is :sequence(values) and parts.size == values.size {
+    for i, inner in values { pairs += @evaluate_for(parts[i..i + 1], inner) }
+    return pairs
   }
+
+  assigned = @evaluate(value)
+  if is_dict_in_braces(value) and targets.all(target => target is :name(_)) {
+    @facts.in_braces.add_all(assigned)
+  }
+
+  targets.map(target => (target, assigned))
 }
 
 fn Tracer.assign(edit self, target: Expr, value: Value) {
@@ -190,11 +210,14 @@ fn Tracer.assign(edit self, target: Expr, value: Value) {
   }
 }
 
-fn Tracer.set(edit self, name: Str, value: Value, is_own_dict: Bool = false) {
+fn Tracer.set(edit self, name: Str, value: Value) {
   variable = @find(name) else panic("a name that's assigned to is in scope")
-  if not is_own_dict { @facts.not_only_braces.add(variable) }
-  @facts.values.get_or_insert(variable, Value()).add_all(value)
-  if variable.scope is not :expression(_) { @effects.changes.add(:variable(variable)) }
+  if variable.scope is :expression(_) {
+    @facts.passed.get_or_insert(variable, Value()).add_all(value)
+  } else {
+    @rebind(variable, value)
+    @effects.changes.add(:variable(variable))
+  }
 }
 
 // A dict holds its keys as well as its values.
@@ -210,14 +233,15 @@ fn Tracer.update(edit self, operator: Str, target: Expr, value: Expr) {
   current = @evaluate(target)
   operand = @evaluate(value)
   if works_on_containers(operator, has_number: value is :number(_)) {
-    changed = @changed_by_update(target, current)
+    @facts.updated[@line] = current
+    changed = @changed_by_update(current)
     @change(changed, root_name(target))
     @facts.objects.hold(changed, @merged_items(operand))
   }
 
   result = @operate(operator, current, operand, has_number: value is :number(_))
   @facts.made_by_updates.add_all(result)
-  @assign(target, result)
+  @assign(target, if target is :name(_) { current.union(result) } else { result })
 }
 
 fn Tracer.change(edit self, changed: Value, name: Str?) {

@@ -224,7 +224,8 @@ test "an update can turn a number or a string into a container" {
   expect ends_tied("def f(a, d):\n  a -= d.keys()\n  b = a\n  b -= b\n  n = len(a)", "f('x', \{})")
 }
 
-expect ends_tied("def f(k):\n  a = 1\n  b = a\n  a -= k\n  b -= k")  // It has neither.
+// It has neither.
+expect ends_tied("def f(k):\n  a = 1\n  while 1:\n    b = a\n    a -= k\n    b -= k")
 
 // Whether `x += x` could change something in p.
 fn may_share(parameter: Str, setup: Str, callers: Str = "") -> Bool {
@@ -295,7 +296,7 @@ test "a list has to be one that the solution makes" {
 test "a dict has to be written in braces, for names alone" {
   start = each(
     "t = dict()",
-    "t = \{}\nt = [0, 0]",
+    "t = \{}\nif 1:\n  t = [0, 0]",
     "t = \{}\nt |= \{}",
     "u = \{}\nt = u",
     "u = [0]\nt = u[0] = \{}",
@@ -304,7 +305,7 @@ test "a dict has to be written in braces, for names alone" {
   )
 
   expect are_items_tied(start, "0", "1")
-  expect ends_tied("def f(t=\{}):\n  t = \{}\n  t[0] = 1\n  t[1] = 2")
+  expect ends_tied("def f(t=\{}):\n  if 1:\n    t = \{}\n  t[0] = 1\n  t[1] = 2")
 }
 
 test "a dict may only be used by key, even in a function" {
@@ -358,6 +359,32 @@ test "a check ties an assignment to every other kind of line" {
 test "a call that exits, or that prints as well as checks, still ties assignments together" {
   body = each("exit()", "f(exit())", "print(f(1))", "f(input())")
   expect are_tied("{checked}def h():\n  {body}\na = h()\nb = 1 / n")
+}
+
+test "a line meets every assignment that could be the last to run" {
+  sharing = each(
+    "b = a\nif a:\n  b = []",
+    "b = []\nif a:\n  b = a\nelse:\n  b = []",
+    "b = a\nfor b in []:\n  pass",
+    "b = a\nb += [2]",
+    "b = []\nwhile 1:\n  b = a\n  if a:\n    break\n  b = []",
+    "c = []\nfor _ in 'ab':\n  b = c\n  c = a\n  if a:\n    continue\n  c = []",
+    "c, d = [], []\nwhile d.append(c) or len(d) < 2:\n  c = a\nb = d[-1]",
+    "c = a\nc, b = [], c",
+    "c = []\nc, c[0] = [0], a\nb = c[0]",
+    "b = a\na = []\na = b",
+    "def f():\n  return c\nc = a\nb = f()\nc = []",
+    "def f():\n  return g()\ndef g():\n  return c\nc = []\nf()\nc = a\nb = f()",
+  )
+
+  expect are_tied("a = [1]\n{sharing}\nb.append(2)\nn = len(a)")
+}
+
+test "a function meets the top level's values as they are at a call, or at the end" {
+  function = "def f():\n  a.append(1)\n  n = len(b)"
+  expect ends_tied(function, each("a = b = []\nf()\nb = []", "a, b = [], []\nf()\nb = a"))
+  expect not ends_tied(function, "a = b = []\nb = []\nf()")
+  expect not are_tied("def f():\n  return a\na = []\nb = f()\na = []\na.append(1)\nn = len(b)")
 }
 
 // In these lines, NEW is the name that's given a new value. `old` may share `given`'s lists.

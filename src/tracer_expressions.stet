@@ -100,7 +100,7 @@ fn only_called(name: Str) -> Unsupported {
 // Using a variable counts as reading everything in it, however deep.
 fn Tracer.use(edit self, variable: Variable) -> Value {
   if variable.scope is not :expression(_) { @effects.reads.add(:variable(variable)) }
-  value: Value = @facts.values.get(variable) else Value()
+  value = @held_by(variable)
   for object in @facts.objects.reachable(value) {
     @effects.reads.add(:object(object))
     if @facts.objects.is_iterator(object) { @change(Set.of([object]), variable.name) }

@@ -27,9 +27,11 @@ fn Tracer.define(edit self, function: Function) {
       unstated()
     }
 
-    @facts.annotated[Variable { scope: :function(function.name), name: parameter.name }] = stated
+    variable = Variable { scope: :function(function.name), name: parameter.name }
+    @facts.annotated[variable] = stated
     if @callers is :evident(called) and not called.has(function.name) { value.add_all(stated) }
     @pass(function, parameter.name, value)
+    @rebind(variable, @facts.passed[variable])
   }
 
   if function.result_type is some(annotation) { @read_type(annotation) }
@@ -43,8 +45,7 @@ fn is_scalar(parameter: Parameter) -> Bool {
 // What a call passes outranks the annotation, unless nothing says what that is.
 fn Tracer.pass(edit self, function: Function, name: Str, value: Value) {
   parameter = Variable { scope: :function(function.name), name }
-  @facts.not_only_braces.add(parameter)
-  edit held = @facts.values.get_or_insert(parameter, Value())
+  edit held = @facts.passed.get_or_insert(parameter, Value())
   held.add_all(value.difference(unstated()))
   if value.has_any(unstated()) and @facts.annotated.get(parameter) is some(stated) {
     held.add_all(stated)
@@ -65,7 +66,10 @@ fn Tracer.call_own(edit self, function: Function, given: Given) -> Value {
 
   summary: Summary = @facts.summaries.get(function.name) else Summary {}
   for place in summary.effects.reads {
-    if place is :variable(outer) and outer.scope == :file { visible.add_all(@use(outer)) }
+    if place is :variable(outer) and outer.scope == :file {
+      if @scope == :file { @show_to_functions(outer) }
+      visible.add_all(@use(outer))
+    }
   }
 
   // The caller can't notice a change to an object that this call makes for itself.

@@ -10,9 +10,9 @@ fn Tracer.set_item(edit self, name: Str, key: Expr, value: Expr) {
 
   variable = @find(name) else return
   spelling = plain_key(key) else return
-  held: Value = @facts.values.get(variable) else Value()
+  held = @held_by(variable)
   is_list = key is :number(_) and not held.has_any(@facts.dicts)
-  is_unordered_dict = not @facts.not_only_braces.has(variable) and not held.has_any(@facts.exposed)
+  is_unordered_dict = @facts.in_braces.has_all(held) and not held.has_any(@facts.exposed)
   if (is_list or is_unordered_dict) and not held.has_any(used) {
     @effects.assignment = :to_item(Item { container: variable, key: spelling, used })
   }

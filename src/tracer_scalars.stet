@@ -2,9 +2,9 @@
 // `+=` changes nothing else. It takes a trace of its own, because no other line may rely on that.
 part of tracer
 
-// Each name has the objects that an update could have turned it into, as `n *= [0]` does. Nearly
-// always, there are none.
-type Scalars = Map<Variable, Value>
+// Each line that updates such a name has the objects that an update could have turned it into, as
+// `n *= [0]` does. Nearly always, there are none.
+type Scalars = Map<Size, Value>
 
 // In that trace, this stands for a stranger's value that no annotation describes, and for all
 // that's inside it. No other object has the id 0.
@@ -12,36 +12,33 @@ fn unstated() -> Value { Set.of([0]) }
 
 fn find_scalars(program: Program, names: Names) -> Scalars {
   var scalars = Scalars()
-  updated = updated_names(program)
+  updated = updates_in_functions(program)
   if updated.is_empty() { return scalars }
 
   called = called_functions(program, names)
   var tracer = Tracer { names, callers: :evident(called) }
   tracer.facts.objects.hold(unstated(), unstated())
   _ = tracer.settle(program)
-  for variable in updated {
-    :function(function) = variable.scope else panic("only functions' variables are listed")
-    held = tracer.facts.values[variable]
+  for line, function in updated {
+    held = tracer.facts.updated[line]
     has_evidence = called.has(function) or is_annotated(function, names)
-    if has_evidence and tracer.facts.made_by_updates.has_all(held) { scalars[variable] = held }
+    if has_evidence and tracer.facts.made_by_updates.has_all(held) { scalars[line] = held }
   }
 
   scalars
 }
 
-fn Tracer.changed_by_update(self, target: Expr, current: Value) -> Value {
-  :name(name) = target else return current
-  current.intersection(@scalars.get(Variable { scope: @scope, name }) else return current)
+fn Tracer.changed_by_update(self, current: Value) -> Value {
+  current.intersection(@scalars.get(@line) else return current)
 }
 
-// The variables in functions whose updates could change a container. `n += 1` never does.
-fn updated_names(program: Program) -> Set<Variable> {
-  var updated = Set<Variable>()
+// The updates of names that could change a container, each with its function. `n += 1` never does.
+fn updates_in_functions(program: Program) -> Map<Size, Text> {
+  var updated = Map<Size, Text>()
   for line, statement in program.statements {
-    :update(operator, :name(name), value) = statement else continue
+    :update(operator, :name(_), value) = statement else continue
     if not works_on_containers(operator, has_number: value is :number(_)) { continue }
-    scope = scope_of(program, line)
-    if scope != :file { updated.add(Variable { scope, name }) }
+    updated[line] = program.function_around(line) else continue
   }
 
   updated
