@@ -732,6 +732,110 @@ test "a line that may still meet a name's old value keeps its order" with scenar
   })
 }
 
+test "a string or a number that came with a list isn't taken for it" with scenarios {
+  with_examples(() => {
+    write_file(
+      "report.py",
+      """
+        def report(name: str, marks: list[int]):
+            title = name.upper()
+            last = marks.pop()
+            print(title, last)
+        for name, marks in \{"Ana": [70, 90]}.items():
+            report(name, marks)
+        """,
+    )
+
+    write_file(
+      "game.py",
+      """
+        def new_game() -> tuple[int, int, list[str]]:
+            return 100, 0, []
+        health, score, items = new_game()
+        damage = int(input())
+        health -= damage
+        score += damage
+        print(health, score, items)
+        """,
+    )
+
+    write_file(
+      "records.py",
+      """
+        students = [("Ann", [1, 2]), ("Bo", [3])]
+        for name, marks in students:
+            label = name
+            label += ":"
+            n = len(marks)
+            print(label, n)
+        """,
+    )
+
+    write_file(
+      "rounds.py",
+      """
+        rounds = [[3, 1], [2, 5]]
+        for n, scores in enumerate(rounds):
+            n += 1
+            last = scores.pop()
+            print(n, last)
+        """,
+    )
+
+    write_file(
+      "a.csv",
+      """
+        student,puzzle,order
+        Ana,report-7e96db,D E A F B C
+        Ana,game-b036e4,B D E A F G C
+        Ana,records-217a2e,E F A C D B
+        Ana,rounds-b5252e,B C A D E
+        """,
+    )
+
+    expect run_command("points a.csv report.py game.py records.py rounds.py") == CommandResult {
+      stdout: """
+        student,puzzle,mark,points,out_of,hint
+        Ana,report-7e96db,correct,6,6,
+        Ana,game-b036e4,correct,7,7,
+        Ana,records-217a2e,correct,6,6,
+        Ana,rounds-b5252e,correct,5,5,
+
+        """,
+    }
+
+    expect run_command("check report.py game.py records.py rounds.py") == CommandResult {
+      stdout: """
+        Solution    Lines  Answers  Difficulty
+        report.py       6        2  medium
+        game.py         7        6  medium
+        records.py      6        3  easy
+        rounds.py       5        2  easy
+
+        """,
+    }
+  })
+}
+
+test "a list that came twice with a number is still one list" with scenarios {
+  with_examples(() => {
+    write_file(
+      "bag.py",
+      """
+        def new_game():
+            bag = []
+            return 100, bag, bag
+        health, mine, yours = new_game()
+        mine += ["key"]
+        yours += ["map"]
+        print(health, mine)
+        """,
+    )
+
+    expect run_command("check bag.py").stdout.ends_with("bag.py        7        1  medium\n")
+  })
+}
+
 const sieve = "prime = [True] * 20\nprime[0] = False\nprime[1] = False\nprint(prime)\n"
 
 test "assignments to different items of a list may be swapped" with scenarios {
