@@ -265,6 +265,28 @@ test "a list that's stored or moved could be anywhere in its container" {
   expect may_share("p", "x = p['a']", "a = \{'a': 1}\na.update(a=[])\nf(a)")
 }
 
+test "a dict's key is a string wherever it's read, whatever is stored under it" {
+  filling = each(
+    "d = \{'a': bag}",
+    "d = \{c: bag for c in 'ab'}",
+    "d = \{}\nd['a'] = bag",
+    "d = \{}\nd.setdefault('a', bag).append(1)",
+  )
+
+  source = each("d.items()", "sorted(d.items())", "zip(d, d.values())")
+  start = "bag = [1]\n{filling}\nfor key, item in {source}:\n"
+  expect not are_tied("{start}  title = key.upper()\n  last = item.pop()")
+  expect are_tied("{start}  size = len(item)\n  last = bag.pop()")
+
+  function = "def f(key: str, item):\n  title = key.upper()\n  last = item.pop()"
+  expect not ends_tied(function, "{start}  f(key, item)")
+}
+
+test "a key that could change is still followed" {
+  filling = each("d[it] = 1", "d.setdefault(it)", "d.update([(it, 1)])", "d |= \{it: 1}")
+  expect are_tied("it, d = iter('ab'), \{}\n{filling}\nkey, = d\na = next(key)\nb = next(it)")
+}
+
 test "methods and items keep their order whatever the calls pass" {
   change = each("row.append(0)", "row[0] = 0", "row[0] += row[1]", "del row[0]")
   function = "def f(rows):\n  for row in rows:\n    row += row\n    {change}\n    n = len(rows)"

@@ -23,6 +23,7 @@ import checks
 import classroom
 import items
 import library_calls
+import records
 import reuse
 import updates
 import variety
@@ -298,6 +299,7 @@ CHECKS = [
     (functools.partial(drawn, checks.make_program, 500, 500), 3000, 500),
     (functools.partial(drawn, checks.make_arithmetic, 200, 200), 1000, 200),
     (functools.partial(drawn, reuse.make_program, 800, 0), 20_000, 2000),
+    (functools.partial(drawn, records.make_program, 1000, 300), 3000, 1000),
     (library_calls.make_programs, 5000, 0),
 ]
 
