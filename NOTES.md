@@ -1,6 +1,10 @@
 # Notes
 
 ## Open questions
+- **Should calls and annotations free a read of part of a parameter, as they do an update?** In
+  `def show(record):`, after `name, marks = record`, `name.upper()` still keeps its order with
+  `marks.pop()`, even if every call passes a string first. The owner's rule is that a method that
+  changes a list keeps its order whatever the calls pass, and no ticket has lifted it.
 - **What if a head start would solve the puzzle?** The ticket asks for N letters, but rule 3 comes
   first. So a puzzle gets fewer when N would leave no blank, one blank, or only lines that work in
   any order. It gets as many as still leave a wrong order to avoid, and standard error says so.
@@ -15,7 +19,9 @@
    updates of different names that share nothing, wherever calls or annotations show that they hold
    numbers or strings. So does a swap that README.md allows of two assignments to different items,
    or of two that only share a called function's `assert` or `raise`. Reusing a name for a new value
-   makes no difference to the later lines of that block, or of the blocks inside them.
+   makes no difference to the later lines of that block, or of the blocks inside them. Within
+   README.md's limits, a number or a string that came with a list isn't taken for the list, at the
+   top level or in a function, whether a line reads it or updates it.
 3. No puzzle is handed out already solved, in the teacher's order or in any other that works. Nor
    does a head start solve it: some order of the lines that are left is still wrong.
 4. The count that the teacher sees is the number of different programs that get full credit.
@@ -68,6 +74,8 @@
 - A function that the top level never calls could be passed anything that its annotations allow, and
   its own calls pass that on. An unannotated value that it passes on as it is doesn't outrank the
   other function's annotation.
+- Two lists in one container are told apart just as a number is from a list, by unpacking, a written
+  position or a plain string key.
 - A bare `list`, `tuple`, `set` or `dict`, or an annotation in quotes, says nothing about what's
   inside. `int | None` counts as a number.
 - `n *= k` makes a list if `k` is one. Unless calls or annotations rule that out, the updates of

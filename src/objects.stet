@@ -8,11 +8,12 @@ pub type Value = Set<Size>
 // dict's keys or values.
 pub type Slot = position(Int) | entry(Text) | keys | values
 
-// Which of a container's items are where.
+// Which of a container's items are where. Those in `anywhere` could be in any slot but the keys.
 type Layout { slots: Map<Slot, Value> = Map(), anywhere: Value = Set() }
 
 fn Layout.items_in(self, wanted: [Slot]) -> Value? {
-  any_of([@slots[try wanted.first_where(slot => @slots.has(slot))], @anywhere])
+  slot = try wanted.first_where(each => @slots.has(each))
+  if slot == :keys { @slots[slot] } else { @slots[slot].union(@anywhere) }
 }
 
 pub type Objects {
@@ -33,9 +34,17 @@ pub fn Objects.create(edit self, container: Size, items: Value, slots: [(Slot, V
 
 // What's stored in a container after it's made could be in any of its slots.
 pub fn Objects.hold(edit self, containers: Value, items: Value) {
+  @hold_under(containers, keys: items, items)
+}
+
+// The same, where it's known what a dict would take for its keys.
+pub fn Objects.hold_under(edit self, containers: Value, keys: Value, items: Value) {
+  all = keys.union(items)
   for container in containers {
-    @items.get_or_insert(container, Set()).add_all(items)
-    if edit @layouts.get(container) is some(layout) { layout.anywhere.add_all(items) }
+    @items.get_or_insert(container, Set()).add_all(all)
+    edit layout = @layouts.get(container) else continue
+    layout.anywhere.add_all(items)
+    if edit layout.slots.get(:keys) is some(held) { held.add_all(keys) }
   }
 }
 

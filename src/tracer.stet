@@ -223,9 +223,9 @@ fn Tracer.set(edit self, name: Str, value: Value) {
 // A dict holds its keys as well as its values.
 fn Tracer.change_items(edit self, container: Expr, keys: [Expr], stored: Value) {
   changed = @evaluate(container, is_by_key: true)
-  held = @evaluate_all(keys).union(stored)
+  under = @evaluate_all(keys)
   @change(changed, root_name(container))
-  @facts.objects.hold(changed, held)
+  @facts.objects.hold_under(changed, under, stored)
 }
 
 // `a += b` changes a list in place, but makes a new number or tuple, so it may do either.

@@ -180,7 +180,8 @@ fn Tracer.apply(edit self, callee: Callee, given: Given, first_name: Text?) -> V
     :extreme => @candidates(positional).union(any_of(named))
     :fetch | :remove => @facts.objects.items_of(first, given.slots).union(rest)
     :insert => {
-      @facts.objects.hold(first, rest)
+      // A dict's only such method is `setdefault`, which takes the key first.
+      @facts.objects.hold_under(first, keys: arguments.get(1) else Value(), rest)
       @facts.objects.items_of(first)
     }
     :merge => {

@@ -109,10 +109,10 @@ fn Tracer.use(edit self, variable: Variable) -> Value {
   value
 }
 
-// Slots only serve to find the numbers and strings. Elsewhere, any item could be any other.
+// Without slots, any item could be any other.
 fn Tracer.new_container(edit self, items: Value, slots: [(Slot, Value)] = []) -> Value {
   container = @new_id()
-  @facts.objects.create(container, items, if @callers is :evident(_) { slots } else { [] })
+  @facts.objects.create(container, items, slots)
   Set.of([container])
 }
 
