@@ -1350,6 +1350,45 @@ test "a head start that would solve a puzzle is cut short, with a warning" with 
   })
 }
 
+test "a head start that copying down the page would finish is cut short" with scenarios {
+  with_examples(() => {
+    write_file(
+      "temp.py",
+      """
+        celsius = float(input("Celsius: "))
+        fahrenheit = celsius * 9 / 5 + 32
+        kelvin = celsius + 273.15
+        print(fahrenheit)
+        print(kelvin)
+        """,
+    )
+
+    expect run_command("--start 2 worksheet temp.py average.py") == CommandResult {
+      stdout: filled_by_hand("worksheet temp.py average.py", ["E", "E A"]),
+      stderr: cut_short("temp-9f75d6", 1),
+    }
+
+    write_file(
+      "bubble.py",
+      """
+        items = [5, 2, 9, 1]
+        n = len(items)
+        for i in range(n):
+            for j in range(n - 1 - i):
+                if items[j] > items[j + 1]:
+                    items[j], items[j + 1] = items[j + 1], items[j]
+        print(items)
+        """,
+    )
+
+    command = "worksheet average.py bubble.py week1/receipt.py"
+    expect run_command("--start 3 {command}") == CommandResult {
+      stdout: filled_by_hand(command, ["E A", "D E", "B A F"]),
+      stderr: cut_short("average-42bf64", 2) + cut_short("bubble-739aa9", 2),
+    }
+  })
+}
+
 test "a short puzzle may get no letters, while the others get theirs" with scenarios {
   with_examples(() => {
     write_file("two.py", "a = 1\nprint(a)\n")
