@@ -17,9 +17,12 @@ pub fn letters(puzzle: Puzzle, wanted: LetterCount) -> List<Text> {
     }
   }
 
-  // They don't solve the puzzle: a student who uses them, and each other line once, can go wrong.
+  // They don't solve the puzzle: a student who uses them, and copies the other lines down the page,
+  // goes wrong. With no letters, that's the handout, which `Puzzle.of` claims to be wrong.
   claim result.is_empty() or any order: Order {
-    begins(puzzle, result, order) and not works(puzzle.solution, order)
+    begins(puzzle, result, order)
+      and goes_down_the_page(puzzle, order.lines[result.size..])
+      and not works(puzzle.solution, order)
   }
 
   if wanted == 0 { return [] }
@@ -30,6 +33,14 @@ pub fn letters(puzzle: Puzzle, wanted: LetterCount) -> List<Text> {
 spec fn begins(puzzle: Puzzle, labels: [Text], order: Order) -> Bool {
   labels.size <= order.lines.size == puzzle.handout.lines.size and every at, label in labels {
     is_label(label.bytes, puzzle.handout.positions[order.lines[at]])
+  }
+}
+
+spec fn goes_down_the_page(puzzle: Puzzle, lines: [Size]) -> Bool {
+  every later in 0..lines.size {
+    every earlier in 0..later {
+      puzzle.handout.positions[lines[earlier]] < puzzle.handout.positions[lines[later]]
+    }
   }
 }
 

@@ -1,4 +1,5 @@
 import ./marking { mark }
+import ./puzzle { label }
 
 fn puzzle_of(source: Str, seed: u32 = 0) -> Puzzle { Puzzle.of(Solution.of(source), seed) }
 
@@ -28,16 +29,16 @@ table Part | text: Str {
   nested   | "for c in '':\n  if 1:\n    pass"
 }
 
-// Whether these letters can be followed by all the others so that the answer is marked wrong.
-fn can_go_wrong(puzzle: Puzzle, start: [Text], others: [Text]) -> Bool {
-  if others.is_empty() { return mark(puzzle, start.join(" ")) is :wrong(_) }
-  others.any(next => can_go_wrong(puzzle, start + [next], others.filter(other => other != next)))
+// Whether these letters, and then the others in printed order, are marked correct.
+fn can_be_copied(puzzle: Puzzle, start: [Text]) -> Bool {
+  printed = List.filled_by(puzzle.solution.lines.size, label)
+  mark(puzzle, (start + printed.filter(other => not start.has(other))).join(" ")) == :correct
 }
 
 test "letters are held back only when they would solve the puzzle" (parts: List<Part>, seed: u32) {
   var source = "a = 0\nprint(a)\n"
   for part in parts {
-    if source.lines().size + part.text.lines().size <= 7 { source.add("{part.text}\n") }
+    if source.lines().size + part.text.lines().size <= 12 { source.add("{part.text}\n") }
   }
 
   puzzle = puzzle_of(source, seed)
@@ -46,7 +47,8 @@ test "letters are held back only when they would solve the puzzle" (parts: List<
 
   var most = 0
   for wanted in 0..key.size + 2 {
-    if wanted <= key.size and can_go_wrong(puzzle, key[..wanted], key[wanted..]) { most = wanted }
+    if wanted <= key.size and not can_be_copied(puzzle, key[..wanted]) { most = wanted }
     expect letters(puzzle, wanted) == key[..most]
+    expect not can_be_copied(puzzle, key[..most])
   }
 }
