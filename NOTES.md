@@ -5,12 +5,6 @@
   `def show(record):`, after `name, marks = record`, `name.upper()` still keeps its order with
   `marks.pop()`, even if every call passes a string first. The owner's rule is that a method that
   changes a list keeps its order whatever the calls pass, and no ticket has lifted it.
-- **What if a head start would solve the puzzle?** The ticket asks for N letters, but rule 3 comes
-  first. So a puzzle gets fewer when N would leave no blank, one blank, or only lines that work in
-  any order. It gets as many as still leave a wrong order to avoid, and standard error says so.
-- **Is a puzzle solved if the lines that are left happen to be printed in a right order?** It's
-  taken not to be, since the student still has to choose between that order and a wrong one. So
-  `--start 3` gives `E A C ___ ___` for examples/average.py, though B and D follow in that order.
 
 ## Rules that must always hold
 1. An order that reads a variable too early, changes which value a line sees, or changes what's
@@ -23,7 +17,7 @@
    README.md's limits, a number or a string that came with a list isn't taken for the list, at the
    top level or in a function, whether a line reads it or updates it.
 3. No puzzle is handed out already solved, in the teacher's order or in any other that works. Nor
-   does a head start solve it: some order of the lines that are left is still wrong.
+   does a head start solve it: copying the remaining letters down the page never gets full credit.
 4. The count that the teacher sees is the number of different programs that get full credit.
 5. When a solution uses something that the analysis can't follow, the teacher is told which line and
    why, and no puzzle is made from it.
@@ -101,5 +95,6 @@
 - If different puzzles that are marked together happen to have one code, its answers are unmarked.
 - A puzzle's shuffle is the first that its seed draws that isn't a right answer. So when more orders
   come to be accepted, it keeps its shuffle and its code, unless that shuffle is one of them.
+- A puzzle whose head start is cut short at one N may get all N letters at a larger one.
 - With `--start` above 0, the instructions have their extra line even if no puzzle gets a letter.
 - A `--start` of 2^63 or more is a wrong command line.

@@ -6,7 +6,7 @@ import ./solution { Solution }
 
 pub type LetterCount = Int where it >= 0
 
-// The first `wanted` letters of the key's order, or fewer if that many would solve the puzzle.
+// The most letters of the key's order, up to `wanted`, that don't solve the puzzle.
 pub fn letters(puzzle: Puzzle, wanted: LetterCount) -> List<Text> {
   claim result.size <= wanted
 
@@ -25,8 +25,8 @@ pub fn letters(puzzle: Puzzle, wanted: LetterCount) -> List<Text> {
       and not works(puzzle.solution, order)
   }
 
-  if wanted == 0 { return [] }
-  List.filled_by(min(wanted, longest(puzzle.solution)), line => puzzle.label_of(line))
+  most = min(wanted, puzzle.solution.lines.size)
+  List.filled_by(longest(puzzle, most), line => puzzle.label_of(line))
 }
 
 // Whether these are the labels that the worksheet has for the first lines of `order`.
@@ -44,18 +44,20 @@ spec fn goes_down_the_page(puzzle: Puzzle, lines: [Size]) -> Bool {
   }
 }
 
-// The most lines that can be given while some order of the rest is still wrong. If the lines after
-// one work in any order, the only mistake left is to put that one too late, so this tries it last.
-fn longest(solution: Solution) -> Size {
+// The most lines, up to `most`, that can be given without the rest being right as they're printed.
+// Giving fewer can solve a puzzle that more don't, so this counts down.
+fn longest(puzzle: Puzzle, most: Size) -> Size {
+  require most <= puzzle.solution.lines.size
+
+  claim result <= most
   claim result == 0 or any order: Order {
-    leaves_in_place(order, solution.lines.size, result) and not works(solution, order)
+    is_copied(puzzle, order, result) and not works(puzzle.solution, order)
   }
 
-  size = solution.lines.size
-  for line in reverse 1..size {
-    if is_held_back(solution, line) and not works(solution, with_line_last(size, line)) {
-      return line
-    }
+  for count in reverse 1..most + 1 {
+    // One more line solved it, and so does this if that line may go anywhere among the rest.
+    if count < most and not is_held_back(puzzle.solution, count) { continue }
+    if not works(puzzle.solution, copied(puzzle, count)) { return count }
   }
 
   0
@@ -73,18 +75,18 @@ fn is_held_back(solution: Solution, line: Size) -> Bool {
   false
 }
 
-// The teacher's order, with one line moved to the end.
-fn with_line_last(size: Size, line: Size) -> Order {
-  require line < size
+// The answer of a student who's given `count` lines, and copies the others down the page.
+fn copied(puzzle: Puzzle, count: Size) -> Order {
+  require count <= puzzle.solution.lines.size
 
-  claim leaves_in_place(result, size, line)
+  claim is_copied(puzzle, result, count)
 
-  var lines = range_of(size)
-  lines.push(lines.remove(line))
-  Order.of(lines) else panic("a move keeps each line")
+  others = puzzle.handout.lines.filter(line => line >= count)
+  Order.of(range_of(count) + others) else panic("each line is either given or copied")
 }
 
-// Whether it's an order of `size` lines, whose first `count` are where the teacher has them.
-spec fn leaves_in_place(order: Order, size: Int, count: Int) -> Bool {
-  count <= order.lines.size == size and every line in 0..count { order.lines[line] == line }
+spec fn is_copied(puzzle: Puzzle, order: Order, count: Int) -> Bool {
+  0 <= count <= order.lines.size == puzzle.solution.lines.size
+    and every line in 0..count { order.lines[line] == line }
+    and goes_down_the_page(puzzle, order.lines[count..])
 }

@@ -3,7 +3,10 @@ import ./puzzle { label }
 
 fn puzzle_of(source: Str, seed: u32 = 0) -> Puzzle { Puzzle.of(Solution.of(source), seed) }
 
-fn most_given(source: Str) -> Size { letters(puzzle_of(source), Int.max_value()).size }
+// The longest head start that any of several shuffles allows.
+fn most_given(source: Str) -> Size? {
+  List.filled_by(40, seed => letters(puzzle_of(source, u32(seed)), Int.max_value()).size).max()
+}
 
 test most_given {
   "a = 1\nprint(a)"                            => 0

@@ -1343,10 +1343,10 @@ fn cut_short(code: Str, given: Int) -> Text {
 
 test "a head start that would solve a puzzle is cut short, with a warning" with scenarios {
   with_examples(() => {
-    stdout = filled_by_hand("worksheet average.py", ["E A C"])
-    expect run_command("--start 3 worksheet average.py") == CommandResult { stdout }
-    expect run_command("--start {each(4, 5, 6, Int.max_value())} worksheet average.py")
-      == CommandResult { stdout, stderr: cut_short("average-42bf64", 3) }
+    stdout = filled_by_hand("worksheet average.py", ["E A"])
+    expect run_command("--start 2 worksheet average.py") == CommandResult { stdout }
+    expect run_command("--start {each(3, 4, 5, 6, Int.max_value())} worksheet average.py")
+      == CommandResult { stdout, stderr: cut_short("average-42bf64", 2) }
   })
 }
 

@@ -40,9 +40,10 @@ grep -q '^copies.py  *2001  *1  *hard$' overview
 "$PROGRAM" worksheet long.py copies.py > worksheet
 test "$(grep -c ' |  ' worksheet)" = 4000
 
-# Each gets as long a head start as leaves it unsolved. The last lines of same.py are all alike.
+# Each gets as long a head start as leaves it unsolved. The last three lines of copies.py are
+# printed in a right order, and the last lines of same.py are all alike.
 timeout 20 "$PROGRAM" worksheet --start 5000 copies.py items.py same.py > worksheet 2> warnings
-test "$(awk '/^Order:/ { printf "%d ", gsub(/___/, "") }' worksheet)" = "2 2 1999 "
+test "$(awk '/^Order:/ { printf "%d ", gsub(/___/, "") }' worksheet)" = "4 2 1999 "
 test "$(grep -c 'more would solve it' warnings)" = 3
 
 # Prints a row with the key's own answer to a solution.
