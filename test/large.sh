@@ -17,6 +17,11 @@ with open("items.py", "w") as file:
 with open("checks.py", "w") as file:
     body = "".join(f"a{i} = f(n)\nb{i} = 1 / n\n" for i in range(1000))
     file.write("def f(n):\n    assert n\nn = int(input())\n" + body)
+with open("reused.py", "w") as file:
+    file.write("a = [0]\n" + "for x in a:\n    if x:\n        a = a + [x]\n" * 600 + "print(a)\n")
+with open("records.py", "w") as file:
+    file.write("rows = [" + "('a', [1]), " * 3000 + "]\nfor name, marks in rows:\n")
+    file.write("    title = name.upper()\n    last = marks.pop()\n    print(title, last)\n")
 with open("branches.py", "w") as file:
     file.write("a = 1\nif a:\n    print(a)\n" + "elif a:\n    print(a)\n" * 2980)
 with open("thirty.py", "w") as file:
@@ -30,12 +35,14 @@ with open("chain.py", "w") as file:
     file.write("a = 1" + " + 1" * 50_000)
 PYTHON
 
-"$PROGRAM" check long.py copies.py updates.py items.py checks.py > overview
+"$PROGRAM" check long.py copies.py updates.py items.py checks.py reused.py records.py > overview
 grep -q '^long.py  *1999  *over 10,000  *hard  *many answers$' overview
 grep -q '^updates.py  *2004  *over 10,000  *hard  *many answers$' overview
 grep -q '^items.py  *2002  *over 10,000  *hard  *many answers$' overview
 grep -q '^checks.py  *2003  *over 10,000  *hard  *many answers$' overview
 grep -q '^copies.py  *2001  *1  *hard$' overview
+grep -q '^reused.py  *1802  *1  *hard$' overview
+grep -q '^records.py  *5  *2  *easy$' overview
 
 "$PROGRAM" worksheet long.py copies.py > worksheet
 test "$(grep -c ' |  ' worksheet)" = 4000
