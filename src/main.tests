@@ -67,6 +67,55 @@ test "the task keeps its layout, and reads as it does in Python" with scenarios 
   })
 }
 
+test "a line that spans rows is joined, and a broken solution is left out" with scenarios {
+  with_examples(() => {
+    write_file("path.py", "name = \"Ana\"\n\nprint(\"C:\\Users\", name)\n")
+    write_file(
+      "menu.py",
+      """
+        \"\"\"Print the menu, like this:
+
+            tea 2
+
+        Use one row for each item.
+        \"\"\"
+        # The prices are in pounds.
+        prices = \{
+        \t"tea": 2,  # a pot
+        \t"cake": 3,
+        }
+        for name, price in prices.items():
+        \t\"\"\"One row.\"\"\"
+        \tprint(name,\tprice)
+        """,
+    )
+
+    done = run_command("worksheet path.py menu.py")
+    expect done.exit_code == 1
+    expect done.stderr.starts_with("puzzles: path.py, line 3: Python can't compile this: ")
+    expect done.stdout == """
+      Name: ______________________________
+
+      Put each program's lines back in order, and write their letters in that order.
+      Use every line once. The indentation is already right. More than one order may work.
+
+      Puzzle menu-4f0330 (easy)
+      Print the menu, like this:
+
+          tea 2
+
+      Use one row for each item.
+
+        A |  for name, price in prices.items():
+        B |  prices = \{"tea": 2, "cake": 3,}
+        C |      print(name, price)
+
+      Order: ___ ___ ___
+
+      """
+  })
+}
+
 test "the key has an answer, and what each line reads and changes" with scenarios {
   with_examples(() => {
     expect run_command("key average.py") == CommandResult {
@@ -90,6 +139,73 @@ test "the key has an answer, and what each line reads and changes" with scenario
   })
 }
 
+const dice = """
+  import random
+  def share(total, people):
+      assert people > 0
+      return total // people
+  random.seed(4)
+  pot = random.randint(10, 20)
+  players = random.randint(2, 4)
+  print("Sharing")
+  each = share(pot, players)
+  left = pot % players
+  print(each, left)
+  """
+
+const shelf = """
+  def restock(item):
+      stock.append(item)
+  stock = ["tea"]
+  spare = stock
+  stock = sorted(stock)
+  restock("jam")
+  count = len(spare)
+  print(stock, count)
+  """
+
+test "the key shows draws, checks, earlier output and what a call changes" with scenarios {
+  with_examples(() => {
+    write_file("dice.py", dice)
+    write_file("shelf.py", shelf)
+    expect run_command("key dice.py shelf.py") == CommandResult {
+      stdout: """
+        Puzzle dice-d92aef (medium)
+        Order: F C K A I B G D E H J
+        Orders that work: 65
+
+           Line                            Reads                           Changes
+        F  import random                                                   random
+        C  def share(total, people):                                       share
+        K      assert people > 0           people                          (what runs next)
+        A      return total // people      total, people                   (what runs next)
+        I  random.seed(4)                  random                          (random numbers)
+        B  pot = random.randint(10, 20)    random                          (random numbers), pot
+        G  players = random.randint(2, 4)  random                          (random numbers), players
+        D  print("Sharing")                                                (the screen)
+        E  each = share(pot, players)      pot, players, share             (may raise an error), each
+        H  left = pot % players            pot, players, (earlier output)  left
+        J  print(each, left)               each, left                      (the screen)
+
+        Puzzle shelf-15c05c (medium)
+        Order: A H D F B G C E
+        Orders that work: 14
+
+           Line                    Reads                       Changes
+        A  def restock(item):                                  restock
+        H      stock.append(item)  stock, stock[...], item     stock[...]
+        D  stock = ["tea"]                                     stock
+        F  spare = stock           stock                       spare
+        B  stock = sorted(stock)   stock                       stock
+        G  restock("jam")          restock, stock, stock[...]  stock[...]
+        C  count = len(spare)      spare                       count
+        E  print(stock, count)     stock, stock[...], count    (the screen)
+
+        """,
+    }
+  })
+}
+
 test "a class's answers are marked" with scenarios {
   with_examples(() => {
     write_file("answers.csv", class_answers)
@@ -102,6 +218,99 @@ test "a class's answers are marked" with scenarios {
         Dee,average-42bf64,wrong,Line D uses total before line B has changed it.
         Ana,evens-4e22e6,wrong,Line J is in the wrong block.
         Ben,evens-4e22e6,wrong,Lines L and H print or ask for input in the wrong order.
+
+        """,
+    }
+  })
+}
+
+test "hints about old values, output, draws and checks" with scenarios {
+  with_examples(() => {
+    write_file("dice.py", dice)
+    write_file(
+      "fib.py",
+      """
+        a = 0
+        b = 1
+        old = a
+        a = b
+        b = old + b
+        print(a)
+        print(b)
+        """,
+    )
+
+    write_file(
+      "a.csv",
+      """
+        student,puzzle,order
+        Ana,fib-f19c92,A C B F E G D
+        Ben,fib-f19c92,A B F C G E D
+        Cy,fib-f19c92,B F A C G E D
+        Dee,fib-f19c92,A B C F G D E
+        Ana,dice-d92aef,D F I B G H C K A E J
+        Ben,dice-d92aef,F C K A I G B D E H J
+        Cy,dice-d92aef,F C K A I B G H D E J
+        """,
+    )
+
+    expect run_command("mark a.csv fib.py dice.py") == CommandResult {
+      stdout: """
+        student,puzzle,mark,hint
+        Ana,fib-f19c92,correct,
+        Ben,fib-f19c92,wrong,Line F changes a while line C still needs its old value.
+        Cy,fib-f19c92,wrong,Line A overwrites a after line F has set it.
+        Dee,fib-f19c92,wrong,Lines D and E print or ask for input in the wrong order.
+        Ana,dice-d92aef,correct,
+        Ben,dice-d92aef,wrong,Lines G and B use the random generator in the wrong order.
+        Cy,dice-d92aef,wrong,Line H could fail before line D has printed or asked for input.
+
+        """,
+    }
+  })
+}
+
+test "hints about returns, branches and blocks" with scenarios {
+  with_examples(() => {
+    write_file(
+      "grade.py",
+      """
+        def grade(score):
+            print("Checking")
+            if score < 0:
+                return "?"
+            band = score // 10
+            if band >= 9:
+                letter = "A"
+            elif band >= 7:
+                letter = "B"
+            elif band >= 5:
+                letter = "C"
+            else:
+                letter = "F"
+            return letter
+        print(grade(75))
+        """,
+    )
+
+    write_file(
+      "a.csv",
+      """
+        student,puzzle,order
+        Ana,grade-bf502e,G O L C K F E I D A N J M H B
+        Ben,grade-bf502e,G C K O L F E I D A N J M H B
+        Cy,grade-bf502e,G O C K L F E A N I D J M H B
+        Dee,grade-bf502e,G O C K L F D I E A N J M H B
+        """,
+    )
+
+    expect run_command("mark a.csv grade.py") == CommandResult {
+      stdout: """
+        student,puzzle,mark,hint
+        Ana,grade-bf502e,wrong,Line L runs too early: line K may have to skip it.
+        Ben,grade-bf502e,wrong,"Line K could skip line O, which has to run first."
+        Cy,grade-bf502e,wrong,Line I follows the wrong branch.
+        Dee,grade-bf502e,wrong,Line E is in the wrong block.
 
         """,
     }
@@ -836,6 +1045,72 @@ test "a list that came twice with a number is still one list" with scenarios {
   })
 }
 
+test "lists are followed through calls, loops and containers" with scenarios {
+  with_examples(() => {
+    write_file("shelf.py", shelf)
+    write_file(
+      "groups.py",
+      """
+        groups = \{}
+        for word in ["ant", "ape", "bee"]:
+            groups.setdefault(word[0], []).append(word)
+        for initial, words in groups.items():
+            title = initial.upper()
+            last = words.pop()
+            print(title, last)
+        """,
+    )
+
+    write_file(
+      "piles.py",
+      """
+        piles = ([1, 2], [3])
+        left, right = piles
+        top = left.pop()
+        size = len(right)
+        print(top, size)
+        """,
+    )
+
+    write_file(
+      "show.py",
+      """
+        def show(record):
+            name, marks = record
+            title = name.upper()
+            last = marks.pop()
+            print(title, last)
+        show(("Ann", [1, 2]))
+        """,
+    )
+
+    write_file(
+      "rounds.py",
+      """
+        first = [1]
+        row = first
+        for n in range(2):
+            row.append(n)
+            size = len(first)
+            row = [size]
+        print(first, row)
+        """,
+    )
+
+    expect run_command("check shelf.py groups.py piles.py show.py rounds.py") == CommandResult {
+      stdout: """
+        Solution   Lines  Answers  Difficulty
+        shelf.py       8       14  medium
+        groups.py      7        2  medium
+        piles.py       5        2  easy
+        show.py        6        1  medium
+        rounds.py      7        1  medium
+
+        """,
+    }
+  })
+}
+
 const sieve = "prime = [True] * 20\nprime[0] = False\nprime[1] = False\nprint(prime)\n"
 
 test "assignments to different items of a list may be swapped" with scenarios {
@@ -989,6 +1264,26 @@ test "each slip costs two points" with scenarios {
         backwards,average-42bf64,wrong,0,5,Line B is indented further than the line above it allows.
         twice over,average-42bf64,wrong,0,5,Line E is used more than once.
         blank,average-42bf64,wrong,0,5,There's no answer.
+
+        """,
+    }
+  })
+}
+
+test "an arrow that points back is an invented letter, and costs a slip" with scenarios {
+  with_examples(() => {
+    write_file(
+      "a.csv",
+      "\u{feff}Order,Note,Puzzle,Student\r\n\"e,a,c,b,d\",late,AVERAGE-42BF64,Ana\r\n,,,\r\n"
+        + "A -> E -> C -> B -> D,,average-42bf64,Ben\r\nE A C B <- D,,average-42bf64,Cy\r\n",
+    )
+
+    expect run_command("points a.csv average.py") == CommandResult {
+      stdout: """
+        student,puzzle,mark,points,out_of,hint
+        Ana,AVERAGE-42BF64,correct,5,5,
+        Ben,average-42bf64,correct,5,5,
+        Cy,average-42bf64,wrong,3,5,There's no line <.
 
         """,
     }
@@ -1168,6 +1463,34 @@ test "a code that different puzzles share gets no column" with scenarios {
   })
 }
 
+test "an answer with a shared code leaves its student no total" with scenarios {
+  with_examples(() => {
+    write_file("n.py", "a = 559\nprint(a)\nprint(0)\n")
+    write_file("week1/n.py", "a = 1517\nprint(a)\nprint(0)\n")
+    write_file(
+      "a.csv",
+      """
+        student,puzzle,order
+        Ana,n-53a364,C B A
+        Ana,average-42bf64,EACBD
+        Ben,average-42bf64,EADCB
+        """,
+    )
+
+    expect run_command("gradebook a.csv n.py average.py week1/n.py") == CommandResult {
+      exit_code: 1,
+      stdout: """
+        student,average-42bf64,total,out_of
+        Ana,5,unmarked,5
+        Ben,3,3,5
+
+        """,
+      stderr: "puzzles: a.csv, line 2: different puzzles have the code `n-53a364`. "
+        + "Mark each one's answers separately.\n",
+    }
+  })
+}
+
 test "a blank name is no problem for points" with scenarios {
   with_examples(() => {
     write_file("a.csv", "student,puzzle,order\n,average-42bf64,EACBD\n")
@@ -1233,6 +1556,16 @@ test "a tie between hints goes to the counted answer that comes first" with scen
 
         """,
       stderr: blank_name(8),
+    }
+  })
+}
+
+test "there's no summary without the heading order" with scenarios {
+  with_examples(() => {
+    write_file("a.csv", "student,puzzle,answer\nAna,average-42bf64,E A C B D\n")
+    expect run_command("summary a.csv average.py") == CommandResult {
+      exit_code: 2,
+      stderr: "puzzles: a.csv: the first row has no heading `order`\n",
     }
   })
 }
