@@ -23,7 +23,9 @@ pub data Trace { effects: List<Effects>, object_names: Map<Size, Text> }
 // What has been learned so far. It only ever grows.
 type Facts {
   objects: Objects = Objects(),
-  passed: Holdings = Map(),  // all that a function, a comprehension or a lambda is given
+  arguments: Holdings = Map(),  // all that each parameter is given
+  temporaries: Holdings = Map(),  // the same for the variables of comprehensions and lambdas
+  top_level: Holdings = Map(),  // the top level's variables, as the functions see them
   after_loops: Map<Size, Holdings> = Map(),  // what each loop could leave in the variables it sets
   object_names: Map<Size, Text> = Map(),
   summaries: Map<Text, Summary> = Map(),
@@ -213,7 +215,7 @@ fn Tracer.assign(edit self, target: Expr, value: Value) {
 fn Tracer.set(edit self, name: Str, value: Value) {
   variable = @find(name) else panic("a name that's assigned to is in scope")
   if variable.scope is :expression(_) {
-    @facts.passed.get_or_insert(variable, Value()).add_all(value)
+    @facts.temporaries.get_or_insert(variable, Value()).add_all(value)
   } else {
     @rebind(variable, value)
     @effects.changes.add(:variable(variable))

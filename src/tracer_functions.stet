@@ -31,7 +31,7 @@ fn Tracer.define(edit self, function: Function) {
     @facts.annotated[variable] = stated
     if @callers is :evident(called) and not called.has(function.name) { value.add_all(stated) }
     @pass(function, parameter.name, value)
-    @rebind(variable, @facts.passed[variable])
+    @rebind(variable, @facts.arguments[variable])
   }
 
   if function.result_type is some(annotation) { @read_type(annotation) }
@@ -45,7 +45,7 @@ fn is_scalar(parameter: Parameter) -> Bool {
 // What a call passes outranks the annotation, unless nothing says what that is.
 fn Tracer.pass(edit self, function: Function, name: Str, value: Value) {
   parameter = Variable { scope: :function(function.name), name }
-  edit held = @facts.passed.get_or_insert(parameter, Value())
+  edit held = @facts.arguments.get_or_insert(parameter, Value())
   held.add_all(value.difference(unstated()))
   if value.has_any(unstated()) and @facts.annotated.get(parameter) is some(stated) {
     held.add_all(stated)

@@ -8,20 +8,22 @@ type Holdings = Map<Variable, Value>
 // `replaced` has all that the block's assignments have taken out of each variable so far.
 type Block { header: Size, is_loop: Bool, replaced: Holdings = Map() }
 
-// A function sees the top level's variables as they are at any of the calls, like its parameters.
 fn Tracer.held_by(self, variable: Variable) -> Value {
   held = if variable.scope == @scope {
     @holdings.get(variable)
+  } else if variable.scope == :file {
+    @facts.top_level.get(variable)
   } else {
-    @facts.passed.get(variable)
+    @facts.temporaries.get(variable)
   }
 
   held else Value()
 }
 
+// A function sees the top level's variables as they are at any of the calls, like its parameters.
 fn Tracer.show_to_functions(edit self, variable: Variable) {
   if variable.scope == :file and @holdings.get(variable) is some(held) {
-    @facts.passed.get_or_insert(variable, Value()).add_all(held)
+    @facts.top_level.get_or_insert(variable, Value()).add_all(held)
   }
 }
 
