@@ -23,20 +23,18 @@ pub data Trace { effects: List<Effects>, object_names: Map<Size, Text> }
 // What has been learned so far. It only ever grows.
 type Facts {
   objects: Objects = Objects(),
+  object_names: Map<Size, Text> = Map(),
+  from_strangers: Value = Set(),
+  is_seeded: Bool = false,
+  summaries: Map<Text, Summary> = Map(),
   arguments: Holdings = Map(),  // all that each parameter is given
   temporaries: Holdings = Map(),  // the same for the variables of comprehensions and lambdas
   top_level: Holdings = Map(),  // the top level's variables, as the functions see them
   after_loops: Map<Size, Holdings> = Map(),  // what each loop could leave in the variables it sets
-  object_names: Map<Size, Text> = Map(),
-  summaries: Map<Text, Summary> = Map(),
-  annotated: Map<Variable, Value> = Map(),  // what each parameter's annotation says it holds
-  updated: Map<Size, Value> = Map(),        // what each line such as `a += b` finds in its target
-  made_by_updates: Value = Set(),
-  from_strangers: Value = Set(),
-  dicts: Value = Set(),      // the objects that could be one
-  exposed: Value = Set(),    // those that a name gives to more than `[]`, `get`, `in` and `len`
-  in_braces: Value = Set(),  // the dicts that are written in braces, and given to names alone
-  is_seeded: Bool = false,
+
+  // Each of these serves one part, which declares it.
+  dicts: DictFacts = DictFacts {},
+  updates: UpdateFacts = UpdateFacts {},
 }
 
 // Who passes values to the functions.
@@ -67,7 +65,7 @@ pub fn trace(program: Program, names: Names) -> Trace {
   var found = open.settle(program)
 
   // A function that only a stranger calls can still show the order of a dict's keys.
-  facts = Facts { exposed: open.facts.exposed }
+  facts = Facts { dicts: DictFacts { exposed: open.facts.dicts.exposed } }
   closed = Tracer { names, callers: :this_file, scalars, facts }.settle(program)
   for line, effects in closed.effects {
     if scope_of(program, line) == :file { found.effects[line] = effects }
@@ -188,10 +186,7 @@ fn Tracer.evaluate_for(edit self, targets: [Expr], value: Expr) -> List<(Expr, V
   }
 
   assigned = @evaluate(value)
-  if is_dict_in_braces(value) and targets.all(target => target is :name(_)) {
-    @facts.in_braces.add_all(assigned)
-  }
-
+  @facts.dicts.note_assignment(targets, value, assigned)
   targets.map(target => (target, assigned))
 }
 
@@ -235,14 +230,14 @@ fn Tracer.update(edit self, operator: Str, target: Expr, value: Expr) {
   current = @evaluate(target)
   operand = @evaluate(value)
   if works_on_containers(operator, has_number: value is :number(_)) {
-    @facts.updated[@line] = current
+    @facts.updates.found[@line] = current
     changed = @changed_by_update(current)
     @change(changed, root_name(target))
     @facts.objects.hold(changed, @merged_items(operand))
   }
 
   result = @operate(operator, current, operand, has_number: value is :number(_))
-  @facts.made_by_updates.add_all(result)
+  @facts.updates.made.add_all(result)
   @assign(target, if target is :name(_) { current.union(result) } else { result })
 }
 

@@ -169,7 +169,11 @@ fn Tracer.apply(edit self, callee: Callee, given: Given, first_name: Text?) -> V
       @new_container(@facts.objects.elements_of(all))
     :collect => {
       made = @new_container(@facts.objects.items_of(all))
-      if callee.name == "copy" and all.has_any(@facts.dicts) { @as_dict(made) } else { made }
+      if callee.name == "copy" and all.has_any(@facts.dicts.possible) {
+        @as_dict(made)
+      } else {
+        made
+      }
     }
     :collect_pairs =>
       @as_dict(@new_container(@merged_items(any_of(positional)).union(any_of(named))))

@@ -15,7 +15,7 @@ fn Tracer.evaluate(edit self, value: Expr, is_by_key: Bool = false) -> Value {
   match value {
     :name(name) => {
       held = @look_up(name)
-      if not is_by_key { @facts.exposed.add_all(held) }
+      if not is_by_key { @facts.dicts.exposed.add_all(held) }
       held
     }
     :number(_) | :string(_) => Value()
@@ -137,11 +137,6 @@ fn Tracer.new_dict(edit self, entries: [(Value, Value)], names: [Text] = []) -> 
   @as_dict(@new_container(items, slots))
 }
 
-fn Tracer.as_dict(edit self, take value: Value) -> Value {
-  @facts.dicts.add_all(value)
-  value
-}
-
 // A copy of a string is only a string.
 fn Tracer.new_copy(edit self, originals: Value) -> Value {
   container = @new_container(@facts.objects.items_of(originals))
@@ -163,7 +158,7 @@ table works_on_containers(operator: Str, has_number: Bool) -> Bool {
 
 fn Tracer.operate(edit self, operator: Str, left: Value, right: Value, has_number: Bool) -> Value {
   joined = @new_copy(any_of([left, right]))
-  if operator == "|" { @facts.dicts.add_all(joined) }
+  if operator == "|" { @facts.dicts.possible.add_all(joined) }
 
   // With a number or a string on one side, `+` never gives a container, and `*` may. The rest only
   // do with a dict's view, as in `"ab" - d.keys()`, and a stranger is assumed not to pass one.

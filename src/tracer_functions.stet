@@ -28,7 +28,7 @@ fn Tracer.define(edit self, function: Function) {
     }
 
     variable = Variable { scope: :function(function.name), name: parameter.name }
-    @facts.annotated[variable] = stated
+    @facts.updates.annotated[variable] = stated
     if @callers is :evident(called) and not called.has(function.name) { value.add_all(stated) }
     @pass(function, parameter.name, value)
     @rebind(variable, @facts.arguments[variable])
@@ -47,7 +47,7 @@ fn Tracer.pass(edit self, function: Function, name: Str, value: Value) {
   parameter = Variable { scope: :function(function.name), name }
   edit held = @facts.arguments.get_or_insert(parameter, Value())
   held.add_all(value.difference(unstated()))
-  if value.has_any(unstated()) and @facts.annotated.get(parameter) is some(stated) {
+  if value.has_any(unstated()) and @facts.updates.annotated.get(parameter) is some(stated) {
     held.add_all(stated)
   }
 }

@@ -2,6 +2,29 @@
 // another item of the same list or dict.
 part of tracer
 
+// What `set_item` has to know of dicts, which remember the order in which their keys were added.
+type DictFacts {
+  possible: Value = Set(),   // the objects that could be one
+  exposed: Value = Set(),    // those that a name gives to more than `[]`, `get`, `in` and `len`
+  in_braces: Value = Set(),  // the dicts that are written in braces, and given to names alone
+}
+
+fn Tracer.as_dict(edit self, take value: Value) -> Value {
+  @facts.dicts.possible.add_all(value)
+  value
+}
+
+fn DictFacts.note_assignment(edit self, targets: [Expr], value: Expr, assigned: Value) {
+  if is_dict_in_braces(value) and targets.all(target => target is :name(_)) {
+    @in_braces.add_all(assigned)
+  }
+}
+
+// Whether the value can only be a dict, and no line can tell the order of its keys.
+fn DictFacts.hide_order(self, value: Value) -> Bool {
+  @in_braces.has_all(value) and not value.has_any(@exposed)
+}
+
 // Traces `name[key] = value`.
 fn Tracer.set_item(edit self, name: Str, key: Expr, value: Expr) {
   stored = @evaluate(value)
@@ -11,9 +34,8 @@ fn Tracer.set_item(edit self, name: Str, key: Expr, value: Expr) {
   variable = @find(name) else return
   spelling = plain_key(key) else return
   held = @held_by(variable)
-  is_list = key is :number(_) and not held.has_any(@facts.dicts)
-  is_unordered_dict = @facts.in_braces.has_all(held) and not held.has_any(@facts.exposed)
-  if (is_list or is_unordered_dict) and not held.has_any(used) {
+  is_list = key is :number(_) and not held.has_any(@facts.dicts.possible)
+  if (is_list or @facts.dicts.hide_order(held)) and not held.has_any(used) {
     @effects.assignment = :to_item(Item { container: variable, key: spelling, used })
   }
 }

@@ -6,6 +6,13 @@ part of tracer
 // `n *= [0]` does. Nearly always, there are none.
 type Scalars = Map<Size, Value>
 
+// What `find_scalars` has to know.
+type UpdateFacts {
+  found: Map<Size, Value> = Map(),          // what each line such as `a += b` finds in its target
+  made: Value = Set(),                      // the objects that any such line makes
+  annotated: Map<Variable, Value> = Map(),  // what each parameter's annotation says it holds
+}
+
 // In that trace, this stands for a stranger's value that no annotation describes, and for all
 // that's inside it. No other object has the id 0.
 fn unstated() -> Value { Set.of([0]) }
@@ -20,9 +27,9 @@ fn find_scalars(program: Program, names: Names) -> Scalars {
   tracer.facts.objects.hold(unstated(), unstated())
   _ = tracer.settle(program)
   for line, function in updated {
-    held = tracer.facts.updated[line]
+    held = tracer.facts.updates.found[line]
     has_evidence = called.has(function) or is_annotated(function, names)
-    if has_evidence and tracer.facts.made_by_updates.has_all(held) { scalars[line] = held }
+    if has_evidence and tracer.facts.updates.made.has_all(held) { scalars[line] = held }
   }
 
   scalars
