@@ -1,8 +1,9 @@
-// Works out what each line reads and changes, without running it. It goes over the lines until it
-// learns nothing new. Only what a variable holds depends on their order, and no order that's
-// accepted changes which assignments a line meets, so the answer holds for all of those.
-part tracer_expressions, tracer_calls, tracer_functions, tracer_scalars, tracer_items, tracer_checks
-part tracer_variables
+// Works out what each line reads and changes, without running it. tracer_passes.stet has `trace`,
+// which makes up to four passes. A pass sweeps over the lines until it learns nothing new. Only
+// what a variable holds depends on their order, and no order that's accepted changes which
+// assignments a line meets, so the answer holds for all of those.
+part tracer_passes, tracer_expressions, tracer_calls, tracer_functions, tracer_variables
+part tracer_scalars, tracer_items, tracer_checks
 
 import ./effects { Effects, Item, Place, Scope, Variable }
 import ./library { Behavior }
@@ -20,7 +21,7 @@ const max_chain = 300  // A chain such as `a + b + c` nests without any brackets
 // `object_names` has a name by which the solution changes each object.
 pub data Trace { effects: List<Effects>, object_names: Map<Size, Text> }
 
-// What has been learned so far. It only ever grows.
+// What a pass has learned so far. It only ever grows.
 type Facts {
   objects: Objects = Objects(),
   object_names: Map<Size, Text> = Map(),
@@ -37,16 +38,9 @@ type Facts {
   updates: UpdateFacts = UpdateFacts {},
 }
 
-// Who passes values to the functions.
-type Callers =
-  | this_file
-  | anyone
-  | evident(called: Set<Text>)  // this file, and strangers too for a function that it never calls
-
 type Tracer {
   names: Names,
-  callers: Callers,
-  scalars: Scalars = Map(),
+  pass: Pass,
   facts: Facts = Facts {},
   next_id: Size = 0,
   line: Size = 0,
@@ -57,47 +51,32 @@ type Tracer {
   effects: Effects = Effects {},     // of the current line
 }
 
-// A function's lines have to work whoever calls it, apart from updates of its `scalars`. The other
-// lines only meet the values that the file makes, and knowing that ties fewer of them together.
-pub fn trace(program: Program, names: Names) -> Trace {
-  scalars = find_scalars(program, names)
-  var open = Tracer { names, callers: :anyone, scalars }
-  var found = open.settle(program)
-
-  // A function that only a stranger calls can still show the order of a dict's keys.
-  facts = Facts { dicts: DictFacts { exposed: open.facts.dicts.exposed } }
-  closed = Tracer { names, callers: :this_file, scalars, facts }.settle(program)
-  for line, effects in closed.effects {
-    if scope_of(program, line) == :file { found.effects[line] = effects }
-  }
-
-  keep_output_before_checks(program, names, edit found.effects)
-  found
-}
-
+// The key lists a line's objects in the order that the last sweep met them. In a loop that swaps
+// two lists, that order differs from sweep to sweep, so one sweep more or fewer can show there.
 fn Tracer.settle(edit self, program: Program) -> Trace {
   loop {
     known = copy @facts
-    effects = @trace_lines(program)
+    effects = @sweep(program)
     if @facts == known { return Trace { effects, object_names: known.object_names } }
   }
 }
 
-fn Tracer.trace_lines(edit self, program: Program) -> List<Effects> {
+fn Tracer.sweep(edit self, program: Program) -> List<Effects> {
   @next_id = 0
   @holdings = Map()
   effects = List.filled_by(program.lines.size, line => @trace_line(program, line))
   @close_blocks(0)
 
   // A stranger can only call a function once the top level has finished.
-  if @callers != :this_file {
+  if @pass.has_strangers() {
     for variable in @holdings.keys() { @show_to_functions(variable) }
   }
 
   effects
 }
 
-// Every pass has to ask for the same ids in the same order, whatever it knows so far.
+// Every sweep of every pass has to ask for the same ids in the same order, whatever it knows so
+// far.
 fn Tracer.new_id(edit self) -> Size {
   @next_id += 1
   @next_id
@@ -231,7 +210,7 @@ fn Tracer.update(edit self, operator: Str, target: Expr, value: Expr) {
   operand = @evaluate(value)
   if works_on_containers(operator, has_number: value is :number(_)) {
     @facts.updates.found[@line] = current
-    changed = @changed_by_update(current)
+    changed = @pass.changed_by_update(@line, current)
     @change(changed, root_name(target))
     @facts.objects.hold(changed, @merged_items(operand))
   }

@@ -161,9 +161,9 @@ fn Tracer.operate(edit self, operator: Str, left: Value, right: Value, has_numbe
   if operator == "|" { @facts.dicts.possible.add_all(joined) }
 
   // With a number or a string on one side, `+` never gives a container, and `*` may. The rest only
-  // do with a dict's view, as in `"ab" - d.keys()`, and a stranger is assumed not to pass one.
+  // do with a dict's view.
   stays_scalar = (left.is_empty() or right.is_empty())
-    and (operator == "+" or (operator != "*" and any_of([left, right]) == unstated()))
+    and (operator == "+" or (operator != "*" and not @pass.may_be_view(any_of([left, right]))))
   if works_on_containers(operator, has_number) and not stays_scalar { joined } else { Value() }
 }
 

@@ -9,47 +9,43 @@ type Summary { effects: Effects = Effects {}, result: Value = Set() }
 fn Tracer.define(edit self, function: Function) {
   var defaults = Value()
   for parameter in function.parameters {
-    var value = Value()
     if parameter.annotation is some(annotation) { @read_type(annotation) }
-    if parameter.default is some(default) { value = @evaluate(default) }
-    defaults.add_all(value)
-
-    // A stranger passes each parameter its own object, which may be nested to any depth.
-    inside = @new_container(Value())
-    @facts.objects.hold(inside, inside)
-    unknown = @new_container(inside)
-    @facts.from_strangers.add_all(@as_dict(any_of([inside, unknown])))
-    if @callers == :anyone and not is_scalar(parameter) { value.add_all(unknown) }
-
-    stated = if parameter.annotation is some(annotation) {
-      @of_type(annotation)
-    } else {
-      unstated()
-    }
-
-    variable = Variable { scope: :function(function.name), name: parameter.name }
-    @facts.updates.annotated[variable] = stated
-    if @callers is :evident(called) and not called.has(function.name) { value.add_all(stated) }
-    @pass(function, parameter.name, value)
-    @rebind(variable, @facts.arguments[variable])
+    default = if parameter.default is some(written) { @evaluate(written) } else { Value() }
+    defaults.add_all(default)
+    @start_parameter(function, parameter, default)
   }
 
   if function.result_type is some(annotation) { @read_type(annotation) }
   @set(function.name, defaults)
 }
 
-fn is_scalar(parameter: Parameter) -> Bool {
-  parameter.annotation is some(:name(name)) and library.is_scalar_type(name)
+// The body begins with all that any caller could have given the parameter.
+fn Tracer.start_parameter(edit self, function: Function, parameter: Parameter, default: Value) {
+  variable = parameter_of(function, parameter.name)
+  @give(variable, default.union(@passed_by_stranger(function, parameter)))
+  @rebind(variable, @facts.arguments[variable])
 }
 
-// What a call passes outranks the annotation, unless nothing says what that is.
-fn Tracer.pass(edit self, function: Function, name: Str, value: Value) {
-  parameter = Variable { scope: :function(function.name), name }
-  edit held = @facts.arguments.get_or_insert(parameter, Value())
-  held.add_all(value.difference(unstated()))
-  if value.has_any(unstated()) and @facts.updates.annotated.get(parameter) is some(stated) {
-    held.add_all(stated)
-  }
+fn parameter_of(function: Function, name: Str) -> Variable {
+  Variable { scope: :function(function.name), name }
+}
+
+fn Tracer.give(edit self, parameter: Variable, value: Value) {
+  received = @received(parameter, value)
+  @facts.arguments.get_or_insert(parameter, Value()).add_all(received)
+}
+
+// A stranger passes each parameter its own object, which may be nested to any depth.
+fn Tracer.new_unknown(edit self) -> Value {
+  inside = @new_container(Value())
+  @facts.objects.hold(inside, inside)
+  unknown = @new_container(inside)
+  @facts.from_strangers.add_all(@as_dict(any_of([inside, unknown])))
+  unknown
+}
+
+fn is_scalar(parameter: Parameter) -> Bool {
+  parameter.annotation is some(:name(name)) and library.is_scalar_type(name)
 }
 
 fn Tracer.own_function(self, value: Expr) -> Function? {
@@ -60,7 +56,7 @@ fn Tracer.own_function(self, value: Expr) -> Function? {
 fn Tracer.call_own(edit self, function: Function, given: Given) -> Value {
   var visible = @use(Variable { scope: :file, name: function.name })
   for (name, value) in match_arguments(function, given) {
-    @pass(function, name, value)
+    @give(parameter_of(function, name), value)
     visible.add_all(value)
   }
 

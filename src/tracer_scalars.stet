@@ -1,5 +1,5 @@
 // Finds the names in functions that calls or annotations show to hold numbers or strings, so that
-// `+=` changes nothing else. It takes a trace of its own, because no other line may rely on that.
+// `+=` changes nothing else. The passes `:calls` and `:evidence` are for this.
 part of tracer
 
 // Each line that updates such a name has the objects that an update could have turned it into, as
@@ -13,30 +13,39 @@ type UpdateFacts {
   annotated: Map<Variable, Value> = Map(),  // what each parameter's annotation says it holds
 }
 
-// In that trace, this stands for a stranger's value that no annotation describes, and for all
-// that's inside it. No other object has the id 0.
+// In the evidence, this stands for a stranger's value that no annotation describes, and for all
+// that's inside it. No other object has the id 0, and no other part has to know of it.
 fn unstated() -> Value { Set.of([0]) }
 
-fn find_scalars(program: Program, names: Names) -> Scalars {
-  var scalars = Scalars()
-  updated = updates_in_functions(program)
-  if updated.is_empty() { return scalars }
+fn is_unstated(value: Value) -> Bool { value == unstated() }
 
-  called = called_functions(program, names)
-  var tracer = Tracer { names, callers: :evident(called) }
+// What a call passes outranks the annotation, unless nothing says what that is.
+fn UpdateFacts.fill_in_unstated(self, parameter: Variable, value: Value) -> Value {
+  var filled = value.difference(unstated())
+  if value.has_any(unstated()) and @annotated.get(parameter) is some(stated) {
+    filled.add_all(stated)
+  }
+
+  filled
+}
+
+fn find_scalars(
+  program: Program,
+  take tracer: Tracer,
+  updates: Map<Size, Text>,
+  called: Set<Text>,
+) -> Scalars {
   tracer.facts.objects.hold(unstated(), unstated())
   _ = tracer.settle(program)
-  for line, function in updated {
+
+  var scalars = Scalars()
+  for line, function in updates {
     held = tracer.facts.updates.found[line]
-    has_evidence = called.has(function) or is_annotated(function, names)
+    has_evidence = called.has(function) or is_annotated(function, tracer.names)
     if has_evidence and tracer.facts.updates.made.has_all(held) { scalars[line] = held }
   }
 
   scalars
-}
-
-fn Tracer.changed_by_update(self, current: Value) -> Value {
-  current.intersection(@scalars.get(@line) else return current)
 }
 
 // The updates of names that could change a container, each with its function. `n += 1` never does.
@@ -52,15 +61,16 @@ fn updates_in_functions(program: Program) -> Map<Size, Text> {
 }
 
 // The functions that the top level calls, directly or through others. A line that calls a function
-// reads its name, which one pass is enough to see.
-fn called_functions(program: Program, names: Names) -> Set<Text> {
-  var tracer = Tracer { names, callers: :this_file }, called = Set<Text>(), visited = 0
-  for line, effects in tracer.trace_lines(program) {
-    if scope_of(program, line) == :file { called.extend(functions_read(effects, names)) }
+// reads its name, which one sweep is enough to see.
+fn called_functions(program: Program, take tracer: Tracer) -> Set<Text> {
+  var called = Set<Text>(), visited = 0
+  for line, effects in tracer.sweep(program) {
+    if scope_of(program, line) == :file { called.extend(functions_read(effects, tracer.names)) }
   }
 
   while visited < called.size {
-    called.extend(functions_read(tracer.summary(called.key_at(visited)).effects, names))
+    body = tracer.summary(called.key_at(visited)).effects
+    called.extend(functions_read(body, tracer.names))
     visited += 1
   }
 
@@ -77,6 +87,13 @@ fn functions_read(effects: Effects, names: Names) -> List<Text> {
 fn is_annotated(name: Str, names: Names) -> Bool {
   names.meaning(Variable { scope: :file, name }) is :function(function)
     and function.parameters.any(parameter => parameter.annotation is not none)
+}
+
+// What the parameter holds, if its annotation is true.
+fn Tracer.new_annotated(edit self, function: Function, parameter: Parameter) -> Value {
+  stated = if parameter.annotation is some(written) { @of_type(written) } else { unstated() }
+  @facts.updates.annotated[parameter_of(function, parameter.name)] = stated
+  stated
 }
 
 // The objects that a value of this type could be.
