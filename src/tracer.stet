@@ -6,7 +6,7 @@ part tracer_passes, tracer_expressions, tracer_calls, tracer_functions, tracer_v
 part tracer_scalars, tracer_items, tracer_checks
 
 import ./effects { Effects, Item, Place, Scope, Variable }
-import ./library { Behavior }
+import ./library { Routine, Yield }
 import ./names { Names, assigned_by, scope_of }
 import ./objects { Objects, Slot, Value, any_of }
 import ./outline
@@ -75,8 +75,7 @@ fn Tracer.sweep(edit self, program: Program) -> List<Effects> {
   effects
 }
 
-// Every sweep of every pass has to ask for the same ids in the same order, whatever it knows so
-// far.
+// All sweeps of all passes have to ask for the same ids in the same order, whatever they know.
 fn Tracer.new_id(edit self) -> Size {
   @next_id += 1
   @next_id

@@ -1,7 +1,7 @@
 part of tracer
 
 // A method has a receiver, which is `owner` in the source.
-type Callee { name: Text, behavior: Behavior, receiver: Value? = none, owner: Text? = none }
+type Callee { name: Text, routine: Routine, receiver: Value? = none, owner: Text? = none }
 
 // What a call's arguments could be. `slots` is where a method such as `get` would look.
 type Given { positional: List<Value> = [], named: List<(Text, Value)> = [], slots: List<Slot> = [] }
@@ -17,14 +17,14 @@ fn Tracer.call(edit self, function: Expr, arguments: Arguments) -> Value {
     return @call_own(own, Given { positional, named })
   }
 
-  callee = @callee(function, is_by_key: function is :attribute(_, "get"))
+  callee = @callee(function, is_called_here: true)
   var given = Given {}, key: read Expr? = none
   for i, argument in arguments.positional {
     given.positional.push(@argument(callee, argument, i, arguments.positional.size))
   }
 
   for (name, argument) in arguments.named {
-    if name == "key" and library.takes_key(callee.name) {
+    if name == "key" and callee.routine.has(:takes_key) {
       key = argument
     } else {
       given.named.push((name, @evaluate(argument)))
@@ -37,11 +37,12 @@ fn Tracer.call(edit self, function: Expr, arguments: Arguments) -> Value {
   @apply(callee, given, first_name)
 }
 
-fn Tracer.callee(edit self, function: Expr, is_by_key: Bool = false) -> Callee {
+// A method that's only passed on, as in `key=t.get`, doesn't count as using its receiver by key.
+fn Tracer.callee(edit self, function: Expr, is_called_here: Bool = false) -> Callee {
   if @library_name(function) is some(name) {
-    behavior =
+    routine =
       library.function(name) else fail unsupported("it isn't known what `{name}` reads and changes")
-    return Callee { name, behavior }
+    return Callee { name, routine }
   }
 
   :attribute(owner, name) = function else {
@@ -49,10 +50,11 @@ fn Tracer.callee(edit self, function: Expr, is_by_key: Bool = false) -> Callee {
     fail unsupported("it isn't known which function `{variable}` is")
   }
 
-  receiver = @evaluate(owner, is_by_key)
-  behavior = library.method(name)
-    else fail unsupported("it isn't known what the method `{name}` reads and changes")
-  Callee { name, behavior, receiver, owner: root_name(owner) }
+  method = library.method(name)
+  receiver = @evaluate(owner, is_by_key: is_called_here and method?.has(:by_key) == true)
+  routine =
+    method else fail unsupported("it isn't known what the method `{name}` reads and changes")
+  Callee { name, routine, receiver, owner: root_name(owner) }
 }
 
 // The full name, such as "len" or "math.pi", of something that the solution doesn't define. If it
@@ -77,23 +79,24 @@ fn Tracer.library_name(edit self, value: Expr) -> Text? {
 
 // A few functions take something that isn't allowed as a value anywhere else.
 fn Tracer.argument(edit self, callee: Callee, argument: Expr, index: Size, count: Size) -> Value {
+  routine = callee.routine
   match argument {
-    :generator(inner) if count == 1 and library.drains_generator(callee.name) => @comprehend(inner)
-    :starred(inner) if callee.name == "print" => @evaluate(inner)
-    _ if callee.behavior == :test_type and index == 1 => {
+    :generator(inner) if count == 1 and routine.has(:drains_generator) => @comprehend(inner)
+    :starred(inner) if routine.has(:takes_star) => @evaluate(inner)
+    _ if routine.behavior == :test_type and index == 1 => {
       @read_type(argument)
       Value()
     }
-    _ if callee.behavior == :convert_each and index == 0 => {
+    _ if routine.behavior == :iterate(:converted) and index == 0 => {
       if @own_function(argument) is some(own) { fail called_late(own.name) }
       converter = @callee(argument)
-      is_fixed =
-        (converter.receiver else Value()).is_empty() and not library.is_random(converter.name)
-      if converter.behavior != :compute or not is_fixed { fail called_late(converter.name) }
+      is_fixed = (converter.receiver else Value()).is_empty() and not converter.routine.has(:random)
+      if converter.routine.behavior != :compute or not is_fixed { fail called_late(converter.name) }
 
       Value()
     }
-    else => @evaluate(argument, is_by_key: callee.name == "len")
+    // A method looks in its receiver, and not in these.
+    else => @evaluate(argument, is_by_key: routine.has(:by_key) and callee.receiver is none)
   }
 }
 
@@ -142,38 +145,30 @@ fn Tracer.candidates(self, arguments: [Value]) -> Value {
 
 fn Tracer.apply(edit self, callee: Callee, given: Given, first_name: Text?) -> Value {
   // Without a seed, nobody can tell which of two draws came first.
-  if callee.behavior == :seed { @facts.is_seeded = true }
-  if library.is_random(callee.name) and @facts.is_seeded { @effects.changes.add(:chance) }
+  behavior = callee.routine.behavior
+  if behavior == :seed { @facts.is_seeded = true }
+  if callee.routine.has(:random) and @facts.is_seeded { @effects.changes.add(:chance) }
 
   positional = callee.positional(given)
   named = given.named.map(((_, value)) => value)
   arguments = positional + named
   (first, rest) = (any_of(arguments.first_items(1)), any_of(arguments[min(1, arguments.size)..]))
   all = any_of(arguments)
-  if callee.behavior is :remove | :insert | :merge {
+  if behavior.changes_first_argument() {
     @change(first, if callee.receiver is none { first_name } else { callee.owner })
   }
 
-  // A stranger is assumed not to pass an iterator, but `next` takes nothing else.
-  if callee.name == "next" {
-    @facts.objects.make_iterators(first.intersection(@facts.from_strangers))
-  }
-
-  match callee.behavior {
+  match behavior {
     :compute | :test_type | :seed => Value()
     :talk | :stop => {
-      @effects.changes.add(if callee.behavior == :talk { :console } else { :reached(:program) })
+      @effects.changes.add(if behavior == :talk { :console } else { :reached(:program) })
       Value()
     }
-    :collect if library.loops_over_argument(callee.name) =>
-      @new_container(@facts.objects.elements_of(all))
-    :collect => {
+    :collect => @new_container(@facts.objects.items_of(all))
+    :collect_loop => @new_container(@facts.objects.elements_of(all))
+    :duplicate => {
       made = @new_container(@facts.objects.items_of(all))
-      if callee.name == "copy" and all.has_any(@facts.dicts.possible) {
-        @as_dict(made)
-      } else {
-        made
-      }
+      if all.has_any(@facts.dicts.possible) { @as_dict(made) } else { made }
     }
     :collect_pairs =>
       @as_dict(@new_container(@merged_items(any_of(positional)).union(any_of(named))))
@@ -182,38 +177,48 @@ fn Tracer.apply(edit self, callee: Callee, given: Given, first_name: Text?) -> V
       if rest.is_empty() { Value() } else { joined.union(rest) }
     }
     :extreme => @candidates(positional).union(any_of(named))
-    :fetch | :remove => @facts.objects.items_of(first, given.slots).union(rest)
-    :insert => {
-      // A dict's only such method is `setdefault`, which takes the key first.
-      @facts.objects.hold_under(first, keys: arguments.get(1) else Value(), rest)
+    // Reordering really gives None. Taking that for an item can only tie more lines together.
+    :fetch | :remove | :reorder => @facts.objects.items_of(first, given.slots).union(rest)
+    :advance => {
+      // A stranger is otherwise assumed not to pass an iterator.
+      @facts.objects.make_iterators(first.intersection(@facts.from_strangers))
+      @facts.objects.items_of(first, given.slots).union(rest)
+    }
+    :store(key_at) => {
+      @facts.objects.hold_under(first, keys: arguments.get(key_at) else Value(), rest)
       @facts.objects.items_of(first)
     }
     :merge => {
       @facts.objects.hold(first, @merged_items(rest).union(any_of(named)))
       Value()
     }
-    :view | :view_pairs | :iterate | :iterate_pairs | :convert_each =>
-      @new_view(callee, positional, all)
+    :exception => @new_view(:elements, positional, all)
+    :view(yields) => @new_view(yields, positional, all)
+    :iterate(yields) => {
+      iterator = @new_view(yields, positional, all)
+      @facts.objects.make_iterators(iterator)
+      iterator
+    }
   }
 }
 
-fn Tracer.new_view(edit self, callee: Callee, positional: [Value], sources: Value) -> Value {
+fn Tracer.new_view(edit self, yields: Yield, positional: [Value], sources: Value) -> Value {
   (elements, values) =
     (@facts.objects.elements_of(sources), @facts.objects.items_of(sources, [:values]))
-  pair = @new_sequence(match callee.name {
-    "enumerate" => [Value(), elements]
-    "items" => [elements, values]
+  tuple = @new_sequence(match yields {
+    :numbered => [Value(), elements]
+    :entries => [elements, values]
     else => positional.map(source => @facts.objects.elements_of(source))
   })
 
-  view = @new_container(match callee.behavior {
-    :view_pairs | :iterate_pairs => pair
-    :convert_each => Value()
-    else => if callee.name == "values" { values } else { elements }
+  view = @new_container(match yields {
+    :elements => elements
+    :values => values
+    :entries | :numbered | :zipped => tuple
+    :converted => Value()
   })
 
   @facts.objects.watch(view, sources)
-  if callee.behavior is not :view | :view_pairs { @facts.objects.make_iterators(view) }
   view
 }
 

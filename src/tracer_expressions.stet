@@ -6,8 +6,9 @@ fn Tracer.evaluate(edit self, value: Expr, is_by_key: Bool = false) -> Value {
   max_depth max_chain
 
   if @library_name(value) is some(name) {
-    if library.is_constant(name) or library.is_exception(name) { return Value() }
-    if library.function(name) is not none { fail only_called(name) }
+    routine = library.function(name)
+    if library.is_constant(name) or routine?.behavior == :exception { return Value() }
+    if routine is not none { fail only_called(name) }
     if name.contains(".") { fail unsupported("it isn't known what `{name}` holds") }
     fail unsupported("`{name}` is never given a value")
   }
