@@ -16,6 +16,52 @@ fn with_examples(scene: fn()) {
   )
 }
 
+fn code_of(file: Str) -> Text {
+  run_command("key {file}").stdout.words().get(1) else panic("it has a heading")
+}
+
+// These both get the code n-53a364. They were found by trying thousands of numbers.
+fn write_two_with_one_code() {
+  write_file("n.py", "a = 559\nprint(a)\nprint(0)\n")
+  write_file("week1/n.py", "a = 1517\nprint(a)\nprint(0)\n")
+}
+
+const dice = """
+  import random
+  def share(total, people):
+      assert people > 0
+      return total // people
+  random.seed(4)
+  pot = random.randint(10, 20)
+  players = random.randint(2, 4)
+  print("Sharing")
+  each = share(pot, players)
+  left = pot % players
+  print(each, left)
+  """
+
+const frame = """
+  a = 1
+  b = 2
+  if a < b:
+      print("-")
+      print(a)
+      print("-")
+  else:
+      print(b)
+  print("done")
+  """
+
+fn unknown_code(line: Int, code: Str) -> Text {
+  "puzzles: a.csv, line {line}: no puzzle has the code `{code}`. "
+    + "Is it mistyped, or has the solution or the seed changed?\n"
+}
+
+fn shared_code(line: Int) -> Text {
+  "puzzles: a.csv, line {line}: different puzzles have the code `n-53a364`. "
+    + "Mark each one's answers separately.\n"
+}
+
 test "check shows which puzzles have many answers" with scenarios {
   with_examples(() => {
     expect run_command("check average.py evens.py week1/receipt.py") == CommandResult {
@@ -138,20 +184,6 @@ test "the key has an answer, and what each line reads and changes" with scenario
       .contains("odds, odds[...], n                  odds[...]\n")
   })
 }
-
-const dice = """
-  import random
-  def share(total, people):
-      assert people > 0
-      return total // people
-  random.seed(4)
-  pot = random.randint(10, 20)
-  players = random.randint(2, 4)
-  print("Sharing")
-  each = share(pot, players)
-  left = pot % players
-  print(each, left)
-  """
 
 const shelf = """
   def restock(item):
@@ -342,8 +374,7 @@ test "an answer isn't marked against another shuffle or an edited solution" with
     unmarked = CommandResult {
       exit_code: 1,
       stdout: "student,puzzle,mark,hint\nAna,average-42bf64,unmarked,\n",
-      stderr: "puzzles: a.csv, line 2: no puzzle has the code `average-42bf64`. "
-        + "Is it mistyped, or has the solution or the seed changed?\n",
+      stderr: unknown_code(2, "average-42bf64"),
     }
 
     expect run_command("mark a.csv average.py --seed 1") == unmarked
@@ -354,15 +385,12 @@ test "an answer isn't marked against another shuffle or an edited solution" with
 
 test "an answer isn't marked if different puzzles have its code" with scenarios {
   with_examples(() => {
-    // These two were found by trying thousands of numbers.
-    write_file("n.py", "a = 559\nprint(a)\nprint(0)\n")
-    write_file("week1/n.py", "a = 1517\nprint(a)\nprint(0)\n")
+    write_two_with_one_code()
     write_file("a.csv", "student,puzzle,order\nAna,n-53a364,C B A\n")
     expect run_command("mark a.csv n.py week1/n.py") == CommandResult {
       exit_code: 1,
       stdout: "student,puzzle,mark,hint\nAna,n-53a364,unmarked,\n",
-      stderr: "puzzles: a.csv, line 2: different puzzles have the code `n-53a364`. "
-        + "Mark each one's answers separately.\n",
+      stderr: shared_code(2),
     }
 
     expect run_command("mark a.csv n.py n.py")
@@ -576,7 +604,7 @@ test "a name or a note that runs into the order isn't a wrong answer" with scena
 test "in a long puzzle, a cell such as AA holds one letter" with scenarios {
   with_examples(() => {
     write_file("long.py", List.filled_by(28, i => "print({i})\n").join(""))
-    code = run_command("key long.py").stdout.words().get(1) else panic("it has a heading")
+    code = code_of("long.py")
     write_file("a.csv", "student,puzzle,order\nAna,{code},AA,AB\nBen,{code},AA,A B\n")
     done = run_command("mark a.csv long.py")
     expect done.stdout.contains("Ana,{code},wrong,") and done.stderr == unclear_order(3)
@@ -1290,23 +1318,6 @@ test "an arrow that points back is an invented letter, and costs a slip" with sc
   })
 }
 
-const frame = """
-  a = 1
-  b = 2
-  if a < b:
-      print("-")
-      print(a)
-      print("-")
-  else:
-      print(b)
-  print("done")
-  """
-
-fn unknown_code(line: Int, code: Str) -> Text {
-  "puzzles: a.csv, line {line}: no puzzle has the code `{code}`. "
-    + "Is it mistyped, or has the solution or the seed changed?\n"
-}
-
 test "slips are counted from the nearest right order, and copies are alike" with scenarios {
   with_examples(() => {
     write_file("frame.py", frame)
@@ -1381,24 +1392,22 @@ test "a puzzle with over 10,000 answers earns all or nothing" with scenarios {
   })
 }
 
+const class_with_retries = """
+  student,puzzle,order
+  Ana,average-42bf64,E A C B D
+  Ben,receipt-eaae1f,B A F E D C
+  Cy,average-42bf64,E A C B D
+   ANA ,receipt-eaae1f,E F A B C D
+  Ben,average-42bf64,E A D C B
+  Cy,average-42bf64,E C B A D
+  Dee,average-42bf64,E C B A D
+  ben,average-42bf64,A E C B D
+  Dee,receipt-eaae1f,
+  """
+
 test "the gradebook has each student's last answer to each puzzle" with scenarios {
   with_examples(() => {
-    write_file(
-      "a.csv",
-      """
-        student,puzzle,order
-        Ana,average-42bf64,E A C B D
-        Ben,receipt-eaae1f,B A F E D C
-        Cy,average-42bf64,E A C B D
-         ANA ,receipt-eaae1f,E F A B C D
-        Ben,average-42bf64,E A D C B
-        Cy,average-42bf64,E C B A D
-        Dee,average-42bf64,E C B A D
-        ben,average-42bf64,A E C B D
-        Dee,receipt-eaae1f,
-        """,
-    )
-
+    write_file("a.csv", class_with_retries)
     expect run_command("gradebook a.csv week1/receipt.py average.py week1/receipt.py")
       == CommandResult {
         stdout: """
@@ -1455,8 +1464,7 @@ test "an unmarked row leaves no total, and a row with no name is left out" with 
 
 test "a code that different puzzles share gets no column" with scenarios {
   with_examples(() => {
-    write_file("n.py", "a = 559\nprint(a)\nprint(0)\n")
-    write_file("week1/n.py", "a = 1517\nprint(a)\nprint(0)\n")
+    write_two_with_one_code()
     write_file("a.csv", "student,puzzle,order\nAna,average-42bf64,EACBD\n")
     expect run_command("gradebook a.csv n.py average.py week1/n.py")
       == CommandResult { stdout: "student,average-42bf64,total,out_of\nAna,5,5,5\n" }
@@ -1465,8 +1473,7 @@ test "a code that different puzzles share gets no column" with scenarios {
 
 test "an answer with a shared code leaves its student no total" with scenarios {
   with_examples(() => {
-    write_file("n.py", "a = 559\nprint(a)\nprint(0)\n")
-    write_file("week1/n.py", "a = 1517\nprint(a)\nprint(0)\n")
+    write_two_with_one_code()
     write_file(
       "a.csv",
       """
@@ -1485,8 +1492,7 @@ test "an answer with a shared code leaves its student no total" with scenarios {
         Ben,3,3,5
 
         """,
-      stderr: "puzzles: a.csv, line 2: different puzzles have the code `n-53a364`. "
-        + "Mark each one's answers separately.\n",
+      stderr: shared_code(2),
     }
   })
 }
@@ -1503,22 +1509,7 @@ test "a blank name is no problem for points" with scenarios {
 test "the summary uses the answers that count in the gradebook" with scenarios {
   with_examples(() => {
     write_file("frame.py", frame)
-    write_file(
-      "a.csv",
-      """
-        student,puzzle,order
-        Ana,average-42bf64,E A C B D
-        Ben,receipt-eaae1f,B A F E D C
-        Cy,average-42bf64,E A C B D
-         ANA ,receipt-eaae1f,E F A B C D
-        Ben,average-42bf64,E A D C B
-        Cy,average-42bf64,E C B A D
-        Dee,average-42bf64,E C B A D
-        ben,average-42bf64,A E C B D
-        Dee,receipt-eaae1f,
-        """,
-    )
-
+    write_file("a.csv", class_with_retries)
     expect run_command("summary a.csv average.py frame.py week1/receipt.py") == CommandResult {
       stdout: """
         puzzle,students,correct,average,out_of,hint,times
@@ -1725,7 +1716,7 @@ test "a head start that copying down the page would finish is cut short" with sc
 test "a short puzzle may get no letters, while the others get theirs" with scenarios {
   with_examples(() => {
     write_file("two.py", "a = 1\nprint(a)\n")
-    code = run_command("key two.py").stdout.words().get(1) else panic("it has a heading")
+    code = code_of("two.py")
     expect run_command("--start 2 worksheet two.py average.py") == CommandResult {
       stdout: filled_by_hand("worksheet two.py average.py", ["", "E A"]),
       stderr: cut_short(code, 0),
