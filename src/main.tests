@@ -1,13 +1,14 @@
-// These tests run the real main, and the real Python, on a simulated machine.
+// These tests run the real main, and the real Python, on a simulated machine. This file has the
+// command line, and what the others share. They're in scenes/, with a file for each subject.
 import csv
 import server/scenarios { CommandResult, run_command, write_file }
 
-const average: [u8] = embed "../examples/average.py"
+pub const average: [u8] = embed "../examples/average.py"
 const evens: [u8] = embed "../examples/evens.py"
 const receipt: [u8] = embed "../examples/receipt.py"
-const class_answers: [u8] = embed "../examples/answers.csv"
+pub const class_answers: [u8] = embed "../examples/answers.csv"
 
-fn with_examples(scene: fn()) {
+pub fn with_examples(scene: fn()) {
   scenarios.run(
     main,
     autostart: false,
@@ -16,17 +17,17 @@ fn with_examples(scene: fn()) {
   )
 }
 
-fn code_of(file: Str) -> Text {
+pub fn code_of(file: Str) -> Text {
   run_command("key {file}").stdout.words().get(1) else panic("it has a heading")
 }
 
 // These both get the code n-53a364. They were found by trying thousands of numbers.
-fn write_two_with_one_code() {
+pub fn write_two_with_one_code() {
   write_file("n.py", "a = 559\nprint(a)\nprint(0)\n")
   write_file("week1/n.py", "a = 1517\nprint(a)\nprint(0)\n")
 }
 
-const dice = """
+pub const dice = """
   import random
   def share(total, people):
       assert people > 0
@@ -40,7 +41,18 @@ const dice = """
   print(each, left)
   """
 
-const frame = """
+pub const shelf = """
+  def restock(item):
+      stock.append(item)
+  stock = ["tea"]
+  spare = stock
+  stock = sorted(stock)
+  restock("jam")
+  count = len(spare)
+  print(stock, count)
+  """
+
+pub const frame = """
   a = 1
   b = 2
   if a < b:
@@ -52,190 +64,14 @@ const frame = """
   print("done")
   """
 
-fn unknown_code(line: Int, code: Str) -> Text {
+pub fn unknown_code(line: Int, code: Str) -> Text {
   "puzzles: a.csv, line {line}: no puzzle has the code `{code}`. "
     + "Is it mistyped, or has the solution or the seed changed?\n"
 }
 
-fn shared_code(line: Int) -> Text {
+pub fn shared_code(line: Int) -> Text {
   "puzzles: a.csv, line {line}: different puzzles have the code `n-53a364`. "
     + "Mark each one's answers separately.\n"
-}
-
-test "check shows which puzzles have many answers" with scenarios {
-  with_examples(() => {
-    expect run_command("check average.py evens.py week1/receipt.py") == CommandResult {
-      stdout: """
-        Solution          Lines  Answers  Difficulty
-        average.py            5        2  easy
-        evens.py             12        2  hard
-        week1/receipt.py      6       40  easy        many answers
-
-        """,
-    }
-  })
-}
-
-test "the worksheet has the task and the scrambled lines" with scenarios {
-  with_examples(() => {
-    expect run_command("worksheet average.py") == CommandResult {
-      stdout: """
-        Name: ______________________________
-
-        Put each program's lines back in order, and write their letters in that order.
-        Use every line once. The indentation is already right. More than one order may work.
-
-        Puzzle average-42bf64 (easy)
-        Print the average of the scores.
-
-          A |  total = 0
-          B |      total += score
-          C |  for score in scores:
-          D |  print(f"Average: \{total / len(scores):.1f}")
-          E |  scores = [72, 88, 95]
-
-        Order: ___ ___ ___ ___ ___
-
-        """,
-    }
-
-    expect run_command("worksheet week1/receipt.py").stdout.contains("Puzzle receipt-eaae1f ")
-    expect not run_command("worksheet average.py --seed 1").stdout.contains("42bf64")
-  })
-}
-
-test "the task keeps its layout, and reads as it does in Python" with scenarios {
-  with_examples(() => {
-    task = "'''\\\nPrint this \\'tree\\':\n\n    *\n   ***\n  *****\n  '''\n"
-    write_file("tree.py", task + "a = 1\nprint(a)\n")
-    page = run_command("worksheet tree.py").stdout
-    expect page.contains("(easy)\nPrint this 'tree':\n\n  *\n ***\n*****\n\n  A |")
-  })
-}
-
-test "a line that spans rows is joined, and a broken solution is left out" with scenarios {
-  with_examples(() => {
-    write_file("path.py", "name = \"Ana\"\n\nprint(\"C:\\Users\", name)\n")
-    write_file(
-      "menu.py",
-      """
-        \"\"\"Print the menu, like this:
-
-            tea 2
-
-        Use one row for each item.
-        \"\"\"
-        # The prices are in pounds.
-        prices = \{
-        \t"tea": 2,  # a pot
-        \t"cake": 3,
-        }
-        for name, price in prices.items():
-        \t\"\"\"One row.\"\"\"
-        \tprint(name,\tprice)
-        """,
-    )
-
-    done = run_command("worksheet path.py menu.py")
-    expect done.exit_code == 1
-    expect done.stderr.starts_with("puzzles: path.py, line 3: Python can't compile this: ")
-    expect done.stdout == """
-      Name: ______________________________
-
-      Put each program's lines back in order, and write their letters in that order.
-      Use every line once. The indentation is already right. More than one order may work.
-
-      Puzzle menu-4f0330 (easy)
-      Print the menu, like this:
-
-          tea 2
-
-      Use one row for each item.
-
-        A |  for name, price in prices.items():
-        B |  prices = \{"tea": 2, "cake": 3,}
-        C |      print(name, price)
-
-      Order: ___ ___ ___
-
-      """
-  })
-}
-
-test "the key has an answer, and what each line reads and changes" with scenarios {
-  with_examples(() => {
-    expect run_command("key average.py") == CommandResult {
-      stdout: """
-        Puzzle average-42bf64 (easy)
-        Order: E A C B D
-        Orders that work: 2
-
-           Line                                          Reads          Changes
-        E  scores = [72, 88, 95]                                        scores
-        A  total = 0                                                    total
-        C  for score in scores:                          scores         score
-        B      total += score                            total, score   total
-        D  print(f"Average: \{total / len(scores):.1f}")  total, scores  (the screen)
-
-        """,
-    }
-
-    expect run_command("key evens.py").stdout
-      .contains("odds, odds[...], n                  odds[...]\n")
-  })
-}
-
-const shelf = """
-  def restock(item):
-      stock.append(item)
-  stock = ["tea"]
-  spare = stock
-  stock = sorted(stock)
-  restock("jam")
-  count = len(spare)
-  print(stock, count)
-  """
-
-test "the key shows draws, checks, earlier output and what a call changes" with scenarios {
-  with_examples(() => {
-    write_file("dice.py", dice)
-    write_file("shelf.py", shelf)
-    expect run_command("key dice.py shelf.py") == CommandResult {
-      stdout: """
-        Puzzle dice-d92aef (medium)
-        Order: F C K A I B G D E H J
-        Orders that work: 65
-
-           Line                            Reads                           Changes
-        F  import random                                                   random
-        C  def share(total, people):                                       share
-        K      assert people > 0           people                          (what runs next)
-        A      return total // people      total, people                   (what runs next)
-        I  random.seed(4)                  random                          (random numbers)
-        B  pot = random.randint(10, 20)    random                          (random numbers), pot
-        G  players = random.randint(2, 4)  random                          (random numbers), players
-        D  print("Sharing")                                                (the screen)
-        E  each = share(pot, players)      pot, players, share             (may raise an error), each
-        H  left = pot % players            pot, players, (earlier output)  left
-        J  print(each, left)               each, left                      (the screen)
-
-        Puzzle shelf-15c05c (medium)
-        Order: A H D F B G C E
-        Orders that work: 14
-
-           Line                    Reads                       Changes
-        A  def restock(item):                                  restock
-        H      stock.append(item)  stock, stock[...], item     stock[...]
-        D  stock = ["tea"]                                     stock
-        F  spare = stock           stock                       spare
-        B  stock = sorted(stock)   stock                       stock
-        G  restock("jam")          restock, stock, stock[...]  stock[...]
-        C  count = len(spare)      spare                       count
-        E  print(stock, count)     stock, stock[...], count    (the screen)
-
-        """,
-    }
-  })
 }
 
 test "a class's answers are marked" with scenarios {
@@ -637,35 +473,6 @@ test "an answer isn't taken for the headings" with scenarios {
     expect run_command("mark a.csv average.py") == CommandResult {
       exit_code: 2,
       stderr: "puzzles: a.csv: the first row has no heading `student`\n",
-    }
-  })
-}
-
-test "a refused solution is explained, and the others are still used" with scenarios {
-  with_examples(() => {
-    write_file("files.py", "name = 'a.txt'\n\nprint(open(name).read())\n")
-    write_file("latin.py", concat(["a = 1\nprint('", [0xe9], "')\n"]))
-    expect run_command("check files.py average.py latin.py") == CommandResult {
-      exit_code: 1,
-      stdout: "Solution    Lines  Answers  Difficulty\naverage.py      5        2  easy\n",
-      stderr: """
-        puzzles: files.py, line 3: it isn't known what `open` reads and changes
-        puzzles: latin.py, line 2: the text isn't UTF-8
-
-        """,
-    }
-  })
-}
-
-test "a tab that's typed inside a string is refused, and other tabs aren't" with scenarios {
-  with_examples(() => {
-    write_file("tab.py", "name = \"Ana\"\nscore = 3\nprint(name + \"\t\" + str(score))\n")
-    write_file("escape.py", "name = \"Ana\"  #\tthe student\nif name:\n\tprint(name + \"\\t3\")\n")
-    expect run_command("check tab.py escape.py") == CommandResult {
-      exit_code: 1,
-      stdout: "Solution   Lines  Answers  Difficulty\nescape.py      3        1  easy\n",
-      stderr: "puzzles: tab.py, line 3: the character U+0009 can't be printed, "
-        + "so write an escape, such as `\\t` for a tab\n",
     }
   })
 }
