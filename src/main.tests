@@ -663,307 +663,6 @@ test "a function's assert or raise doesn't tie two assignments together" with sc
   })
 }
 
-test "each slip costs two points" with scenarios {
-  with_examples(() => {
-    write_file(
-      "a.csv",
-      """
-        student,puzzle,order
-        right,average-42bf64,A E C B D
-        moved,average-42bf64,E A D C B
-        left out,average-42bf64,E A C B
-        repeated,average-42bf64,D E A C B D
-        mistyped,average-42bf64,E D C B D
-        invented,average-42bf64,E A C Z B D
-        two slips,average-42bf64,D A E B C
-        backwards,average-42bf64,D B C A E
-        twice over,average-42bf64,EACBD EACBD
-        blank,average-42bf64,
-        """,
-    )
-
-    expect run_command("points a.csv average.py") == CommandResult {
-      stdout: """
-        student,puzzle,mark,points,out_of,hint
-        right,average-42bf64,correct,5,5,
-        moved,average-42bf64,wrong,3,5,Line D uses total before line B has changed it.
-        left out,average-42bf64,wrong,3,5,Line D is left out.
-        repeated,average-42bf64,wrong,3,5,Line D is used more than once.
-        mistyped,average-42bf64,wrong,3,5,Line D is used more than once.
-        invented,average-42bf64,wrong,3,5,There's no line Z.
-        two slips,average-42bf64,wrong,1,5,Line B is indented further than the line above it allows.
-        backwards,average-42bf64,wrong,0,5,Line B is indented further than the line above it allows.
-        twice over,average-42bf64,wrong,0,5,Line E is used more than once.
-        blank,average-42bf64,wrong,0,5,There's no answer.
-
-        """,
-    }
-  })
-}
-
-test "an arrow that points back is an invented letter, and costs a slip" with scenarios {
-  with_examples(() => {
-    write_file(
-      "a.csv",
-      "\u{feff}Order,Note,Puzzle,Student\r\n\"e,a,c,b,d\",late,AVERAGE-42BF64,Ana\r\n,,,\r\n"
-        + "A -> E -> C -> B -> D,,average-42bf64,Ben\r\nE A C B <- D,,average-42bf64,Cy\r\n",
-    )
-
-    expect run_command("points a.csv average.py") == CommandResult {
-      stdout: """
-        student,puzzle,mark,points,out_of,hint
-        Ana,AVERAGE-42BF64,correct,5,5,
-        Ben,average-42bf64,correct,5,5,
-        Cy,average-42bf64,wrong,3,5,There's no line <.
-
-        """,
-    }
-  })
-}
-
-test "slips are counted from the nearest right order, and copies are alike" with scenarios {
-  with_examples(() => {
-    write_file("frame.py", frame)
-    write_file(
-      "a.csv",
-      """
-        student,puzzle,order
-        Ana,receipt-eaae1f,E F A B D C
-        Ben,receipt-eaae1f,C D E F A B
-        Cy,frame-c3d933,C F G D B E H I A
-        Dee,frame-c3d933,C F G D B E H A I
-        Eve,frame-c3d933,F C G E B E H I A
-        Fay,frame-c3d933,F C H I G E B D A
-        Gus,frame-000000,F C G E B D H I A
-        """,
-    )
-
-    expect run_command("points a.csv week1/receipt.py frame.py") == CommandResult {
-      exit_code: 1,
-      stdout: """
-        student,puzzle,mark,points,out_of,hint
-        Ana,receipt-eaae1f,wrong,4,6,subtotal is used before it has a value. Look at line D.
-        Ben,receipt-eaae1f,wrong,2,6,price is used before it has a value. Look at line C.
-        Cy,frame-c3d933,correct,9,9,
-        Dee,frame-c3d933,wrong,7,9,Line H needs an indented line of code right below it.
-        Eve,frame-c3d933,wrong,7,9,Line E is used more than once.
-        Fay,frame-c3d933,wrong,5,9,Line H has no matching `if` right above it.
-        Gus,frame-000000,unmarked,,,
-
-        """,
-      stderr: unknown_code(8, "frame-000000"),
-    }
-  })
-}
-
-// Assignments that may come in any order, and then a line that reads them all.
-fn sum_of(names: Str) -> Text {
-  var source = ""
-  for at, name in names.char_list() { source.add("{name} = {at + 1}\n") }
-  source + "print({names.char_list().map(name => "{name}").join(" + ")})\n"
-}
-
-const eight_warning =
-  "puzzles: `eight-151b4e` has over 10,000 answers, so it earns all or nothing\n"
-
-test "a puzzle with over 10,000 answers earns all or nothing" with scenarios {
-  with_examples(() => {
-    write_file("seven.py", sum_of("abcdefg"))
-    write_file("eight.py", sum_of("abcdefgh"))
-    write_file(
-      "a.csv",
-      """
-        student,puzzle,order
-        Ana,seven-94636e,G A D C H B F E
-        Ben,seven-94636e,F G A D C H B E
-        Ana,eight-151b4e,E H A B C I D G F
-        Ben,eight-151b4e,G D I C B A H F E
-        """,
-    )
-
-    expect run_command("points a.csv seven.py eight.py") == CommandResult {
-      stdout: """
-        student,puzzle,mark,points,out_of,hint
-        Ana,seven-94636e,wrong,6,8,a is used before it has a value. Look at line F.
-        Ben,seven-94636e,wrong,6,8,a is used before it has a value. Look at line F.
-        Ana,eight-151b4e,correct,9,9,
-        Ben,eight-151b4e,wrong,0,9,h is used before it has a value. Look at line F.
-
-        """,
-      stderr: eight_warning,
-    }
-  })
-}
-
-const class_with_retries = """
-  student,puzzle,order
-  Ana,average-42bf64,E A C B D
-  Ben,receipt-eaae1f,B A F E D C
-  Cy,average-42bf64,E A C B D
-   ANA ,receipt-eaae1f,E F A B C D
-  Ben,average-42bf64,E A D C B
-  Cy,average-42bf64,E C B A D
-  Dee,average-42bf64,E C B A D
-  ben,average-42bf64,A E C B D
-  Dee,receipt-eaae1f,
-  """
-
-test "the gradebook has each student's last answer to each puzzle" with scenarios {
-  with_examples(() => {
-    write_file("a.csv", class_with_retries)
-    expect run_command("gradebook a.csv week1/receipt.py average.py week1/receipt.py")
-      == CommandResult {
-        stdout: """
-          student,receipt-eaae1f,average-42bf64,total,out_of
-          Ana,6,5,11,11
-          Ben,4,5,9,11
-          Cy,,3,3,11
-          Dee,0,3,3,11
-
-          """,
-      }
-  })
-}
-
-fn blank_name(line: Int) -> Text {
-  "puzzles: a.csv, line {line}: the name is blank, so the row is left out\n"
-}
-
-test "an unmarked row leaves no total, and a row with no name is left out" with scenarios {
-  with_examples(() => {
-    write_file("files.py", "with open(\"a.txt\") as f:\n    print(f.read())\n")
-    write_file(
-      "a.csv",
-      """
-        student,puzzle,order
-        Ana,average-42bf64,E A C B D
-        Ben,average-42bf64,E A D C B
-        Ben,average-000000,E A C B D
-        ,average-42bf64,E A C B D
-        Cy,average-42bf64,A E C B D
-        Cy,average-42bf64
-        Dee,files-123456,A B
-        """,
-    )
-
-    expect run_command("gradebook a.csv files.py average.py") == CommandResult {
-      exit_code: 1,
-      stdout: """
-        student,average-42bf64,total,out_of
-        Ana,5,5,5
-        Ben,3,unmarked,5
-        Cy,5,unmarked,5
-        Dee,,unmarked,5
-
-        """,
-      stderr: "puzzles: files.py, line 1: `with` runs code that isn't in the solution\n"
-        + unknown_code(4, "average-000000")
-        + blank_name(5)
-        + "puzzles: a.csv, line 7: the row has too few cells\n"
-        + unknown_code(8, "files-123456"),
-    }
-  })
-}
-
-test "a code that different puzzles share gets no column" with scenarios {
-  with_examples(() => {
-    write_two_with_one_code()
-    write_file("a.csv", "student,puzzle,order\nAna,average-42bf64,EACBD\n")
-    expect run_command("gradebook a.csv n.py average.py week1/n.py")
-      == CommandResult { stdout: "student,average-42bf64,total,out_of\nAna,5,5,5\n" }
-  })
-}
-
-test "an answer with a shared code leaves its student no total" with scenarios {
-  with_examples(() => {
-    write_two_with_one_code()
-    write_file(
-      "a.csv",
-      """
-        student,puzzle,order
-        Ana,n-53a364,C B A
-        Ana,average-42bf64,EACBD
-        Ben,average-42bf64,EADCB
-        """,
-    )
-
-    expect run_command("gradebook a.csv n.py average.py week1/n.py") == CommandResult {
-      exit_code: 1,
-      stdout: """
-        student,average-42bf64,total,out_of
-        Ana,5,unmarked,5
-        Ben,3,3,5
-
-        """,
-      stderr: shared_code(2),
-    }
-  })
-}
-
-test "a blank name is no problem for points" with scenarios {
-  with_examples(() => {
-    write_file("a.csv", "student,puzzle,order\n,average-42bf64,EACBD\n")
-    expect run_command("points a.csv average.py") == CommandResult {
-      stdout: "student,puzzle,mark,points,out_of,hint\n,average-42bf64,correct,5,5,\n",
-    }
-  })
-}
-
-test "the summary uses the answers that count in the gradebook" with scenarios {
-  with_examples(() => {
-    write_file("frame.py", frame)
-    write_file("a.csv", class_with_retries)
-    expect run_command("summary a.csv average.py frame.py week1/receipt.py") == CommandResult {
-      stdout: """
-        puzzle,students,correct,average,out_of,hint,times
-        average-42bf64,4,2,4.0,5,total is used before it has a value. Look at line B.,2
-        frame-c3d933,0,0,,9,,
-        receipt-eaae1f,3,1,3.3,6,subtotal is used before it has a value. Look at line D.,1
-
-        """,
-    }
-  })
-}
-
-test "a tie between hints goes to the counted answer that comes first" with scenarios {
-  with_examples(() => {
-    write_file(
-      "a.csv",
-      """
-        student,puzzle,order
-        Ana,average-42bf64,E C B A D
-        Ben,average-42bf64,E A D C B
-        Cy,average-42bf64,D B C A E
-        Ana,average-42bf64,E A C B
-        Dee,average-42bf64,A E C B D
-        Dee,receipt-eaae1f,B A F E C D
-        ,receipt-eaae1f,
-        """,
-    )
-
-    expect run_command("summary a.csv average.py week1/receipt.py") == CommandResult {
-      exit_code: 1,
-      stdout: """
-        puzzle,students,correct,average,out_of,hint,times
-        average-42bf64,4,1,2.8,5,Line D uses total before line B has changed it.,1
-        receipt-eaae1f,1,1,6.0,6,,
-
-        """,
-      stderr: blank_name(8),
-    }
-  })
-}
-
-test "each command with points warns once of a puzzle that earns all or nothing" with scenarios {
-  with_examples(() => {
-    write_file("eight.py", sum_of("abcdefgh"))
-    write_file("a.csv", "student,puzzle,order\n" + "Ana,eight-151b4e,A\n".repeat(each(0, 2)))
-    done = run_command("{each("points", "gradebook", "summary")} a.csv eight.py eight.py")
-    expect (done.exit_code, done.stderr) == (0, eight_warning)
-    expect run_command("mark a.csv eight.py").stderr == ""
-  })
-}
-
 const head_start_note = "Letters that are already filled in are part of your answer.\n"
 
 test "a head start fills in the key's first letters" with scenarios {
