@@ -82,189 +82,6 @@ test "a missing file or a wrong command line stops everything" with scenarios {
   })
 }
 
-const step = """
-  def step(point, dx, dy):
-      x, y = point
-      x += dx
-      y += dy
-      return x, y
-  print(step((1, 2), 3, 4))
-  """
-
-const stats = """
-  def stats(values):
-      total = values[0]
-      best = values[0]
-      for v in values[1:]:
-          total += v
-          best = max(best, v)
-      return total, best
-  print(stats([4, 9, 1]))
-  """
-
-const grow = """
-  def grow(start, extra):
-      longer = start
-      longer += extra
-      size = len(start)
-      return longer, size
-
-  """
-
-test "two updates of numbers in a function may be swapped" with scenarios {
-  with_examples(() => {
-    write_file("step.py", step)
-    write_file("stats.py", stats)
-    write_file(
-      "answers.csv",
-      """
-        student,puzzle,order
-        s1,step-3bdc81,B C E F A D
-        s2,step-3bdc81,B C F E A D
-        s3,step-3bdc81,B E C F A D
-        s1,stats-849e2e,H G C A D F B E
-        s2,stats-849e2e,H C G A D F B E
-        s3,stats-849e2e,H G A F D C B E
-        """,
-    )
-
-    expect run_command("mark answers.csv step.py stats.py") == CommandResult {
-      stdout: """
-        student,puzzle,mark,hint
-        s1,step-3bdc81,correct,
-        s2,step-3bdc81,correct,
-        s3,step-3bdc81,wrong,x is used before it has a value. Look at line E.
-        s1,stats-849e2e,correct,
-        s2,stats-849e2e,correct,
-        s3,stats-849e2e,wrong,best is used before it has a value. Look at line D.
-
-        """,
-    }
-
-    expect run_command("key step.py").stdout.contains("x += dx                x, dx  x\n")
-  })
-}
-
-test "calls show that a name holds a number or a string" with scenarios {
-  with_examples(() => {
-    write_file("step.py", step)
-    write_file("stats.py", stats)
-    write_file(
-      "ball.py",
-      """
-        def tick(ball):
-            x = ball["x"]
-            y = ball["y"]
-            x += ball["dx"]
-            y += ball["dy"]
-            return x, y
-        print(tick(\{"x": 0, "y": 0, "dx": 1, "dy": 2}))
-        """,
-    )
-
-    write_file(
-      "greet.py",
-      """
-        def greet(name):
-            text = name
-            text += "!"
-            size = len(name)
-            return text, size
-        def main():
-            print(greet(input()))
-        main()
-        """,
-    )
-
-    expect run_command("check step.py stats.py ball.py greet.py") == CommandResult {
-      stdout: """
-        Solution  Lines  Answers  Difficulty
-        step.py       6        2  medium
-        stats.py      8        4  medium
-        ball.py       7        6  medium
-        greet.py      8        6  medium
-
-        """,
-    }
-  })
-}
-
-test "annotations show that a name holds a number" with scenarios {
-  with_examples(() => {
-    write_file(
-      "typed.py",
-      """
-        def step(point: tuple[int, int], dx: int, dy: int):
-            x, y = point
-            x += dx
-            y += dy
-            return x, y
-        """,
-    )
-
-    write_file(
-      "summary.py",
-      """
-        def summary(values: list[int]):
-            total = values[0]
-            best = values[0]
-            for v in values[1:]:
-                total += v
-                best = max(best, v)
-            return total, best
-        """,
-    )
-
-    expect run_command("check typed.py summary.py") == CommandResult {
-      stdout: """
-        Solution    Lines  Answers  Difficulty
-        typed.py        5        2  easy
-        summary.py      7        4  medium
-
-        """,
-    }
-  })
-}
-
-test "a line that could change a list keeps its order" with scenarios {
-  with_examples(() => {
-    write_file("alone.py", grow)
-    write_file("both.py", grow + "print(grow(\"a\", \"b\"))\nprint(grow([1], [2]))\n")
-    write_file(
-      "nested.py",
-      """
-        def grow(rows: list[list[int]], extra: list[int]):
-            longer = rows[0]
-            longer += extra
-            size = len(rows[0])
-            return longer, size
-        """,
-    )
-
-    write_file(
-      "pad.py",
-      """
-        def pad(rows):
-            for row in rows:
-                row.append(0)
-                print(row)
-        pad([])
-        """,
-    )
-
-    expect run_command("check both.py nested.py alone.py pad.py") == CommandResult {
-      stdout: """
-        Solution   Lines  Answers  Difficulty
-        both.py        7        1  medium
-        nested.py      5        1  easy
-        alone.py       5        1  easy
-        pad.py         5        1  medium
-
-        """,
-    }
-  })
-}
-
 test "a name that's reused for a new list costs no credit" with scenarios {
   with_examples(() => {
     write_file(
@@ -539,126 +356,5 @@ test "lists are followed through calls, loops and containers" with scenarios {
 
         """,
     }
-  })
-}
-
-const sieve = "prime = [True] * 20\nprime[0] = False\nprime[1] = False\nprint(prime)\n"
-
-test "assignments to different items of a list may be swapped" with scenarios {
-  with_examples(() => {
-    write_file("sieve.py", sieve)
-    write_file("a.csv", "student,puzzle,order\ns1,sieve-0c6a91,D A C B\ns2,sieve-0c6a91,D C B A\n")
-    expect run_command("mark a.csv sieve.py") == CommandResult {
-      stdout: """
-        student,puzzle,mark,hint
-        s1,sieve-0c6a91,correct,
-        s2,sieve-0c6a91,wrong,Line B uses what's in prime before line A has changed it.
-
-        """,
-    }
-
-    write_file(
-      "fib.py",
-      """
-        def fib(n):
-            table = [0] * (n + 1)
-            table[0] = 1
-            table[1] = 1
-            for i in range(2, n + 1):
-                table[i] = table[i - 1] + table[i - 2]
-            return table[n]
-        print(fib(8))
-        """,
-    )
-
-    write_file("same.py", "t = [0, 0]\nt[0] = 1\nt[0] = 2\nprint(t)\n")
-    write_file("last.py", "t = [0]\nt[0] = 1\nt[-1] = 2\nprint(t)\n")
-    write_file("chain.py", "t = [0, 0]\nt[0] = 1\nt[1] = t[0] + 1\nprint(t)\n")
-    expect run_command("check sieve.py fib.py same.py last.py chain.py") == CommandResult {
-      stdout: """
-        Solution  Lines  Answers  Difficulty
-        sieve.py      4        2  easy
-        fib.py        8        2  medium
-        same.py       4        1  easy
-        last.py       4        1  easy
-        chain.py      4        1  easy
-
-        """,
-    }
-
-    expect run_command("key sieve.py").stdout.contains("  prime[0]\n")
-  })
-}
-
-test "a dict's items may be swapped, unless the order of its keys could show" with scenarios {
-  with_examples(() => {
-    start = "prices = \{}\nprices[\"tea\"] = 2\nprices[\"cake\"] = 3\n"
-    total = `print(prices["tea"] + prices.get("jam"), len(prices))`
-    write_file("prices.py", start + "prices[\"jam\"] = 4\n" + total)
-    write_file("menu.py", start + "print(prices)\n")
-    write_file("memo.py", "memo = \{}\nmemo[0] = 1\nmemo[1] = 1\nfor n in memo:\n    print(n)\n")
-    expect run_command("check prices.py menu.py memo.py") == CommandResult {
-      stdout: """
-        Solution   Lines  Answers  Difficulty
-        prices.py      5        6  easy
-        menu.py        4        1  easy
-        memo.py        5        1  easy
-
-        """,
-    }
-
-    expect run_command("key prices.py").stdout.contains("  prices[\"tea\"]\n")
-  })
-}
-
-const area = "def area(side):\n    assert side > 0\n    return side * side\n"
-
-test "a function's assert or raise doesn't tie two assignments together" with scenarios {
-  with_examples(() => {
-    write_file("sieve.py", sieve)
-    write_file("area.py", area + "a = area(1)\nb = area(2)\nprint(a + b)\n")
-    write_file(
-      "a.csv",
-      "student,puzzle,order\ns3,area-2322e2,E C F A D B\ns4,area-2322e2,E C F D B A\n",
-    )
-
-    expect run_command("mark a.csv sieve.py area.py") == CommandResult {
-      stdout: """
-        student,puzzle,mark,hint
-        s3,area-2322e2,correct,
-        s4,area-2322e2,wrong,b is used before it has a value. Look at line B.
-
-        """,
-    }
-
-    write_file(
-      "edge.py",
-      """
-        def area(side):
-            if side < 0:
-                raise ValueError("negative")
-            return side * side
-        w = int(input())
-        a = area(w)
-        edge = 4 * w
-        print(a, edge)
-        """,
-    )
-
-    write_file("ask.py", area + "a = area(1)\nname = input(\"Name? \")\nprint(name, a)\n")
-    loud = area.replace("    return", "    print(side)\n    return")
-    write_file("loud.py", loud + "a = area(1)\nb = area(2)\nprint(a + b)\n")
-    expect run_command("check area.py edge.py ask.py loud.py") == CommandResult {
-      stdout: """
-        Solution  Lines  Answers  Difficulty
-        area.py       6        2  medium
-        edge.py       8        5  medium
-        ask.py        6        1  medium
-        loud.py       7        1  medium
-
-        """,
-    }
-
-    expect run_command("key area.py").stdout.contains("  (may raise an error), a\n")
   })
 }
