@@ -1,3 +1,4 @@
+// Each part of the tracer has its own tests, which share the helpers here.
 import ./effects { conflict }
 
 fn traced(source: Str) -> Trace {
@@ -11,6 +12,13 @@ fn are_tied(source: Str) -> Bool {
   conflict(effects[effects.size - 2], effects[effects.size - 1])
 }
 
+// Whether the last two lines of the function, which comes first, have to stay in order.
+fn ends_tied(function: Str, callers: Str = "") -> Bool {
+  effects = traced("{function}\n{callers}").effects
+  last = function.lines().size - 1
+  conflict(effects[last - 1], effects[last])
+}
+
 test "variables tie the lines that change them to the lines that use them" {
   expect not are_tied("a = 1\nb = 2")
   expect not are_tied("a = 1\nb = a\nc = a")
@@ -22,142 +30,10 @@ test "variables tie the lines that change them to the lines that use them" {
   expect are_tied("x = [1]\nb = [x for x in x]")
 }
 
-test "a change through one name is seen through another" {
-  sharing = each(
-    "b = a",
-    "b = [a][0]",
-    "b, c = a, 1",
-    "c = b = a",
-    "c = 1, a\n_, b = c",
-    "b = 0 or a",
-    "b = a if a else []",
-    "b = ([] + [a])[:][0]",
-    "b = (2 * [a])[0]",
-    "c = \{}\nc[0] = a\nb = c[0]",
-    "c = []\nc += [a]\nb = c[0]",
-    "c = []\nc[:] = [a]\nb = c[0]",
-    "c = \{}\nc |= [(0, a)]\nb = c[0]",
-    "b = [x for x in [a]][0]",
-    "c = []\nfor x in [1, 2]:\n  b = c\n  c = a",
-  )
-
-  change = each("b[0] = 2", "del b[0]", "b += [1]", "b *= 2", "b[0] += 1")
-  expect are_tied("a = [1]\n{sharing}\n{change}\nd = a[0]")
-}
-
-test "separate objects stay apart" {
-  separate = each("b = [1]", "b = a[:]", "b = a + a", "b = [x for x in a]", "b, a = [1], [2]")
-  expect not are_tied("a = [1]\n{separate}\nb[0] = 2\nd = a[0]")
-}
-
-expect are_tied("row = [1]\ngrid = [[row]]\nrow[0] = 2\nshown = f'\{grid}'")
-
 test "only a constant may cross a line that could end the program" {
   expect not are_tied("a = 1\nassert a\nb, c = 0, []")
   expect are_tied("a = 1\nassert a\nb = 1 / a")
   expect are_tied("while 1:\n  break\n  b = 0")
-}
-
-test "the library's functions pass objects along" {
-  sharing = each(
-    "b = list([a])[0]",
-    "b = sorted([a], key=len).copy().pop()",
-    "b = max([a])",
-    "b = min(a, [2])",
-    "b = max([], default=a)",
-    "b = sum([], a)",
-    "b = sum([[a]], start=[])[0]",
-    "b = dict(k=a).get('k')",
-    "b = dict([(0, a)])[0]",
-    "b = \{}.get(0, a)",
-    "b = \{}.setdefault(0, a)",
-    "c = []\nc.append(a)\nb = c[0]",
-    "c = []\nc.extend(x for x in [a])\nb = c[0]",
-    "c = \{}\nc.update(k=a)\nb = c['k']",
-    "b = next(reversed([a]))",
-    "_, b = next(enumerate([a]))",
-    "_, b = list(\{0: a}.items())[0]",
-    "import random\nb = random.choice(seq=[a])",
-  )
-
-  expect are_tied("a = [1]\n{sharing}\nb.append(2)\nd = a[0]")
-}
-
-test "methods and functions that change their argument" {
-  change = each("a.sort()", "b = a.pop()", "a.extend('x')", "shuffle(a)", "b = max([0], key=a.pop)")
-  expect are_tied("from random import shuffle\na = [1]\n{change}\nc = len(a)")
-  expect not are_tied("a = [1]\nb = sorted(a, key=lambda x: -x)\nc = a.count(1)")
-  expect not are_tied("a, b = [], []\nn = [1]\na.append(n)\nb.append(n)")
-}
-
-test "a view sees changes, and using an iterator uses it up" {
-  expect are_tied("d = \{}\nkeys = d.keys()\nd[1] = 2\nn = len(keys)")
-  expect are_tied("pairs = zip('ab', 'cd')\na = list(pairs)\nb = list(pairs)")
-  expect are_tied("c = iter('12')\nd = map(int, c)\na = next(c)\nb = sum(d)")
-  expect not are_tied("a, b = map(int, input().split())\nc = a + b\nd = a * b")
-}
-
-test "printing, input and seeded draws keep their order" {
-  expect are_tied("print(1)\nprint(*[2])")
-  expect are_tied("a = input()\nb = input()")
-  expect are_tied("import sys\na = 1\nsys.exit()\nb = 1 / a")
-  expect are_tied("import math as m\na = m.pi")
-  draws = "a = random.random()\nb = random.randint(1, 6)"
-  expect are_tied("import random\nrandom.seed(1)\n{draws}")
-  expect not are_tied("import random\n{draws}")
-}
-
-test "a variable may take the name of a built-in function or type" {
-  expect are_tied("sum = 0\na = sum")
-  expect are_tied("a: list[int] = []\nlist = 1")
-  expect not are_tied("a: list[int] | None = []\nb = isinstance(1, (list, int))")
-}
-
-test "a call does whatever its function does" {
-  expect are_tied("def f():\n  print(1)\ndef g():\n  f()\ng()\nprint(2)")
-  expect are_tied("def f():\n  return g()\ndef g():\n  return rate\nrate = 1\na = f()")
-  expect are_tied("log = []\ndef f():\n  log.append(1)\nf()\nn = len(log)")
-  expect are_tied("def f(xs):\n  xs[0].pop()\na = [1]\nf(xs=[a])\nn = len(a)")
-  expect are_tied("def f(xs):\n  return xs\na = [1]\nf(a).pop()\nn = len(a)")
-  expect are_tied("def f(seen=[]):\n  seen.append(1)\n  return len(seen)\na = f()\nb = f()")
-  expect are_tied("def f(n):\n  assert n\nn = 1\nf(n)\nb = 1 / n")
-  expect are_tied("def f(n):\n  print(n)\na = sorted([1], key=f)\nprint(2)")
-}
-
-test "a function's own variables and objects are no concern of its callers" {
-  builder = "def f(n):\n  xs = []\n  xs.append(n)\n  return xs\n"
-  expect not are_tied("{builder}a = f(1)\nb = f(2)")
-  expect not are_tied("{builder}xs = 1\nb = f(2)")
-  expect not are_tied("def f(xs):\n  xs.pop()\na, b = [1], [2]\nf(a)\nf(b)")
-  expect not are_tied("def f(n, k):\n  n += k\n  return n\na = f(1, 2)\nb = f(a, 3)\nc = a")
-}
-
-test "a parameter may be a list, unless its annotation says otherwise" {
-  expect are_tied("def f(grid):\n  row = grid[0][0]\n  row.pop()\n  n = str(grid)")
-  expect are_tied("def f(a, k):\n  b = a\n  a += k\n  b -= k")
-  expect not are_tied("def f(a: int, k):\n  b = a\n  a += k\n  b -= k")
-}
-
-test "parameters are separate objects, unless the solution passes one twice" {
-  function = "def f(a, b):\n  a.append(1)\n  b.append(2)"
-  expect not are_tied(function)
-  expect are_tied("def g(xs):\n  f(xs, xs)\n{function}")
-}
-
-// Whether the last two lines of the function, which comes first, have to stay in order.
-fn ends_tied(function: Str, callers: Str = "") -> Bool {
-  effects = traced("{function}\n{callers}").effects
-  last = function.lines().size - 1
-  conflict(effects[last - 1], effects[last])
-}
-
-test "a parameter that's given to next is an iterator, even if nothing calls the function" {
-  later = each("next(p)", "list(p)", "g(p)")
-  expect ends_tied("def f(p):\n  a = next(p)\n  b = {later}", "def g(q):\n  return sum(q)")
-  expect ends_tied("def f(p):\n  a = g(p)\n  b = g(p)", "def g(q):\n  return next(q, 0)")
-  expect ends_tied("def f(p):\n  a = next(p[0])\n  b = next(p[0])")
-  expect not ends_tied("def f(p, q):\n  a = next(p)\n  b = next(q)")
-  expect not ends_tied("def f(p):\n  a = next(iter(p))\n  b = len(p)")
 }
 
 const two_updates = "def f(p):\n  x, y = p\n  x += x\n  y *= 2"
@@ -265,28 +141,6 @@ test "a list that's stored or moved could be anywhere in its container" {
   expect may_share("p", "x = p['a']", "a = \{'a': 1}\na.update(a=[])\nf(a)")
 }
 
-test "a dict's key is a string wherever it's read, whatever is stored under it" {
-  filling = each(
-    "d = \{'a': bag}",
-    "d = \{c: bag for c in 'ab'}",
-    "d = \{}\nd['a'] = bag",
-    "d = \{}\nd.setdefault('a', bag).append(1)",
-  )
-
-  source = each("d.items()", "sorted(d.items())", "zip(d, d.values())")
-  start = "bag = [1]\n{filling}\nfor key, item in {source}:\n"
-  expect not are_tied("{start}  title = key.upper()\n  last = item.pop()")
-  expect are_tied("{start}  size = len(item)\n  last = bag.pop()")
-
-  function = "def f(key: str, item):\n  title = key.upper()\n  last = item.pop()"
-  expect not ends_tied(function, "{start}  f(key, item)")
-}
-
-test "a key that could change is still followed" {
-  filling = each("d[it] = 1", "d.setdefault(it)", "d.update([(it, 1)])", "d |= \{it: 1}")
-  expect are_tied("it, d = iter('ab'), \{}\n{filling}\nkey, = d\na = next(key)\nb = next(it)")
-}
-
 test "methods and items keep their order whatever the calls pass" {
   change = each("row.append(0)", "row[0] = 0", "row[0] += row[1]", "del row[0]")
   function = "def f(rows):\n  for row in rows:\n    row += row\n    {change}\n    n = len(rows)"
@@ -381,98 +235,6 @@ test "a check ties an assignment to every other kind of line" {
 test "a call that exits, or that prints as well as checks, still ties assignments together" {
   body = each("exit()", "f(exit())", "print(f(1))", "f(input())")
   expect are_tied("{checked}def h():\n  {body}\na = h()\nb = 1 / n")
-}
-
-test "a line meets every assignment that could be the last to run" {
-  sharing = each(
-    "b = a\nif a:\n  b = []",
-    "b = []\nif a:\n  b = a\nelse:\n  b = []",
-    "b = a\nfor b in []:\n  pass",
-    "b = a\nb += [2]",
-    "b = []\nwhile 1:\n  b = a\n  if a:\n    break\n  b = []",
-    "c = []\nfor _ in 'ab':\n  b = c\n  c = a\n  if a:\n    continue\n  c = []",
-    "c, d = [], []\nwhile d.append(c) or len(d) < 2:\n  c = a\nb = d[-1]",
-    "c = a\nc, b = [], c",
-    "c = []\nc, c[0] = [0], a\nb = c[0]",
-    "b = a\na = []\na = b",
-    "def f():\n  return c\nc = a\nb = f()\nc = []",
-    "def f():\n  return g()\ndef g():\n  return c\nc = []\nf()\nc = a\nb = f()",
-  )
-
-  expect are_tied("a = [1]\n{sharing}\nb.append(2)\nn = len(a)")
-}
-
-test "a function meets the top level's values as they are at a call, or at the end" {
-  function = "def f():\n  a.append(1)\n  n = len(b)"
-  expect ends_tied(function, each("a = b = []\nf()\nb = []", "a, b = [], []\nf()\nb = a"))
-  expect not ends_tied(function, "a = b = []\nb = []\nf()")
-  expect not are_tied("def f():\n  return a\na = []\nb = f()\na = []\na.append(1)\nn = len(b)")
-}
-
-// In these lines, NEW is the name that's given a new value. `old` may share `given`'s lists.
-table Renewal | text: Str {
-  listed      | "NEW = list(old)"
-  sorted      | "NEW = sorted(old)"
-  filtered    | "NEW = [x for x in old if x]"
-  fresh       | "NEW = [0, 0]"
-  braces      | "NEW = \{}"
-  item        | "NEW = max(old)"
-  lazy        | "NEW = iter(old)"
-  paired      | "NEW, kept = list(old), old"
-}
-
-table Later  | text: Str {
-  low        | "low = min(NEW)"
-  size       | "size = len(NEW)"
-  pop        | "NEW.pop()"
-  pop_inner  | "NEW[0].pop()"
-  first      | "NEW[0] = 1"
-  second     | "NEW[1] = 2"
-  extend     | "NEW += NEW"
-  again      | "NEW = NEW[:]"
-  read_kept  | "shown = str(kept)"
-  pop_kept   | "kept.pop()"
-  read_given | "count = len(given)"
-  call       | "last = drop(NEW)"
-  branch     | "if 1:\n  low = min(NEW)\n  high = max(NEW)"
-  repeat     | "while 1:\n  high = max(NEW)\n  NEW.pop()"
-}
-
-fn indented(block: Str) -> Text { block.lines().map(line => "  {line}\n").join("") }
-
-// The pairs of lines that have to stay in order, from the line `first` on.
-fn ties_from(source: Str, first: Size) -> List<(Int, Int)> {
-  effects = traced(source).effects
-  var ties = List<(Int, Int)>()
-  for a in first..effects.size {
-    for b in a + 1..effects.size {
-      if conflict(effects[a], effects[b]) { ties.push((a, b)) }
-    }
-  }
-
-  ties
-}
-
-test "later lines are tied alike whether a name is reused or new" (
-  renewal: Renewal,
-  later: List<Later>,
-) {
-  origin = each("given", "given[0]", "map(str, given)", "dict(given)")
-  (header, ending) = each(
-    ("", ""),
-    ("", "def f():\n  a = min(NEW)\n  b = max(NEW)\nc = f()\nd = len(NEW)"),
-    ("if 1:\n", ""),
-    ("for _ in 'ab':\n", ""),
-    ("def f(given):\n", "a = f(given)\nb = str(given)"),
-  )
-
-  start = "def drop(xs):\n  return xs.pop()\ngiven = [[1], [2]]\n{header}"
-  block = "old = {origin}\nkept = old\n{renewal.text}\n"
-    + later.first_items(6).map(line => "{line.text}\n").join("")
-  source = start + (if header.is_empty() { block } else { indented(block) }) + ending
-  first = start.lines().size + 3
-  expect ties_from(source.replace("NEW", "old"), first)
-    == ties_from(source.replace("NEW", "new"), first)
 }
 
 fn refusal_of(source: Str) -> Text {
