@@ -1,7 +1,7 @@
-import ./solution { Solution }
+import ./helpers { exercise_of, key_of }
 
 test "each answer gets a row, or the whole file is refused" {
-  exercise = Exercise { file: "p.py", puzzle: Puzzle.of(Solution.of("a = 1\nprint(a)"), 0) }
+  exercise = exercise_of("a = 1\nprint(a)")
   proper = "student,puzzle,order\n"
   headings = each(proper, "", "\n", ",,\n", "name,code,answer\n", "student,puzzle,\n")
   (code, count) = (each(exercise.code(), "unknown"), each(0..=3))
@@ -30,7 +30,7 @@ type Damage = intact | unquoted | cut(Few) | padded(Few) | blank(Few)
 type Few = Int where 1 <= it <= 5
 
 test "each row's mark depends on that row alone" (rows: List<(Kind, Damage)>) {
-  exercise = Exercise { file: "p.py", puzzle: Puzzle.of(Solution.of("a = 1\nprint(a)"), 0) }
+  exercise = exercise_of("a = 1\nprint(a)")
   headings = each("student,puzzle,order", "note,puzzle,student,order", "student,puzzle,order,note")
   names = headings.split(',').map(name => Text(name))
   var text = "{headings}\n", expected = List<List<Text>>()
@@ -71,9 +71,7 @@ test "each row's mark depends on that row alone" (rows: List<(Kind, Damage)>) {
 type Heading = student | puzzle | order | notes
 type Letter = a | b | c
 
-fn three_lines() -> Exercise {
-  Exercise { file: "p.py", puzzle: Puzzle.of(Solution.of("a = 1\nb = 2\nprint(a, b)"), 0) }
-}
+fn three_lines() -> Exercise { exercise_of("a = 1\nb = 2\nprint(a, b)") }
 
 // Each heading once, beginning with these.
 fn all_headings(first: [Heading]) -> List<Heading> {
@@ -144,7 +142,7 @@ test "only an order in one cell, or with a letter in each, is ever wrong" (more:
 test "a stray comma in a name or a note never makes a right answer wrong" (first: List<Heading>) {
   exercise = three_lines()
   headings = all_headings(first)
-  key = List.filled_by(3, line => exercise.puzzle.label_of(line)).join(each(" ", "", ","))
+  key = key_of(exercise.puzzle).join(each(" ", "", ","))
   cells = headings.map(heading => match heading {
     :student => Text(each("Lee", "Lee, Bo", "Lee, Bo, Jr."))
     :puzzle => exercise.code()

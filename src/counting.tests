@@ -1,3 +1,4 @@
+import ./helpers { ten_thousand_answers }
 import ./ordering { Order }
 
 fn count_in(source: Str) -> Count { count_answers(Solution.of(source)) }
@@ -17,11 +18,9 @@ test "the count is exact up to the cap" {
   expect count_in(assignments(7)) == :exactly(5040)
   expect count_in(assignments(8)) == :over_cap and count_in(assignments(200)) == :over_cap
 
-  // Each function has 10 orders, and the calls in the defaults keep the functions in order.
-  body = "  a = 0\n" + "  print(1)\n".repeat(9)
-  four = List.filled_by(4, i => "def f{i}(x=input()):\n{body}").join("")
-  expect count_in(four) == :exactly(cap)
-  expect count_in(four + "if input():\n{assignments(2, "  ")}") == :over_cap
+  source = ten_thousand_answers()
+  expect count_in(source) == :exactly(cap)
+  expect count_in(source + "if input():\n{assignments(2, "  ")}") == :over_cap
 }
 
 test "a long program with few answers is counted exactly" {

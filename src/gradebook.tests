@@ -1,8 +1,7 @@
 import csv
 import ./answers { Sheet }
-import ./puzzle { Puzzle }
+import ./helpers { exercise_of, key_of, prints }
 import ./reports { Exercise }
-import ./solution { Solution }
 
 // What's written, how it's shown, and who it is.
 table Name | written: Str | shown: Str | person: Int {
@@ -18,13 +17,8 @@ table Name | written: Str | shown: Str | person: Int {
 type Task = first | second
 type Reply = right | one_slip | blank | unknown_code | cut
 
-fn prints(count: Size) -> Exercise {
-  source = List.filled_by(count, i => "print({i})\n").join("")
-  Exercise { file: "p{count}.py", puzzle: Puzzle.of(Solution.of(source), 0) }
-}
-
 fn row_for(name: Name, exercise: Exercise, reply: Reply) -> Text {
-  key = List.filled_by(exercise.puzzle.solution.lines.size, line => exercise.puzzle.label_of(line))
+  key = key_of(exercise.puzzle)
   "{name.written}," + match reply {
     :right => "{exercise.code()},{key.join(" ")}\n"
     :one_slip => "{exercise.code()},{key[1..].join(" ")}\n"
@@ -35,7 +29,8 @@ fn row_for(name: Name, exercise: Exercise, reply: Reply) -> Text {
 }
 
 test "each student's row follows from their own answers" (rows: List<(Name, Task, Reply)>) {
-  (exercises, worth) = ([prints(3), prints(5)], [3, 5])
+  worth = [3, 5]
+  exercises = worth.map(lines => exercise_of(prints(lines), "p{lines}.py"))
   text = rows.map(((name, task, reply)) => row_for(name, exercises[Int(task)], reply)).join("")
   listed = list_students(Grades.of(Sheet.of("student,puzzle,order\n" + text, exercises)))
 

@@ -1,7 +1,6 @@
+import ./helpers { key_of, puzzle_of }
 import ./marking { mark }
 import ./puzzle { label }
-
-fn puzzle_of(source: Str, seed: u32 = 0) -> Puzzle { Puzzle.of(Solution.of(source), seed) }
 
 // The longest head start that any of several shuffles allows.
 fn most_given(source: Str) -> Size? {
@@ -45,7 +44,7 @@ test "letters are held back only when they would solve the puzzle" (parts: List<
   }
 
   puzzle = puzzle_of(source, seed)
-  key = List.filled_by(source.lines().size, line => puzzle.label_of(line))
+  key = key_of(puzzle)
   expect mark(puzzle, key.join(" ")) == :correct
 
   var most = 0

@@ -1,16 +1,16 @@
 import random
-import ./solution { Solution }
+import ./helpers { key_of, prints, puzzle_of }
 
 // Marks an order of a solution's lines, counted from 0. The hint names them in the same way.
 fn hint_for(source: Str, lines: [Size]) -> Text {
-  puzzle = Puzzle.of(Solution.of(source), 0)
-  :wrong(hint) =
-    mark(puzzle, lines.map(line => puzzle.label_of(line)).join(" ")) else return "correct"
+  puzzle = puzzle_of(source)
+  key = key_of(puzzle)
+  :wrong(hint) = mark(puzzle, lines.map(line => key[line]).join(" ")) else return "correct"
 
   hint.words()
     .map(word => {
       letter = word.trim_chars(ascii_set(".,:"))
-      line = matching.range_of(lines.size).find_where(line => puzzle.label_of(line) == letter)
+      line = key.find_where(known => known == letter)
       if line is some(number) { word.replace(letter, "{number}") } else { Text(word) }
     })
     .join(" ")
@@ -109,7 +109,7 @@ test "a block that's right isn't blamed for a mistake under a copy of its header
 }
 
 // This is handed out backwards, as that's its only wrong order.
-fn mark_of(answer: Str) -> Mark { mark(Puzzle.of(Solution.of("a = 1\nprint(a)"), 0), answer) }
+fn mark_of(answer: Str) -> Mark { mark(puzzle_of("a = 1\nprint(a)"), answer) }
 
 test mark_of {
   "B A"    => :correct
@@ -127,14 +127,13 @@ test mark_of {
 }
 
 test "labels of two letters" {
-  source = List.filled_by(30, i => "print({i})\n").join("")
-  expect hint_for(source, matching.range_of(30)) == "correct"
+  expect hint_for(prints(30), matching.range_of(30)) == "correct"
 }
 
 test "letters may be run together only while there are 26 lines or fewer" {
   (size, separator) = (each(2, 26, 27, 53), each("", " ", ", ", ";", "-", " -> ", "\t", "\n"))
-  puzzle = Puzzle.of(Solution.of(List.filled_by(size, i => "print({i})\n").join("")), 0)
-  answer = List.filled_by(size, line => puzzle.label_of(line)).join(separator)
+  puzzle = puzzle_of(prints(size))
+  answer = key_of(puzzle).join(separator)
   expected: Mark = if size > 26 and separator.is_empty() {
     :wrong("There's no line {answer}.")
   } else {
@@ -146,8 +145,8 @@ test "letters may be run together only while there are 26 lines or fewer" {
 
 test "no punctuation or symbol between the letters changes a mark" {
   size = each(3, 27)
-  puzzle = Puzzle.of(Solution.of(List.filled_by(size, i => "print({i})\n").join("")), 0)
-  right = List.filled_by(size, line => puzzle.label_of(line))
+  puzzle = puzzle_of(prints(size))
+  right = key_of(puzzle)
   wrong = mark(puzzle, right.reversed().join(" "))
   for code in 0..0x2_0000 {
     char = Char.of(u32(code)) else continue
@@ -178,12 +177,12 @@ table Line | text: Str {
 
 test "every order gets a mark, and the handout is wrong" (lines: List<Line>, seed: u32) {
   source = "a = 0\nxs = []\nprint(xs)\n" + lines.first_items(6).map(line => line.text).join("\n")
-  puzzle = Puzzle.of(Solution.of(source), seed)
+  puzzle = puzzle_of(source, seed)
   var letters = List.filled_by(puzzle.handout.lines.size, label), rng = random.new(seed)
   expect mark(puzzle, letters.join(" ")) is :wrong(_)
 
   // Orders that are nearly right reach the most kinds of hint.
-  letters = List.filled_by(letters.size, line => puzzle.label_of(line))
+  letters = key_of(puzzle)
   expect mark(puzzle, letters.join(" ")) == :correct
   for _ in 0..8 {
     moved = letters.remove(rng.below(letters.size))

@@ -1,4 +1,4 @@
-fn puzzle_of(source: Str, seed: u32 = 0) -> Puzzle { Puzzle.of(Solution.of(source), seed) }
+import ./helpers { prints, puzzle_of }
 
 fn handed_out(puzzle: Puzzle) -> Text {
   puzzle.handout.lines.map(line => puzzle.solution.lines[line].indented()).join("\n")
@@ -29,7 +29,7 @@ test "a solution that can't be scrambled is refused" {
 }
 
 test "comments and spacing don't change a puzzle, but its code and seed do" {
-  source = List.filled_by(9, i => "print({i})\n").join("")
+  source = prints(9)
   original = puzzle_of(source).fingerprint()
   expect puzzle_of("# Week 2\n" + source.replace("(", " (")).fingerprint() == original
   expect puzzle_of(source.replace("8", "9")).fingerprint() != original

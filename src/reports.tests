@@ -1,3 +1,4 @@
+import ./helpers { exercise_of }
 import ./refusal { Refusal }
 
 // The worksheet leaves out these invisible marks, which Hebrew and Arabic text often has.
@@ -10,7 +11,7 @@ fn plain_worksheet(exercise: Exercise) -> Text {
 
 // Whether the worksheet and the key both have this line just as it's written.
 fn is_handed_out(line: Str) -> Bool {
-  exercise = Exercise { file: "p.py", puzzle: Puzzle.of(Solution.of("a = 1\n{line}"), 0) }
+  exercise = exercise_of("a = 1\n{line}")
   shown = line.char_list().filter(char => not is_left_out(char)).map(char => "{char}").join("")
   plain_worksheet(exercise).contains("|  {shown}\n")
     and answer_key([exercise]).contains("  {shown}  ")
@@ -35,6 +36,6 @@ test "every other character is handed out as it's written" {
 
 test "comments, docstrings and spacing may have tabs" {
   source = "'''Say\tit.'''\ndef f():\t#\tone\n\t'Two\twords.'\n\tprint(1,\t2)\nf()"
-  page = plain_worksheet(Exercise { file: "p.py", puzzle: Puzzle.of(Solution.of(source), 0) })
+  page = plain_worksheet(exercise_of(source))
   expect page.contains("|      print(1, 2)\n") and not page.contains("\u{fffd}")
 }

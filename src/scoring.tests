@@ -1,12 +1,6 @@
-import ./matching
-import ./solution { Solution }
+import ./helpers { key_of, prints, puzzle_of, ten_thousand_answers }
 
-fn scheme_of(source: Str) -> Scheme { Scheme.of(Puzzle.of(Solution.of(source), 0)) }
-
-// The letters of the teacher's own order.
-fn key_of(scheme: Scheme) -> List<Text> {
-  matching.range_of(scheme.worth()).map(line => scheme.puzzle.label_of(line))
-}
+fn scheme_of(source: Str) -> Scheme { Scheme.of(puzzle_of(source)) }
 
 test part_marks {
   9, 9, 8  => 7
@@ -36,7 +30,7 @@ fn slips_from(right: [Text]) -> List<List<Text>> {
 
 test "one slip from a right answer costs two points, unless it's right too" {
   scheme = scheme_of("a = 1\nb = 2\nif a:\n  print(0)\n  c = b\n  print(0)\nelse:\n  print(0)")
-  key = key_of(scheme)
+  key = key_of(scheme.puzzle)
   lines = each([0, 1, 2, 3, 4, 5, 6, 7], [1, 0, 2, 4, 7, 3, 6, 5], [1, 0, 2, 5, 3, 4, 6, 7])
   right = lines.map(line => key[line])
   expect scheme.score(right.join(" ")) == Score { mark: :correct, points: 8 }
@@ -47,20 +41,18 @@ test "one slip from a right answer costs two points, unless it's right too" {
 }
 
 test "each extra letter costs two points, down to 0" {
-  scheme = scheme_of(List.filled_by(each(7, 30), i => "print({i})\n").join(""))
+  scheme = scheme_of(prints(each(7, 30)))
   for extra in 0..70 {
-    answer = key_of(scheme).join(" ") + " ?1".repeat(extra)
+    answer = key_of(scheme.puzzle).join(" ") + " ?1".repeat(extra)
     expect scheme.score(answer).points == max(scheme.worth() - 2 * extra, 0)
   }
 }
 
 test "there are part marks up to exactly 10,000 answers" {
-  // Each function has 10 orders, and the calls in the defaults keep the functions in order.
-  body = "  a = 0\n" + "  print(1)\n".repeat(9)
-  four = List.filled_by(4, i => "def f{i}(x=input()):\n{body}").join("")
-  (at_limit, over) = (scheme_of(four), scheme_of(four + "if input():\n  b = 0\n  c = 0"))
+  source = ten_thousand_answers()
+  (at_limit, over) = (scheme_of(source), scheme_of(source + "if input():\n  b = 0\n  c = 0"))
   expect not at_limit.is_all_or_nothing() and over.is_all_or_nothing()
-  expect at_limit.score(key_of(at_limit)[1..].join(" ")).points == 42
-  expect over.score(key_of(over)[1..].join(" ")).points == 0
-  expect over.score(key_of(over).join(" ")).points == 47
+  expect at_limit.score(key_of(at_limit.puzzle)[1..].join(" ")).points == 42
+  expect over.score(key_of(over.puzzle)[1..].join(" ")).points == 0
+  expect over.score(key_of(over.puzzle).join(" ")).points == 47
 }

@@ -1,6 +1,7 @@
 // Reading a class's answers from CSV, and writing CSV that's safe to open.
 import csv
 import server/scenarios { CommandResult, run_command, write_file }
+import ../helpers { prints }
 import ../main { average, code_of, with_examples }
 
 test "extra cells are more of the order, if that's the last heading" with scenarios {
@@ -208,7 +209,7 @@ test "a name or a note that runs into the order isn't a wrong answer" with scena
 
 test "in a long puzzle, a cell such as AA holds one letter" with scenarios {
   with_examples(() => {
-    write_file("long.py", List.filled_by(28, i => "print({i})\n").join(""))
+    write_file("long.py", prints(28))
     code = code_of("long.py")
     write_file("a.csv", "student,puzzle,order\nAna,{code},AA,AB\nBen,{code},AA,A B\n")
     done = run_command("mark a.csv long.py")
