@@ -1,4 +1,4 @@
-import ./helpers { ten_thousand_answers }
+import ./helpers { Part, grown, permutations, ten_thousand_answers }
 import ./ordering { Order }
 
 fn count_in(source: Str) -> Count { count_answers(Solution.of(source)) }
@@ -27,33 +27,8 @@ test "a long program with few answers is counted exactly" {
   expect count_in("a = 0\n" + "print(1)\n".repeat(150)) == :exactly(151)
 }
 
-table Part | text: Str {
-  set_a    | "a = 1"
-  set_b    | "b = 2"
-  show     | "print(1)"
-  nothing  | "pass"
-  idle_if  | "if 1:\n  pass"
-  if_a     | "if 1:\n  a = 1"
-  if_both  | "if 1:\n  a = 1\n  b = 2"
-  if_else  | "if 1:\n  pass\nelse:\n  b = 2"
-  nested   | "for c in '':\n  if 1:\n    pass"
-}
-
-fn permutations(size: Size) -> List<List<Size>> {
-  if size == 0 { return [[]] }
-  permutations(size - 1).flat_map(rest => List.filled_by(size, at => {
-    var longer = copy rest
-    longer.insert(at, size - 1)
-    longer
-  }))
-}
-
 test "the count is the number of different texts that are accepted" (parts: List<Part>) {
-  var source = "a = 1\n"
-  for part in parts {
-    if source.lines().size + part.text.lines().size <= 6 { source.add("{part.text}\n") }
-  }
-
+  source = grown("a = 1\n", parts, max_lines: 6)
   solution = Solution.of(source)
   var accepted = Set<List<Text>>()
   for lines in permutations(solution.lines.size) {

@@ -1,4 +1,4 @@
-import ./helpers { key_of, puzzle_of }
+import ./helpers { Part, grown, key_of, puzzle_of }
 import ./marking { mark }
 import ./puzzle { label }
 
@@ -18,19 +18,6 @@ test most_given {
   "a = 1\nif a:\n  b = 2\n  c = 3\nd = 4"      => 3
 }
 
-table Part | text: Str {
-  set_a    | "a = 1"
-  set_b    | "b = 2"
-  copy_a   | "b = a"
-  show     | "print(a)"
-  nothing  | "pass"
-  guard    | "assert a"
-  idle_if  | "if 1:\n  pass"
-  if_both  | "if 1:\n  a = 1\n  b = 2"
-  if_else  | "if 1:\n  pass\nelse:\n  b = 2"
-  nested   | "for c in '':\n  if 1:\n    pass"
-}
-
 // Whether these letters, and then the others in printed order, are marked correct.
 fn can_be_copied(puzzle: Puzzle, start: [Text]) -> Bool {
   printed = List.filled_by(puzzle.solution.lines.size, label)
@@ -38,11 +25,7 @@ fn can_be_copied(puzzle: Puzzle, start: [Text]) -> Bool {
 }
 
 test "letters are held back only when they would solve the puzzle" (parts: List<Part>, seed: u32) {
-  var source = "a = 0\nprint(a)\n"
-  for part in parts {
-    if source.lines().size + part.text.lines().size <= 12 { source.add("{part.text}\n") }
-  }
-
+  source = grown("a = 0\nprint(a)\n", parts, max_lines: 12)
   puzzle = puzzle_of(source, seed)
   key = key_of(puzzle)
   expect mark(puzzle, key.join(" ")) == :correct

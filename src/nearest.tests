@@ -1,3 +1,4 @@
+import ./helpers { Part, grown, permutations }
 import ./matching
 import ./ordering { Order }
 
@@ -27,25 +28,6 @@ test "an invented letter is never kept" {
   expect right_orders("a = 1\nprint(a)").most_kept([none, 0, none, 1]) == 2
 }
 
-table Part | text: Str {
-  set_a    | "a = 1"
-  set_b    | "b = 2"
-  show     | "print(1)"
-  nothing  | "pass"
-  idle_if  | "if 1:\n  pass"
-  if_both  | "if 1:\n  a = 1\n  b = 2"
-  if_else  | "if 1:\n  pass\nelse:\n  b = 2"
-  nested   | "for c in '':\n  if 1:\n    pass"
-}
-
-// Each list of `size` different lines, out of `count`.
-fn arrangements(size: Size, count: Size) -> List<List<Size>> {
-  if size == 0 { return [[]] }
-  arrangements(size - 1, count).flat_map(start => {
-    matching.range_of(count).filter(line => not start.has(line)).map(line => start + [line])
-  })
-}
-
 fn longest_in_both(a: [Text], b: [Text]) -> Int {
   if a.is_empty() or b.is_empty() { return 0 }
   if a[0] == b[0] { return 1 + longest_in_both(a[1..], b[1..]) }
@@ -53,14 +35,10 @@ fn longest_in_both(a: [Text], b: [Text]) -> Int {
 }
 
 test "what's kept is the best of trying every accepted order" (parts: List<Part>, picks: [u8; 7]) {
-  var source = "a = 1\n"
-  for part in parts {
-    if source.lines().size + part.text.lines().size <= 6 { source.add("{part.text}\n") }
-  }
-
+  source = grown("a = 1\n", parts, max_lines: 6)
   (solution, texts) = (Solution.of(source), source.lines().map(line => Text(line)))
   lines: List<Size> = picks.map(pick => Int(pick) % texts.size)
-  best = arrangements(texts.size, texts.size)
+  best = permutations(texts.size)
     .filter(order => matching.works(solution, Order.of(order) else panic("it has each line")))
     .map(order => longest_in_both(order.map(line => texts[line]), lines.map(line => texts[line])))
     .max()
