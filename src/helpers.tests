@@ -1,5 +1,6 @@
 // What the tests of several modules share. No spec function or slow model belongs here.
 import ./puzzle { Puzzle }
+import ./refusal { Refusal }
 import ./reports { Exercise }
 import ./solution { Solution }
 
@@ -57,4 +58,10 @@ pub fn permutations(size: Size) -> List<List<Size>> {
     longer.insert(at, size - 1)
     longer
   }))
+}
+
+// Runs a stage of the analysis, and gives its refusal's row and reason, or else "accepted".
+pub fn refusal_from<T>(stage: fn() -> T fails Refusal) -> Text {
+  _ = stage() catch e { return "{e.row}: {e.reason}" }
+  "accepted"
 }

@@ -1,3 +1,5 @@
+import ./helpers { refusal_from }
+
 test "a function's own names hide the file's" {
   names = Names.of(Program.of("a = b = 1\ndef f(c):\n  c = a\n  for b, (d, e[0]) in c:\n    pass"))
   inside = Scope.function("f")
@@ -7,10 +9,7 @@ test "a function's own names hide the file's" {
   expect names.meaning(Variable { scope: inside, name: "c" }) == :parameter
 }
 
-fn refusal_of(source: Str) -> Text {
-  _ = Names.of(Program.of(source)) catch e { return "{e.row}: {e.reason}" }
-  "accepted"
-}
+fn refusal_of(source: Str) -> Text { refusal_from(() => Names.of(Program.of(source))) }
 
 test refusal_of {
   "def f():\n  pass\nf = 1"            => "3: `f` already stands for something else"

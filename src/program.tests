@@ -1,7 +1,6 @@
-fn refusal_of(source: Str) -> Text {
-  _ = Program.of(source) catch e { return "{e.row}: {e.reason}" }
-  "accepted"
-}
+import ./helpers { refusal_from }
+
+fn refusal_of(source: Str) -> Text { refusal_from(() => Program.of(source)) }
 
 test refusal_of {
   "# Nothing yet\n"                  => "1: there's no code in the file"

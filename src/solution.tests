@@ -1,3 +1,4 @@
+import ./helpers { refusal_from }
 import ./ordering { must_stay_in_order }
 
 // Whether the statements that begin at these lines have to stay in order.
@@ -39,10 +40,7 @@ test "a check inside a block ties the whole statement to an assignment" {
   expect are_tied(source, 2, 5) and not are_tied(source, 3, 4)
 }
 
-fn refusal_of(source: Str) -> Text {
-  _ = Solution.of(source) catch e { return "{e.row}: {e.reason}" }
-  "accepted"
-}
+fn refusal_of(source: Str) -> Text { refusal_from(() => Solution.of(source)) }
 
 test refusal_of {
   "print(a)\na = 1"                                        => "1: `a` is used before it has a value"

@@ -1,4 +1,5 @@
 // These tests call the real Python, apart from those that set its answer.
+import ./helpers { refusal_from }
 import ./tokenizer { Scan }
 
 fn code_in(source: Str) -> List<Text> {
@@ -17,10 +18,7 @@ test "any line ending, a byte-order mark and a continued line are read" {
   expect code_in("") == []
 }
 
-fn refusal_of(source: Str) -> Text {
-  _ = Tokens.of(source) catch e { return "{e.row}: {e.reason}" }
-  "accepted"
-}
+fn refusal_of(source: Str) -> Text { refusal_from(() => Tokens.of(source)) }
 
 test refusal_of {
   "a\nb = 'c\n"         => "2: a string is never closed"

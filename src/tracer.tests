@@ -1,5 +1,6 @@
 // Each part of the tracer has its own tests, which share the helpers here.
 import ./effects { conflict }
+import ./helpers { refusal_from }
 
 fn traced(source: Str) -> Trace {
   program = Program.of(source)
@@ -36,10 +37,7 @@ test "only a constant may cross a line that could end the program" {
   expect are_tied("while 1:\n  break\n  b = 0")
 }
 
-fn refusal_of(source: Str) -> Text {
-  _ = traced(source) catch e { return "{e.row}: {e.reason}" }
-  "accepted"
-}
+fn refusal_of(source: Str) -> Text { refusal_from(() => traced(source)) }
 
 test refusal_of {
   "a = 1\nb = c"                      => "2: `c` is never given a value"
