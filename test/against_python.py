@@ -21,12 +21,14 @@ from typing import NamedTuple
 
 import checks
 import classroom
+import drawing
 import items
 import library_calls
 import records
 import reuse
 import updates
 import variety
+from drawing import Program, indented, named
 
 SETUP = [
     "a = 1", "b = 2", "xs = [1, 2]", "ys = [3]", "rows = [[0], [5]]", "d = {0: [7]}",
@@ -51,44 +53,31 @@ SIMPLE = ARITHMETIC + [
 HEADERS = ["if N % 2:", "if len(L) > 2:", "for N in range(2):", "for L in rows[:2]:"]
 
 
-def block(rng, depth, size, simple, in_loop=False):
-    """Returns statements, each a list of lines."""
-    statements = []
-    for _ in range(size):
-        if depth < 2 and rng.random() < 0.15:
+class Block(drawing.Block):
+    most_inside = 3
+
+    def statement(self):
+        rng = self.rng
+        if self.depth < 2 and rng.random() < 0.15:
             header = rng.choice(HEADERS)
-            inner = in_loop or header.startswith("for")
-            lines = [header] + indented(block(rng, depth + 1, rng.randint(1, 3), simple, inner))
-            if rng.random() < 0.3:
-                lines += ["else:"] + indented(block(rng, depth + 1, 2, simple, in_loop))
-        elif in_loop and rng.random() < 0.15:
-            lines = ["if N % 2:", "    " + rng.choice(["break", "continue"])]
-        elif rng.random() < 0.1:
-            lines = rng.sample(ARITHMETIC, 2)
-        else:
-            lines = [rng.choice(simple)]
-        statements.append(lines)
-    return statements
-
-
-def indented(statements):
-    return ["    " + line for lines in statements for line in lines]
+            exits = ["break", "continue"] if header.startswith("for") else self.exits
+            return self.under(header, exits) + self.maybe_else(size=2)
+        if self.exits and rng.random() < 0.15:
+            return ["if N % 2:", "    " + rng.choice(self.exits)]
+        return rng.sample(ARITHMETIC, 2) if rng.random() < 0.1 else [rng.choice(self.simple)]
 
 
 def make_program(rng):
-    """Returns a solution, no call from outside it, and no updates that have to be free to swap."""
     # With few kinds of line in each program, rare pairs of them meet more often.
     lines, simple = list(SETUP), rng.sample(SIMPLE, rng.choice([4, 8, 30]))
     if rng.random() < 0.5:
         # The function has its own numbers and lists, and shares `rows`, `d` and `it`.
         local = [line for line in simple if not re.match(r"(rows|d|it) [+|]?=", line)]
-        body = [["b = 0"]] + block(rng, 1, 4, local * 4 + ["return L"]) + [["return L"]]
+        body = ["b = 0", *Block(rng, local * 4 + ["return L"], depth=1).lines(4), "return L"]
         lines += ["def f(a, xs, ys=[9]):"] + indented(body)
         simple += ["L = f(N, L)", "L = f(N, L, L)", "f(N, [N], ys=L)"]
-    lines += [line for statement in block(rng, 0, 8, simple) for line in statement]
-    names = {"N": ["a", "b"], "L": ["xs", "ys"]}
-    lines = [re.sub(r"\b[NL]\b", lambda found: rng.choice(names[found[0]]), line) for line in lines]
-    return lines, "", []
+    lines += Block(rng, simple).lines(8)
+    return Program([named(rng, line, {"N": ["a", "b"], "L": ["xs", "ys"]}) for line in lines])
 
 
 def parse(line):

@@ -9,7 +9,9 @@ import re
 import sys
 
 import classroom
+import drawing
 import hints
+from drawing import indented
 from rules import Rules
 
 PROGRAMS, LOOKALIKES, CHECKED = 700, 150, 50
@@ -24,44 +26,34 @@ SIMPLE = [
 HEADERS = ["if R:", "if R:", "while R:", "for N in range(2):"]
 
 
-def block(rng, depth, size, simple, exits):
-    """Returns the lines of `size` statements. `exits` are the lines that may cut them short."""
-    def under(header, exits):
-        inner = block(rng, depth + 1, rng.randint(1, 2), simple, exits)
-        return [header] + ["    " + line for line in inner]
-
-    statements = []
-    for _ in range(size):
-        if statements and rng.random() < 0.15:
-            lines = rng.choice(statements)
-        elif depth < 2 and rng.random() < 0.3:
+class Block(drawing.Block):
+    def statement(self):
+        rng = self.rng
+        if self.drawn and rng.random() < 0.15:
+            return rng.choice(self.drawn)
+        if self.depth < 2 and rng.random() < 0.3:
             header = rng.choice(HEADERS)
             is_loop = not header.startswith("if")
-            lines = under(header, exits + ["break", "continue"] * is_loop)
+            lines = self.under(header, self.exits + ["break", "continue"] * is_loop)
             while not is_loop and rng.random() < 0.2:
-                lines += under("elif R:", exits)
-            if rng.random() < 0.3:
-                lines += under("else:", exits)
-        else:
-            lines = [rng.choice(exits if depth and rng.random() < 0.15 else simple)]
-        statements.append(lines)
-    return [line for lines in statements for line in lines]
+                lines += self.under("elif R:")
+            return lines + self.maybe_else()
+        return [rng.choice(self.exits if self.depth and rng.random() < 0.15 else self.simple)]
 
 
 def named(rng, lines, own, visible):
-    choices = {"N": own, "R": visible}
-    return [re.sub(r"\b[NR]\b", lambda found: rng.choice(choices[found[0]]), l) for l in lines]
+    return [drawing.named(rng, line, {"N": own, "R": visible}) for line in lines]
 
 
 def make_program(rng):
     lines, simple = ["import random", "a, b, xs = 1, 2, [0]"], rng.sample(SIMPLE, rng.randint(2, 5))
     stop = ["raise ValueError(R)"]
     for name in "fg"[:rng.choice([0, 0, 1, 2])]:
-        body = block(rng, 1, 2, simple, stop + ["return R"]) + ["return R"]
+        body = Block(rng, simple, stop + ["return R"], depth=1).lines(2) + ["return R"]
         body = [re.sub(r"\b[ce] =", "k =", line) for line in named(rng, body, "mn", "mna")]
-        lines += [f"def {name}(m: int, n: int):"] + ["    " + line for line in body]
+        lines += [f"def {name}(m: int, n: int):"] + indented(body)
         simple += [f"c = {name}(R, 1)", f"e = {name}(2, R)", f"{name}(1, R)"]
-    top = block(rng, 0, rng.randint(2, 5), simple, stop) + ["print(R)"]
+    top = Block(rng, simple, stop).lines(rng.randint(2, 5)) + ["print(R)"]
     return lines + named(rng, top, *rng.choice([("a", "a"), ("a", "b"), ("ab", "ab")]))
 
 
@@ -75,13 +67,13 @@ def make_lookalikes(rng):
 
     if rng.random() < 0.5:
         inner = ["for k in range(2):", "    if R:", "        break", "else:", "    continue"]
-        body = rng.sample([inner, block(rng, 1, 2, simple, ["break"])], 2)
+        body = rng.sample([inner, Block(rng, simple, ["break"], depth=1).lines(2)], 2)
         body = named(rng, body[0] + body[1], "k", "a")
-        return lines + ["k = 0", "while a:"] + ["    " + line for line in body]
+        return lines + ["k = 0", "while a:"] + indented(body)
 
     for start, name in enumerate("fg"):
-        body = [f"k = {start}", *block(rng, 1, 1, simple, ["return R"]), "return k"]
-        lines += [f"def {name}(m: int):"] + ["    " + line for line in named(rng, body, "k", "kma")]
+        body = [f"k = {start}", *Block(rng, simple, ["return R"], depth=1).lines(1), "return k"]
+        lines += [f"def {name}(m: int):"] + indented(named(rng, body, "k", "kma"))
     return lines + ["print(f(a), g(a))"]
 
 
@@ -89,7 +81,7 @@ def make_checked(rng):
     """Returns a program in which assignments call a function that checks its argument."""
     simple = ["c = f(R)", "e = f(R)", "k = 1 // R", "h = R + 1", "print(R)"] * 3 + SIMPLE[:3]
     start = rng.choice([["print(0)"], ["print(0)"], ["a = int(input())", "print(0)"]])
-    top = start + block(rng, 0, 4, simple + ["f(R)", "a = f(R)"], ["k = f(R)"])
+    top = start + Block(rng, simple + ["f(R)", "a = f(R)"], ["k = f(R)"]).lines(4)
     return ["def f(m: int):", "    assert m", "a, b = 1, 2"] + named(rng, top, "b", "a")
 
 

@@ -3,7 +3,8 @@
 Branches, loops and jumps decide which assignment a line meets. An analysis that forgets one of them
 lets a change cross a read of the same list, which running the order then shows.
 """
-import re
+import drawing
+from drawing import Program, indented, named
 
 SETUP = ["xs = [1, 2]", "ys = [3]", "rows = [[4], [5, 6]]", "a = b = 0"]
 
@@ -19,38 +20,34 @@ BRANCHES = ["if a % 2:", "if a == 0:", "if a > 9:"]
 LOOPS = ["for _ in 'abc':", "for L in rows[:2]:", "for L in []:", "while a < 3 and L:"]
 
 
-def block(rng, depth, calls, jumps):
-    def under(header, jumps, *more):
-        return [header] + ["    " + line for line in [*block(rng, depth + 1, calls, jumps), *more]]
+class Block(drawing.Block):
+    """Its simple lines are the calls that it may make."""
+    most_inside = 3
 
-    lines = []
-    for _ in range(rng.randint(1, 3) if depth else 4):
-        kind = rng.random() if depth < 2 else rng.uniform(0.3, 1)
+    def statement(self):
+        rng = self.rng
+        kind = rng.random() if self.depth < 2 else rng.uniform(0.3, 1)
         if kind < 0.15:
-            lines += under(rng.choice(BRANCHES), jumps, *jumps[:rng.randint(0, 1)])
-        elif kind < 0.3:
+            header = rng.choice(BRANCHES)
+            return self.under(header, last=self.exits[:rng.randint(0, 1)]) + self.maybe_else()
+        if kind < 0.3:
             header = rng.choice(LOOPS)
             jump = "break" if header.startswith("while") else rng.choice(["break", "continue"])
-            lines += under(header, [jump], "a += 1")
-        elif kind < 0.7:
-            lines.append(rng.choice(ASSIGNMENTS))
-        else:
-            lines += rng.sample([rng.choice(CHANGES + calls), rng.choice(READS)], 2)
-        if kind < 0.3 and rng.random() < 0.3:
-            lines += under("else:", jumps)
-    return lines
+            return self.under(header, [jump], last=["a += 1"]) + self.maybe_else()
+        if kind < 0.7:
+            return [rng.choice(ASSIGNMENTS)]
+        return rng.sample([rng.choice(CHANGES + self.simple), rng.choice(READS)], 2)
 
 
 def make_program(rng):
-    """Returns a solution, a call from outside it, and no updates that have to be free to swap."""
-    uses = ["    " + line for line in rng.sample([rng.choice(CHANGES[:2]), rng.choice(READS)], 2)]
-    own = ["    " + line for line in block(rng, 1, [], ["return xs"])]
+    uses = indented(rng.sample([rng.choice(CHANGES[:2]), rng.choice(READS)], 2))
+    own = indented(Block(rng, [], ["return xs"], depth=1).lines())
     functions, calls, outside = rng.choice([
         ([], [], ""),
         (["def f():", *uses], ["f()"] * 3, "f()"),
         (["def g():", "    return L", "def f():", "    g().append(3)"], ["f()", "L = g()"], ""),
         (["def f(xs, ys, a):", *own, *uses, "    return L"], ["L = f(L, L, a)"] * 3, ""),
     ])
-    lines = SETUP + functions + block(rng, 0, calls, []) + [rng.choice(CHANGES), rng.choice(READS)]
-    lines = [re.sub(r"\bL\b", lambda _: rng.choice(["xs", "ys"]), line) for line in lines]
-    return lines, outside, []
+    lines = SETUP + functions + Block(rng, calls).lines(4)
+    lines += [rng.choice(CHANGES), rng.choice(READS)]
+    return Program([named(rng, line, {"L": ["xs", "ys"]}) for line in lines], outside)

@@ -4,6 +4,9 @@ In a template, N is a variable that holds a number, L a list of numbers, S a str
 """
 import re
 
+import drawing
+from drawing import Program, indented
+
 NAMES = {"N": ["a", "b"], "L": ["xs", "ys"], "S": ["s", "t"], "Z": ["u", "v"]}
 SETUP = [
     "import random", "random.seed(1)", "a, b = 1, 2", "xs, ys = [1, 2], [3]", "s, t = 'p', 'q r'",
@@ -55,42 +58,34 @@ FUNCTIONS = [
 ]
 
 
-def block(rng, depth, size, simple, exits):
-    """Returns the lines of `size` statements. `exits` are the lines that may cut them short."""
-    def under(header, exits, *more):
-        lines = [*more, *block(rng, depth + 1, rng.randint(1, 2), simple, exits)]
-        return [header] + ["    " + line for line in lines]
-
-    lines = []
-    for _ in range(size):
-        kind = rng.random() if depth < 2 else 1
+class Block(drawing.Block):
+    def statement(self):
+        rng = self.rng
+        kind = rng.random() if self.depth < 2 else 1
         if kind < 0.1:
-            lines += under(f"if {rng.choice(CONDITIONS)}:", exits)
+            lines = self.under(f"if {rng.choice(CONDITIONS)}:")
             for _ in range(rng.randint(0, 2)):
-                lines += under(f"elif {rng.choice(CONDITIONS)}:", exits)
-        elif kind < 0.2:
+                lines += self.under(f"elif {rng.choice(CONDITIONS)}:")
+            return lines + self.maybe_else()
+        if kind < 0.2:
             header, advance = rng.choice(LOOPS)
-            lines += under(header, exits + ["break", "continue"] * 3, advance)
-        elif kind < 0.3:
-            lines += [f"if {rng.choice(CONDITIONS)}:", "    " + rng.choice(exits)]
-        else:
-            lines.append(rng.choice(simple))
-        if kind < 0.2 and rng.random() < 0.3:
-            lines += under("else:", exits)
-    return lines
+            exits = self.exits + ["break", "continue"] * 3
+            return self.under(header, exits, first=[advance]) + self.maybe_else()
+        if kind < 0.3:
+            return [f"if {rng.choice(CONDITIONS)}:", "    " + rng.choice(self.exits)]
+        return [rng.choice(self.simple)]
 
 
 def named(rng, template, kept=frozenset()):
     """Chooses the variables of a line, which mustn't assign to those in `kept`."""
     while True:
-        line = re.sub(r"\b[NLSZ]\b", lambda found: rng.choice(NAMES[found[0]]), template)
+        line = drawing.named(rng, template, NAMES)
         assignment = re.match(r" *([\w, ]+) (in|\S?=) ", line)
         if not assignment or kept.isdisjoint(re.findall(r"\w+", assignment[1])):
             return line
 
 
 def make_program(rng):
-    """Returns a solution, no call from outside it, and no updates that have to be free to swap."""
     # With few kinds of line in each program, rare pairs of them meet more often.
     simple = rng.sample(NUMBERS, 2)
     for topic in rng.sample(TOPICS, rng.randint(1, 2)):
@@ -99,7 +94,8 @@ def make_program(rng):
     # The later function may call the earlier one.
     lines = list(SETUP)
     for header, result, calls in rng.sample(FUNCTIONS, rng.randint(0, 2)):
-        body = block(rng, 1, 3, simple, STOPS + [f"return {result}"] * 4) + [f"return {result}"]
-        lines += [header] + ["    " + named(rng, line, SHARED) for line in body]
+        ending = [f"return {result}"]
+        body = Block(rng, simple, STOPS + ending * 4, depth=1).lines(3) + ending
+        lines += [header] + indented(named(rng, line, SHARED) for line in body)
         simple += calls * 2
-    return lines + [named(rng, line) for line in block(rng, 0, 7, simple, STOPS)], "", []
+    return Program(lines + [named(rng, line) for line in Block(rng, simple, STOPS).lines(7)])
