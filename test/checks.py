@@ -2,6 +2,8 @@
 
 Other lines rely on that check, as `10 // n` does. In a template, V is a name of the line's own.
 """
+from drawing import Program, indented
+
 CHECKS = [["assert n"], ["if not n:", "    raise Exception('zero')"], ["assert n > 0, n"]]
 LOUD = [["if not n:", "    exit(1)"], ["print('checking')", "assert n"], ["assert n", "input()"]]
 
@@ -28,13 +30,12 @@ def make_arithmetic(rng):
     lines += [line for source in rng.sample(SOURCES, rng.randint(1, 2)) for line in source]
     lines += ["print('start')", "a = f(n)"]
     ending = [line.replace("V", f"v{at}") for at, line in enumerate(rng.sample(ARITHMETIC, 2))]
-    return lines + ending, "", [len(lines) - 1]
+    return Program(lines + ending, free_pairs=[len(lines) - 1])
 
 
 def make_program(rng):
-    """Returns a solution, a call from outside it, and where two lines have to be free to swap."""
     check = rng.choice(CHECKS * 3 + LOUD)
-    lines = ["def f(n):"] + ["    " + line for line in check + ["return n"]]
+    lines = ["def f(n):"] + indented(check + ["return n"])
     quiet = PLAIN + CALLS * (check in CHECKS)
     number = rng.choice([0, 0, 1])
     header, indent, end, outside = rng.choice([
@@ -51,4 +52,4 @@ def make_program(rng):
         pairs += [len(lines) - 1] * (was_quiet and is_quiet)
         lines += [indent + line.replace("V", f"v{at}") for line in statement]
         was_quiet = is_quiet
-    return lines + end, outside, pairs
+    return Program(lines + end, outside, pairs)

@@ -8,6 +8,7 @@ class Program(NamedTuple):
     lines: list[str]
     outside: str = ""  # a call from outside the solution, which is made once it has run
     free_pairs: Sequence[int] = ()  # the first of each two neighbors that have to be free to swap
+    unordered: frozenset[str] = frozenset()  # names whose items may be assigned to in any order
 
 
 def indented(lines):

@@ -3,6 +3,7 @@ import ast
 import functools
 import re
 
+from one_line import indent_of, parse
 from rules import CHANCE, END, ROUND, SCREEN
 
 LAYOUT = r"Line \w+ (is indented further|needs an indented|has no matching).*"
@@ -34,12 +35,6 @@ def read(hint):
     raise ValueError(f"an unknown hint: {hint}")
 
 
-def parse(line):
-    """Parses one line by itself."""
-    text = re.sub("^elif|^else", lambda found: "if 1" if found[0] == "else" else "if", line.strip())
-    return ast.parse(text + " pass" * text.endswith(":")).body[0]
-
-
 def effects(rules, line):
     statement = parse(line)
     reads, changes = rules.effects(statement)
@@ -59,7 +54,7 @@ def is_laid_out(lines):
         ast.parse("\n".join(lines))
     except SyntaxError:
         return False
-    indents = [len(line) - len(line.lstrip()) for line in lines]
+    indents = [indent_of(line) for line in lines]
     return all(below <= above + 4 for above, below in zip(indents, indents[1:]))
 
 

@@ -3,9 +3,11 @@
 Each is put together from parts whose kind is known here, without any analysis, so it's known
 whether README.md lets the two assignments swap.
 """
+from drawing import Program, indented
+
 # A dict under one of these names may get its keys in another order. Each use that could show the
 # order prints it, or puts it under another name.
-UNORDERED = {"book", "twin"}
+UNORDERED = frozenset({"book", "twin"})
 
 SETUP = ["row = [7, 8, 9]", "def g(q):", "    return q"]
 
@@ -49,7 +51,6 @@ IN_ORDER = [
 
 
 def make_program(rng):
-    """Returns a solution, a call from outside it, and where two lines have to be free to swap."""
     makers = rng.choice([LISTS, LISTS, BRACES, BRACES, OTHERS, LISTS + BRACES + OTHERS])
     starts = rng.sample(makers, rng.choice([1, 1, 2]))
     plain = POSITIONS if makers is LISTS else POSITIONS | STRINGS
@@ -63,13 +64,13 @@ def make_program(rng):
         and set(values) <= set(VALUES)
         and (makers is LISTS or (makers is BRACES and set(uses) <= set(BY_KEY)))
     )
-    indented = ["    " + line for line in body]
+    inside = indented(body)
     header, lines, outside, is_own = rng.choice([
         (["n = 3"], body, "", True),
-        (["def f(n):"], indented + ["f(3)"], "", True),
-        (["def f(n):"], indented, "f(3)", True),
-        (["def f(n, book):"], indented[len(starts):], "d = {}; f(3, d)", False),
-        (["def f(n, p):", "    book = p.copy()"], indented[len(starts):], "f(3, {})", False),
+        (["def f(n):"], inside + ["f(3)"], "", True),
+        (["def f(n):"], inside, "f(3)", True),
+        (["def f(n, book):"], inside[len(starts):], "d = {}; f(3, d)", False),
+        (["def f(n, p):", "    book = p.copy()"], inside[len(starts):], "f(3, {})", False),
     ])
     first = len(SETUP + header + starts)
-    return SETUP + header + lines, outside, [first] * (is_free and is_own)
+    return Program(SETUP + header + lines, outside, [first] * (is_free and is_own), UNORDERED)

@@ -12,6 +12,7 @@ import math
 import random
 
 import classroom
+from drawing import Program
 
 # The containers hold the list `a` at different depths, which shows where a call passes it on to.
 VALUES = [
@@ -91,4 +92,4 @@ def make_programs(_rng):
     programs = [lines for each in callees for lines in programs_for(*each)]
     accepted = list(itertools.compress(programs, classroom.are_accepted(programs)))
     assert len(callees) > 150 and len(accepted) > 0.95 * len(programs)
-    return [(lines, "", []) for lines in accepted]
+    return [Program(lines) for lines in accepted]

@@ -4,6 +4,7 @@ They use updates.py's shapes. The leaves are numbers, strings or `bag` itself, s
 whether a line that reads or updates the value has to be free to swap with one that changes `bag`.
 """
 import updates
+from drawing import Program
 
 READS = ["shown = str(x)", "twice = x * 2", "shown = describe(x)"]
 CHANGES = ["bag.append(k)", "last = bag.pop()", "bag += [k]", "bag[0] = k"]
@@ -11,7 +12,6 @@ HELPER = ["def describe(q):", "    return str(q)"]
 
 
 def make_program(rng):
-    """Returns a solution, a call from outside it, and where two lines have to be free to swap."""
     shape = updates.make_shape(rng, rng.randint(1, 3))
     kind, is_spoiled = rng.choice(updates.SCALARS + ["list[int]"]), rng.random() < 0.4
     value = updates.literal(shape, kind).replace("[9]", "bag").replace("[1]", "bag")
@@ -28,4 +28,4 @@ def make_program(rng):
         (HELPER + ["def f():"] + inside, "f()"),
     ])
     is_free = not is_spoiled and kind in updates.SCALARS
-    return lines, outside, [len(lines) - 3] * is_free
+    return Program(lines, outside, [len(lines) - 3] * is_free)

@@ -4,6 +4,8 @@ A shape is "leaf", or a pair of a container and its two items' shapes, one of wh
 a list. Each call fills the leaves with its own kind of value, so it's known here, without any
 analysis, what the two names hold.
 """
+from drawing import Program
+
 LEAVES = {"int": "3", "float": "1.5", "str": "'s'", "list[int]": "[1]", "set[int]": "{2}"}
 SCALARS = ["int", "float", "str"]
 UPDATES = ["V += V", "V *= k", "V += k", "V -= k", "V |= V", "V -= V", "V += k * V"]
@@ -93,7 +95,6 @@ def nested(lines):
 
 
 def make_program(rng):
-    """Returns a solution, a call from outside it, and where two lines have to be free to swap."""
     shape = make_shape(rng, rng.randint(0, 3))
     declared, passed, other = (rng.choice(SCALARS + list(LEAVES)) for _ in range(3))
     call, other_call = (f"f({literal(shape, kind)}, 2)" for kind in (passed, other))
@@ -122,4 +123,4 @@ def make_program(rng):
     updates = [rng.choice(UPDATES).replace("V", name) for name in "xy"]
     lines = [f"def f({parameters}):", *nested(body + updates + ["whole = str(p)", "print(x, y)"])]
     is_free = not is_spoiled and all(kind in SCALARS for kind in shown)
-    return lines + callers, outside, [len(body) + 1] * is_free
+    return Program(lines + callers, outside, [len(body) + 1] * is_free)
