@@ -1,8 +1,7 @@
-// Reads a class's answers and lists their marks. Both are CSV.
+// Reads a class's answers from a CSV file.
 import csv
-import printf
 import unicode
-import ./marking { Mark }
+import ./marking
 import ./puzzle { Puzzle }
 import ./reports { Exercise }
 
@@ -52,46 +51,6 @@ pub fn Sheet.of(text: Str, given: [Exercise]) -> Sheet {
 
   Sheet { exercises, rows }
 }
-
-pub fn mark_all(sheet: Sheet) -> Text {
-  var table = Table(["student", "puzzle", "mark", "hint"])
-  for row in sheet.rows {
-    mark: Mark? = match row.content {
-      :answer(puzzle, order) => marking.mark(sheet.exercises[puzzle].puzzle, order)
-      :unmarked(_) => none
-    }
-
-    (word, hint) = describe(mark)
-    table.add([row.student, row.code, word, hint])
-  }
-
-  table.take_text()
-}
-
-// The cells for a mark and its hint.
-pub fn describe(mark: Mark?) -> (Text, Text) {
-  match mark {
-    some(:correct) => ("correct", "")
-    some(:wrong(hint)) => ("wrong", hint)
-    none => ("unmarked", "")
-  }
-}
-
-// CSV that's safe to show in a terminal and to open in a spreadsheet, whatever its cells hold.
-pub type Table { writer: csv.Writer }
-
-pub fn Table.new(headings: [Text]) -> Table {
-  var table = Table { writer: csv.Writer.for_people(',', line_ending: :lf) }
-  table.add(headings)
-  table
-}
-
-pub fn Table.add(edit self, cells: [Text]) {
-  for cell in cells { @writer.write_cell(printf.replace_control_chars(cell)) }
-  @writer.end_row()
-}
-
-pub fn Table.take_text(edit self) -> Text { @writer.take_text() }
 
 // Skips the rows of blank cells that spreadsheets leave.
 fn next_row(edit input: csv.Reader) -> Bool {

@@ -1,3 +1,4 @@
+import ./grading { list_marks }
 import ./helpers { exercise_of, key_of }
 
 test "each answer gets a row, or the whole file is refused" {
@@ -11,7 +12,7 @@ test "each answer gets a row, or the whole file is refused" {
     return
   }
 
-  expect mark_all(sheet).count("Ana,") == count
+  expect list_marks(sheet).count("Ana,") == count
 }
 
 test "blank rows above the headings are skipped too" {
@@ -61,7 +62,7 @@ test "each row's mark depends on that row alone" (rows: List<(Kind, Damage)>) {
   }
 
   sheet = Sheet.of(text, [exercise])
-  listed = csv.rows(mark_all(sheet), ',')[1..]
+  listed = csv.rows(list_marks(sheet), ',')[1..]
   expect listed.map(row => copy row[..3]) == expected
   expect listed.all(row => row[3].is_empty() == (row[2] != "wrong"))
   expect sheet.rows.count(row => row.content is :unmarked(_))
@@ -100,8 +101,8 @@ test "a letter in each cell is marked as in one cell" (first: List<Heading>, ord
   }
 
   plain = "student,puzzle,order\nAna,{exercise.code()},{letters.join(" ")}"
-  expect mark_all(Sheet.of("{headings.join(",")}\n{cells.join(",")}", [exercise]))
-    == mark_all(Sheet.of(plain, [exercise]))
+  expect list_marks(Sheet.of("{headings.join(",")}\n{cells.join(",")}", [exercise]))
+    == list_marks(Sheet.of(plain, [exercise]))
 }
 
 // What may turn up under the order's headings.
@@ -120,7 +121,7 @@ table Cell | text: Str | letters: Int {
 }
 
 fn marks_in(text: Str, exercise: Exercise) -> List<Text> {
-  csv.rows(mark_all(Sheet.of(text, [exercise])), ',')[1..].map(row => Text(row[2]))
+  csv.rows(list_marks(Sheet.of(text, [exercise])), ',')[1..].map(row => Text(row[2]))
 }
 
 test "only an order in one cell, or with a letter in each, is ever wrong" (more: List<Cell>) {

@@ -1,7 +1,7 @@
 // Gathers each student's points, and adds them up.
 import unicode
-import ./answers { Table }
-import ./grading { Entry, Grades, cell_for }
+import ./csv_table { Table, cell_for }
+import ./grading { Entry, Grades }
 import ./scoring { Score }
 
 // The answer that counts for a student and a puzzle, and its line in the file.

@@ -1,5 +1,7 @@
-// Gives points to each of a class's answers.
-import ./answers { Sheet, Table }
+// Lists a class's marks, and gives points to each answer.
+import ./answers { Sheet }
+import ./csv_table { Table, cell_for }
+import ./marking { Mark }
 import ./scoring { Scheme, Score }
 
 // A puzzle that can be marked.
@@ -45,10 +47,26 @@ pub fn Grades.of(sheet: Sheet) -> Grades {
   Grades { columns, entries }
 }
 
+// This needs no `Grades`, which take far longer to work out.
+pub fn list_marks(sheet: Sheet) -> Text {
+  var table = Table(["student", "puzzle", "mark", "hint"])
+  for row in sheet.rows {
+    mark: Mark? = match row.content {
+      :answer(puzzle, order) => marking.mark(sheet.exercises[puzzle].puzzle, order)
+      :unmarked(_) => none
+    }
+
+    (word, hint) = describe(mark)
+    table.add([row.student, row.code, word, hint])
+  }
+
+  table.take_text()
+}
+
 pub fn list_points(grades: Grades) -> Text {
   var table = Table(["student", "puzzle", "mark", "points", "out_of", "hint"])
   for entry in grades.entries {
-    (word, hint) = answers.describe(entry.grade?.score.mark)
+    (word, hint) = describe(entry.grade?.score.mark)
     points = entry.grade?.score.points
     out_of = entry.grade.map(grade => grades.columns[grade.puzzle].scheme.worth())
     table.add([entry.student, entry.code, word, cell_for(points), cell_for(out_of), hint])
@@ -57,6 +75,11 @@ pub fn list_points(grades: Grades) -> Text {
   table.take_text()
 }
 
-pub fn cell_for(number: Size?) -> Text {
-  if number is some(known) { "{known}" } else { "" }
+// The cells for a mark and its hint.
+fn describe(mark: Mark?) -> (Text, Text) {
+  match mark {
+    some(:correct) => ("correct", "")
+    some(:wrong(hint)) => ("wrong", hint)
+    none => ("unmarked", "")
+  }
 }

@@ -48,7 +48,7 @@ fn run(options: Options) -> Outcome {
     :worksheet(files) =>
       reports.worksheet(load(files, options.seed, edit problems), options.start, edit warnings)
     :key(files) => reports.answer_key(load(files, options.seed, edit problems))
-    :mark(file, files) => answers.mark_all(read_sheet(file, files, options.seed, edit problems))
+    :mark(file, files) => grading.list_marks(read_sheet(file, files, options.seed, edit problems))
     :points(file, files) => {
       sheet = read_sheet(file, files, options.seed, edit problems)
       grading.list_points(grade(sheet, edit warnings))

@@ -1,5 +1,5 @@
 // Sums up how the class did on each puzzle, from the answers that count in the gradebook.
-import ./answers { Table }
+import ./csv_table { Table }
 import ./gradebook { Counted }
 import ./grading { Grades }
 
