@@ -28,9 +28,12 @@ pub NoHeading is Shown {
   fn text(self) -> Text { "the first row has no heading `{@name}`" }
 }
 
-// Where a row has each part of an answer, and how many cells it should have. The order fills the
-// cells from `order` up to `order_end`, and any extra ones too if that's the end of the row.
-type Columns { student: Size, puzzle: Size, order: Size, order_end: Size, count: Size }
+// Where a row has each part of an answer. `order` is the first of the order's cells.
+type Columns { student: Size, puzzle: Size, order: Size, order_end: OrderEnd }
+
+type OrderEnd =
+  | end_of_row  // No heading follows, so a row may have any number of cells for its order.
+  | next_heading(column: Size, row_size: Size)
 
 pub fn Sheet.of(text: Str, given: [Exercise]) -> Sheet {
   var exercises = List<Exercise>(), by_code = Map<Text, Size?>()
@@ -69,9 +72,12 @@ fn Columns.of(headings: [Text], line: Size) -> Columns {
   order = column_of(names, "order")
 
   // A spreadsheet with a letter in each cell saves a blank heading for each letter after the first.
-  blanks = names[order + 1..].find_where(name => not name.is_blank())
-    else return Columns { student, puzzle, order, order_end: order + 1, count: order + 1 }
-  Columns { student, puzzle, order, order_end: order + 1 + blanks, count: names.size }
+  order_end: OrderEnd = match names[order + 1..].find_where(name => not name.is_blank()) {
+    some(blanks) => :next_heading(order + 1 + blanks, names.size)
+    none => :end_of_row
+  }
+
+  Columns { student, puzzle, order, order_end }
 }
 
 fn column_of(names: [Text], name: Str) -> Size {
@@ -85,14 +91,18 @@ fn content_of(
   by_code: Map<Text, Size?>,
   exercises: [Exercise],
 ) -> Content {
-  extra = cells.size - columns.count
-  if extra < 0 { return :unmarked(:too_few_cells) }
-  if extra > 0 and columns.order_end != columns.count { return :unmarked(:too_many_cells) }
+  (fewest_cells, most_cells, order_end) = match columns.order_end {
+    :end_of_row => (columns.order + 1, cells.size, cells.size)
+    :next_heading(column, row_size) => (row_size, row_size, column)
+  }
+
+  if cells.size < fewest_cells { return :unmarked(:too_few_cells) }
+  if cells.size > most_cells { return :unmarked(:too_many_cells) }
 
   code = cells[columns.puzzle]
   known = by_code.get(loosely(code)) else return :unmarked(:unknown_code(code))
   puzzle = known else return :unmarked(:shared_code(code))
-  parts = cells[columns.order..columns.order_end + extra]
+  parts = cells[columns.order..order_end]
   order = order_in(parts, exercises[puzzle].puzzle) else return :unmarked(:unclear_order)
   :answer(puzzle, order)
 }
