@@ -1,9 +1,9 @@
 // Reads a class's answers from a CSV file.
 import csv
 import unicode
+import ./exercise { Exercise }
 import ./marking
 import ./puzzle { Puzzle }
-import ./reports { Exercise }
 
 // Why an answer has no mark.
 pub type Obstacle =

@@ -1,5 +1,6 @@
 // Counts the different programs that get full credit.
 import bitset { BitSet }
+import ./lists { range_of }
 import ./matching
 import ./ordering
 import ./solution { Solution }
@@ -38,12 +39,12 @@ pub fn Block.can_place(self, statement: Size, placed: BitSet) -> Bool {
 pub fn blocks(solution: Solution) -> Map<Size?, Block> {
   steps = solution.steps
   contents = matching.contents(solution)
-  firsts = matching.range_of(steps.size).filter(line => not steps[line].shape.continues())
+  firsts = range_of(steps.size).filter(line => not steps[line].shape.continues())
   var found = Map<Size?, Block>()
   for header, lines in firsts.group_by(line => steps[line].anchor) {
     needs = List.filled_by(lines.size, later => {
       // Swapping two copies of a statement doesn't make a different program.
-      BitSet.of(matching.range_of(later).filter(earlier => {
+      BitSet.of(range_of(later).filter(earlier => {
         ordering.must_stay_in_order(steps[lines[earlier]], steps[lines[later]])
           or contents[lines[earlier]] == contents[lines[later]]
       }))

@@ -1,7 +1,7 @@
 import csv
 import ./answers { Sheet }
+import ./exercise { Exercise }
 import ./helpers { exercise_of, key_of, prints }
-import ./reports { Exercise }
 
 // What's written, how it's shown, and who it is.
 table Name | written: Str | shown: Str | person: Int {

@@ -1,5 +1,6 @@
 // The first letters of an answer, which a worksheet can give away.
-import ./matching { is_owed_credit, range_of, works }
+import ./lists { range_of }
+import ./matching { is_owed_credit, works }
 import ./ordering { Order, must_stay_in_order }
 import ./puzzle { Puzzle, is_label }
 import ./solution { Solution }

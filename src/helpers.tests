@@ -1,7 +1,7 @@
 // What the tests of several modules share. No spec function or slow model belongs here.
+import ./exercise { Exercise }
 import ./puzzle { Puzzle }
 import ./refusal { Refusal }
-import ./reports { Exercise }
 import ./solution { Solution }
 
 pub fn puzzle_of(source: Str, seed: u32 = 0) -> Puzzle { Puzzle.of(Solution.of(source), seed) }

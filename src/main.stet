@@ -4,12 +4,13 @@ import io
 import system
 import ./answers { Obstacle, Sheet }
 import ./counting
+import ./exercise { Exercise }
 import ./gradebook
 import ./grading { Grades }
 import ./head_start { LetterCount }
 import ./puzzle { Puzzle }
 import ./refusal { Refusal }
-import ./reports { Exercise }
+import ./reports
 import ./solution { Solution }
 import ./summary
 

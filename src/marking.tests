@@ -1,5 +1,6 @@
 import random
 import ./helpers { key_of, prints, puzzle_of }
+import ./lists { range_of }
 
 // Marks an order of a solution's lines, counted from 0. The hint names them in the same way.
 fn hint_for(source: Str, lines: [Size]) -> Text {
@@ -126,9 +127,7 @@ test mark_of {
   "2 1"    => :wrong("There's no line 2.")
 }
 
-test "labels of two letters" {
-  expect hint_for(prints(30), matching.range_of(30)) == "correct"
-}
+test "labels of two letters" { expect hint_for(prints(30), range_of(30)) == "correct" }
 
 test "letters may be run together only while there are 26 lines or fewer" {
   (size, separator) = (each(2, 26, 27, 53), each("", " ", ", ", ";", "-", " -> ", "\t", "\n"))

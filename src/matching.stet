@@ -2,6 +2,7 @@
 // order is judged by its text: each position is matched afresh to the copy that fits there best.
 part proofs/matching
 
+import ./lists { range_of }
 import ./ordering {
   Order, are_free_to_swap, is_swap, keeps_blocks, keeps_dependencies, shapes_in, shapes_of,
 }
@@ -113,8 +114,6 @@ fn lines_by_wording(solution: Solution) -> Map<Size, List<Size>> {
 
   range_of(solution.lines.size).group_by(line => solution.wordings[line])
 }
-
-pub fn range_of(size: Size) -> List<Size> { List.filled_by(size, i => i) }
 
 // For each line, the lines of the statement that it begins, sorted so that their order is ignored.
 // Of two statements in a block with the same contents, the earlier is always matched first.

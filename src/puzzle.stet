@@ -3,7 +3,8 @@
 import codec
 import random
 import sha256
-import ./matching { is_owed_credit, range_of, works }
+import ./lists { range_of }
+import ./matching { is_owed_credit, works }
 import ./ordering { Order }
 import ./refusal { Refusal }
 import ./solution { Solution }

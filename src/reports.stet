@@ -4,19 +4,10 @@ import unicode
 import ./counting { Count, count_answers }
 import ./difficulty
 import ./effects { Effects, Place }
+import ./exercise { Exercise }
 import ./head_start { LetterCount }
-import ./puzzle { Puzzle, label }
+import ./puzzle { label }
 import ./solution { Solution }
-
-// A puzzle, and the path of the file that it was made from.
-pub data Exercise { file: Text, puzzle: Puzzle }
-
-// What a student writes down to say which puzzle an answer is for, such as average-3fa91c.
-pub fn Exercise.code(self) -> Text {
-  (before, after) = @file.cut_last('/')
-  name = (after else before).trim_suffix(".py")
-  "{printf.replace_control_chars(name)}-{@puzzle.fingerprint()}"
-}
 
 const many_answers = 20
 
