@@ -68,6 +68,8 @@ fn longest(puzzle: Puzzle, most: Size) -> Size {
 fn is_held_back(solution: Solution, line: Size) -> Bool {
   step = solution.steps[line]
   for later in line + 1..solution.steps.size {
+    // The line never has to cross a copy of itself, even one that it's tied to. It can stop there,
+    // and the copy can go on in its place, which makes the same program.
     if solution.wordings[later] == solution.wordings[line] { continue }
     other = solution.steps[later]
     if other.anchor != step.anchor or must_stay_in_order(step, other) { return true }

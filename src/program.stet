@@ -42,9 +42,9 @@ pub fn Program.refusal(self, line: Size, reason: Str) -> Refusal {
   Refusal { row: @lines[line].row, reason }
 }
 
-// Returns the file's docstring, or refuses a file that Python can't compile. Our parser lets
-// through what makes no difference to the analysis, such as a bad escape.
-pub fn Program.compile(self) -> Text {
+// Refuses a file that Python can't compile. Our parser lets through what makes no difference to the
+// analysis, such as a bad escape.
+pub fn Program.docstring_if_it_compiles(self) -> Text {
   match Tokenizer.try_compiling(@source) {
     :valid(docstring) => docstring
     :invalid(error) => fail Refusal {

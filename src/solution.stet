@@ -72,7 +72,7 @@ pub fn Solution.of(source: Str) -> Solution {
   })
 
   refuse_early_reads(program, usage)
-  task = program.compile()  // This comes last, since the other refusals say more.
+  task = program.docstring_if_it_compiles()  // This comes last, since the other refusals say more.
   steps = List.filled_by(program.lines.size, line => Step {
     shape: program.shapes[line],
     anchor: outline.anchor(program.shapes, line),

@@ -46,7 +46,7 @@ type Tracer {
   line: Size = 0,
   scope: Scope = :file,
   holdings: Holdings = Map(),        // at the current line
-  blocks: List<Block> = [],          // those that we're inside, outermost first
+  blocks: List<OpenBlock> = [],      // those that we're inside, outermost first
   temporaries: List<Variable> = [],  // the variables of the comprehensions that we're inside
   effects: Effects = Effects {},     // of the current line
 }

@@ -5,8 +5,9 @@ part of tracer
 
 type Holdings = Map<Variable, Value>
 
-// `replaced` has all that the block's assignments have taken out of each variable so far.
-type Block { header: Size, is_loop: Bool, replaced: Holdings = Map() }
+// A block that the current line is inside. `replaced` has all that its assignments have taken out
+// of each variable so far.
+type OpenBlock { header: Size, is_loop: Bool, replaced: Holdings = Map() }
 
 fn Tracer.held_by(self, variable: Variable) -> Value {
   held = if variable.scope == @scope {
@@ -36,7 +37,7 @@ fn Tracer.rebind(edit self, variable: Variable, take value: Value) {
 
 // The header counts as part of its block, and a loop's also meets what an earlier round left.
 fn Tracer.open_block(edit self, is_loop: Bool) {
-  @blocks.push(Block { header: @line, is_loop })
+  @blocks.push(OpenBlock { header: @line, is_loop })
   for variable, left in @facts.after_loops.get(@line) else return {
     @holdings.get_or_insert(variable, Value()).add_all(left)
   }
