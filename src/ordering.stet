@@ -154,18 +154,9 @@ pub proof fn sees_the_same_values(
   }
 }
 
-pub proof fn prints_in_the_same_order(steps: [Step], order: Order, first: Size, second: Size) {
-  require order.lines.size == steps.size, first < second < steps.size
-  require steps[first].anchor == steps[second].anchor
-  require steps[first].effects.changes.has(:console), steps[second].effects.changes.has(:console)
-
-  claim if first_mistake(steps, order) returns none {
-    order.positions[first] < order.positions[second]
-  }
-}
-
 // Only README.md's two kinds of swap ever reverse a change and a use of it. So no statement crosses
-// one that changes a variable that it uses, or that assigns to the same item.
+// one that changes a variable that it uses, or that assigns to the same item, and the statements of
+// a block that print or make seeded draws keep their order.
 pub proof fn keeps_changes_in_order(
   steps: [Step],
   order: Order,
@@ -220,7 +211,9 @@ pub proof fn a_free_swap_is_no_mistake(steps: [Step], order: Order, first: Size,
   prove shapes_in(steps, order) == shapes_of(steps)
 }
 
-// Swapping two neighbors that are independent never counts as breaking a dependency.
+// Swapping two neighbors that are independent never counts as breaking a dependency. Unlike
+// `a_free_swap_is_no_mistake`, this covers headers and lines of different blocks too, and so it
+// can't say that the blocks are kept.
 pub proof fn independent_neighbors_may_swap(steps: [Step], order: Order, first: Size) {
   require order.lines.size == steps.size, first + 1 < steps.size
   require are_independent(steps[first].effects, steps[first + 1].effects)
