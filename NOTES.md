@@ -35,10 +35,10 @@ There are none.
   is joined into one puzzle line, unless a string spans them. A refusal names its first row.
 - Brackets may nest 200 deep, and a chain of operators may be about 300 long.
 - Solutions are UTF-8, and are handed out with four spaces for each level of indentation. A tab
-  between two tokens is handed out as a space. The marks of direction that a printed line leaves out
-  are U+200E, U+200F and U+061C.
-- The task is the docstring as Python's `help` shows it, so it keeps its layout, and `\n` in it is a
-  line break unless the string is raw.
+  between two tokens is handed out as a space.
+- The marks of direction that a printed line leaves out are U+200E, U+200F and U+061C.
+- The task is the docstring as Python's `help` shows it, apart from those marks. So it keeps its
+  layout, and `\n` in it is a line break unless the string is raw.
 
 ### Which orders work
 - An order that only happens to behave the same is wrong. So these keep their order: two updates of
